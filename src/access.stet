@@ -5,7 +5,9 @@ import json { Json }
 import keys
 import sql { Row }
 import server/auth
+import server/db { Tx }
 import server/http
+import server/row
 import server/tables
 
 // ## Callers
@@ -16,6 +18,7 @@ pub type Role = editor | manager | admin
 pub Role is Json
 pub Role is Row
 
+pub type Member = http.SignedIn<Text>
 pub type Admin = http.Staff<Text>
 
 // The first migration adds this account.
@@ -51,3 +54,40 @@ Accounts is tables.OfMember {
 pub fn accounts_to_manage(admin: Admin) -> sql.Writable<Accounts, sql.Everyone> {
   Accounts.whole().for_staff(admin)
 }
+
+pub type Cells {}
+Cells is tables.Shared { name = "cell" }
+
+pub type Edits {}
+Edits is tables.Shared { name = "edit" }
+
+pub type Changes {}
+Changes is tables.Shared { name = "change" }
+
+type EditCounter {}
+EditCounter is tables.Shared { name = "edit_counter" }
+
+// The whole team shares one catalog.
+pub fn cells(_: Member) -> sql.Rows<Cells> { Cells.rows().read_only() }
+
+// ## Writing
+// Writers take turns. So what one reads stays true until it commits, and edits are numbered in the
+// order that they took effect, which is what "later" means to an undo.
+
+pub check Turn { pub author_id: Int }
+
+// Waits for the writers ahead. The turn lasts until the transaction ends.
+pub fn take_turn(edit tx: Tx, author: Member) -> Turn {
+  _ = row.required(tx.one<Int>("select last_id from {EditCounter.rows()} for update"))
+  Turn { author_id: author.id.to_int() else panic("sign_in names a caller by their account's id") }
+}
+
+pub fn Turn.next_edit_id(self, edit tx: Tx) -> Int {
+  row.required(
+    tx.execute_one<Int>("update {EditCounter.rows()} set last_id = last_id + 1 returning last_id")
+  )
+}
+
+pub fn Turn.cells(self) -> sql.Writable<Cells, sql.Everyone> { Cells.rows() }
+pub fn Turn.edits(self) -> sql.Writable<Edits, sql.Everyone> { Edits.rows() }
+pub fn Turn.changes(self) -> sql.Writable<Changes, sql.Everyone> { Changes.rows() }

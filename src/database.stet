@@ -23,5 +23,51 @@ pub Migrations is db.Schema {
         insert into account (name, role) values ('admin', 'admin')
         """,
     ),
+    // Each cell that isn't empty has a row. The foreign keys tie it to the `exists` cell of its
+    // own record, and to that of the record which it links to.
+    db.step(
+      "create_cell",
+      """
+        create table cell (
+          kind text collate "C" not null,
+          key text collate "C" not null,
+          field text collate "C" not null,
+          value text not null,
+          target_kind text collate "C",
+          target_key text collate "C",
+          anchor text collate "C" not null default 'exists' check (anchor = 'exists'),
+          primary key (kind, key, field),
+          constraint record_exists foreign key (kind, key, anchor) references cell,
+          constraint target_exists foreign key (target_kind, target_key, anchor) references cell);
+        create index cell_by_target on cell (target_kind, target_key, key)
+          where target_key is not null
+        """,
+    ),
+    // The history, which is only ever added to. An undo is an edit too, and a job has at most one.
+    db.step(
+      "create_history",
+      """
+        create table edit_counter (last_id bigint not null);
+        insert into edit_counter values (0);
+        create table edit (
+          id bigint primary key,
+          kind text not null,
+          author_id bigint not null references account,
+          made_at timestamptz not null,
+          note text not null,
+          undoes bigint unique references edit check ((undoes is not null) = (kind = 'undo')));
+        create table change (
+          edit_id bigint not null references edit,
+          kind text collate "C" not null,
+          key text collate "C" not null,
+          field text collate "C" not null,
+          before text,
+          after text,
+          target_kind text collate "C",
+          target_key text collate "C",
+          primary key (edit_id, kind, key, field));
+        create index change_by_record on change (kind, key, edit_id)
+        """,
+    ),
   ]
 }

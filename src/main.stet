@@ -2,6 +2,8 @@
 // NOTES.md lists the rules that must always hold, and README.md says what checks each.
 
 import cores
+import error
+import json
 import keys
 import settings
 import system
@@ -11,10 +13,20 @@ import server/http
 import ./access { Role }
 import ./accounts
 import ./database
+import ./editing
+import ./records
 
 fn add_routes(edit router: http.Router<Text>) {
   accounts.add_routes(edit router)
+  editing.add_routes(edit router)
+  records.add_routes(edit router)
   router.health("/healthz", () => true)
+}
+
+// The library's format, with the record that a refused operation was about.
+fn error_reply(request: http.Request, failure: error.Error) -> http.Response {
+  (sentence, details) = failure.sentence() else return http.json_errors(request, failure)
+  http.json(failure.status, json.encode(Map.of_pairs([("error", sentence)] + details)))
 }
 
 // HOSTS lists the names that the server answers to, and DATABASE_URL names the database.
@@ -32,9 +44,9 @@ fn main() {
   // Check the settings first, since a migration can't be undone.
   http_config.validate(host)
 
-  // Transactions behave as if they ran one at a time, across all copies of the server. So what a
-  // handler has checked is still true when it commits.
-  var opened = db.open_from_settings(db.all_serializable())
+  // Writers queue for `access.take_turn`. At this level each then sees what the last one saved, and
+  // a large job never has to start again because of a small edit.
+  var opened = db.open_from_settings(db.all_read_committed())
   opened.migrate<database.Migrations>()
 
   // Up to four cores serve requests. They share what's created above, and the database's
@@ -46,7 +58,7 @@ fn main() {
         port,
         http_config,
         request => access.sign_in(request, admin_token),
-        http.json_errors,
+        error_reply,
         add_routes,
       )
     }

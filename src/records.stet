@@ -1,0 +1,54 @@
+// The routes that show the catalog as it is now.
+import error
+import json { Json }
+import server/db { Tx }
+import server/http
+import server/verbs { Verbs }
+import ./access { Member }
+import ./cells { Kind, Slug }
+import ./store { StoredCell }
+
+pub fn add_routes(edit router: http.Router<Text>) {
+  router.query("GET /catalog/:kind/:key", show_record)
+}
+
+data Record is Json {
+  key: Text,
+  name: Text = "",
+  price_cents: Int? = none,
+  brand: Text? = none,
+  categories: List<Text>? = none,
+  attributes: Map<Text, Text> = Map(),
+}
+
+fn Record.from_cells(kind: Kind, key: Text, stored: [StoredCell]) -> Record {
+  var record = Record { key }, categories = List<Text>()
+  for StoredCell { cell, value } in stored {
+    match cell.field {
+      :exists => {}
+      :name => record.name = value
+      :price_cents => record.price_cents = value.to_int() else panic("a price is saved as digits")
+      :brand => record.brand = value
+      :attribute(name) => record.attributes[name] = value
+      :category(category) => categories.push(category)
+    }
+  }
+
+  if kind == :product { record.categories = categories }
+  record
+}
+
+// Returns those of the records that exist, in order of key.
+fn find_all(member: Member, edit tx: Tx, kind: Kind, keys: [Text]) -> List<Record> {
+  stored = tx.all<StoredCell>("""
+    select * from {access.cells(member)} where kind = {kind} and key = any({keys})
+    order by key, field
+    """)
+  stored
+    .group_by(each => copy each.cell.record.key)
+    .map((key, own) => Record.from_cells(kind, key, own))
+}
+
+fn show_record(member: Member, edit tx: Tx, kind: Kind, key: Slug) -> Record {
+  find_all(member, edit tx, kind, [key]).first() else fail error.not_found()
+}

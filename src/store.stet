@@ -1,0 +1,93 @@
+// Loads cells, and saves an edit together with its history.
+import json { Json }
+import sql { Row }
+import server/db { Tx }
+import ./access { Turn }
+import ./cells { Cell, Kind, RecordId }
+import ./draft { Needs }
+
+pub data StoredCell is Row { cell: Cell, value: Text }
+
+pub fn load(edit tx: Tx, turn: Turn, needs: Needs) -> Map<Cell, Text> {
+  rows = tx.all<StoredCell>("""
+    select kind, key, field, value from {turn.cells()}
+      where field = 'exists' and (kind, key) in ({listed(needs.existence_of)})
+    union all select kind, key, field, value from {turn.cells()}
+      where (kind, key) in ({listed(needs.cells_of)})
+    union all select kind, key, field, value from {turn.cells()}
+      where (target_kind, target_key) in ({listed(needs.links_to)})
+    """)
+  Map.of(rows, stored => (copy stored.cell, copy stored.value))
+}
+
+fn listed(records: Set<RecordId>) -> sql.Fragment<RecordId> {
+  kinds = records.map(record => record.kind)
+  keys = records.map(record => copy record.key)
+  "select * from unnest({kinds}::text[], {keys}::text[])"
+}
+
+pub type EditKind = single | job | undo
+pub EditKind is Json
+pub EditKind is Row
+
+pub data Purpose { kind: EditKind, note: Text = "", undoes: Int? = none }
+
+// What a cell links to. It has columns of its own, so that links can be indexed and enforced.
+data Target is Row { target_kind: Kind?, target_key: Text? }
+
+fn Target.of(cell: Cell, value: Text?) -> Target {
+  target = cell.target(value)
+  Target { target_kind: target?.kind, target_key: target?.key }
+}
+
+data CellRow is Row { cell: Cell, value: Text, target: Target }
+data ChangeRow is Row { edit_id: Int, cell: Cell, before: Text?, after: Text?, target: Target }
+
+// Writes the cells as one edit, and returns its id. Every write to the catalog has to come through
+// here, because an undo only knows of later work from the history.
+pub fn save(edit tx: Tx, turn: Turn, purpose: Purpose, writes: Map<Cell, Text?>) -> Int {
+  edit_id = turn.next_edit_id(edit tx)
+  tx.execute("""
+    insert into {turn.edits()} (id, kind, author_id, made_at, note, undoes)
+    values ({edit_id}, {purpose.kind}, {turn.author_id}, {Clock.now()}, {purpose.note}, {purpose.undoes})
+    """)
+
+  before = current_values(edit tx, turn, writes.keys())
+  _ = tx.insert_all(
+    turn.changes(),
+    writes.map((cell, after) => {
+      ChangeRow { edit_id, cell, before: before.get(cell), after, target: Target.of(cell, after) }
+    }),
+  )
+
+  // The foreign keys need records to come before their fields, and deletions to come last.
+  var filled = writes.filter_map((cell, value) => CellRow {
+    cell,
+    value: try value,
+    target: Target.of(cell, value),
+  })
+
+  filled.sort_by(row => row.cell.field != :exists)
+  _ = tx.insert_all(turn.cells(), filled, on_conflict: """
+    (kind, key, field) do update
+    set value = excluded.value, target_kind = excluded.target_kind, target_key = excluded.target_key
+    """)
+
+  emptied = before.keys().filter(cell => writes[cell] is none)
+  tx.execute("delete from {turn.cells()} where (kind, key, field) in ({listed_cells(emptied)})")
+  edit_id
+}
+
+fn current_values(edit tx: Tx, turn: Turn, wanted: [Cell]) -> Map<Cell, Text> {
+  rows = tx.all<StoredCell>(
+    "select * from {turn.cells()} where (kind, key, field) in ({listed_cells(wanted)})"
+  )
+  Map.of(rows, stored => (copy stored.cell, copy stored.value))
+}
+
+fn listed_cells(wanted: [Cell]) -> sql.Fragment<Cell> {
+  kinds = wanted.map(cell => cell.record.kind)
+  keys = wanted.map(cell => copy cell.record.key)
+  fields = wanted.map(cell => "{cell.field}")
+  "select * from unnest({kinds}::text[], {keys}::text[], {fields}::text[])"
+}
