@@ -14,6 +14,7 @@ pub fn add_routes(edit router: http.Router<Text>) {
   router.change("POST /catalog/:kind/:key", create_record)
   router.change("PATCH /catalog/:kind/:key", update_record)
   router.change("DELETE /catalog/:kind/:key", delete_record)
+  router.with(http.Options { max_body: 32 << 20 }, large => large.change("POST /jobs", run_job))
 }
 
 data Receipt is Json { edit_id: Int, writes: Int }
@@ -36,6 +37,14 @@ fn update_record(author: Member, edit tx: Tx, kind: Kind, key: Slug, fields: Fie
 
 fn delete_record(author: Member, edit tx: Tx, kind: Kind, key: Slug) -> Receipt {
   perform(edit tx, author, single, [:delete(RecordId { kind, key })])
+}
+
+type Note = Text where it.size <= 1000
+type Steps = List<Operation> where not it.is_empty(), "can't be empty"
+data NewJob is Json { note: Note = "", operations: Steps }
+
+fn run_job(author: Member, edit tx: Tx, job: NewJob) -> Created<Receipt> {
+  Created(perform(edit tx, author, Purpose { kind: :job, note: job.note }, job.operations))
 }
 
 // Saves all of the operations as one edit, or none of them.

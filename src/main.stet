@@ -16,9 +16,12 @@ import ./database
 import ./editing
 import ./records
 
+// Room for `draft.max_writes` cells. Even deleting one brand can write that many.
+const bulk_limits = http.Options { time_limit: 5m, cpu: 20s, memory: 3 << 30 }
+
 fn add_routes(edit router: http.Router<Text>) {
   accounts.add_routes(edit router)
-  editing.add_routes(edit router)
+  router.with(bulk_limits, editing.add_routes)
   records.add_routes(edit router)
   router.health("/healthz", () => true)
 }
@@ -47,6 +50,7 @@ fn main() {
   // Writers queue for `access.take_turn`. At this level each then sees what the last one saved, and
   // a large job never has to start again because of a small edit.
   var opened = db.open_from_settings(db.all_read_committed())
+  opened.idle_transaction_timeout = 30s  // A large job is worked out between two statements.
   opened.migrate<database.Migrations>()
 
   // Up to four cores serve requests. They share what's created above, and the database's

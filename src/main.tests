@@ -89,3 +89,70 @@ test "a bad edit is refused, and saves nothing" {
     expect ann.get("/catalog/product/boot").body == boot
   })
 }
+
+// ## Jobs
+
+// It moves the shoes to a new category, rewrites their attributes and deletes their brand.
+const mistake: Str = `
+  {"note":"Spring cleanup","operations":[
+    {"op":"create","kind":"category","key":"sale","fields":{"name":"Sale"}},
+    {"op":"update_products","select":{"category":"shoes"},"fields":{
+      "remove_categories":["shoes"],"add_categories":["sale"],
+      "attributes":{"color":"red","size":null}}},
+    {"op":"delete","kind":"brand","key":"acme"}]}
+  `
+
+fn job_of(steps: [Str]) -> Text { `{"operations":[` + steps.join(",") + "]}" }
+
+test "a job edits every product that it selects, and no other" {
+  with_server(() => {
+    ann = hire("ann")
+    stock_shop(ann)
+    _ = ann.post("/catalog/product/hat", `{"name":"Hat"}`)
+    expect ann.post("/jobs", mistake).body == `{"edit_id":5,"writes":10}`
+    expect ann.get("/catalog/product/boot").body
+      == `{"key":"boot","name":"Boot","price_cents":9000,"categories":["sale"],`
+        + `"attributes":{"color":"red"}}`
+    expect ann.get("/catalog/product/hat").json_at("attributes") == `{}`
+    expect ann.get("/catalog/brand").int_at("items.size") == 0
+  })
+}
+
+test "a job with one bad operation saves nothing, and says which it was" {
+  with_server(() => {
+    ann = hire("ann")
+    stock_shop(ann)
+    delete: Str = `{"op":"delete","kind":"brand","key":"acme"}`
+    refused = ann.post("/jobs", job_of([delete, delete]))
+    expect refused.status() == 404 and refused.text_at("field") == "operations[1]"
+    expect ann.post("/jobs", job_of([])).status() == 400
+    expect ann.get("/catalog/product/boot").body == boot
+  })
+}
+
+test "a job that's sent again with its idempotency key runs once, even if a reply is lost" {
+  with_server(() => {
+    ann = hire("ann")
+    stock_shop(ann)
+    retrying = ann.with_header("idempotency-key", "k")
+    _ = simulate(only: [:lost_reply], () => retrying.post("/jobs", mistake))
+    expect retrying.post("/jobs", mistake).int_at("edit_id") == 4
+    expect test_db.rows("select id from edit").size == 4
+  })
+}
+
+test "products are listed a page at a time, by brand and by category" {
+  with_server(() => {
+    ann = hire("ann")
+    stock_shop(ann)
+    _ = ann.post("/catalog/product/hat", `{"name":"Hat","brand":"acme"}`)
+    _ = ann.post("/catalog/product/clog", `{"name":"Clog","add_categories":["shoes"]}`)
+
+    first = ann.get("/catalog/product?brand=acme&limit=1")
+    expect first.json_at("items") == "[{boot}]"
+    second = ann.get("/catalog/product?brand=acme&after={first.text_at("next")}")
+    expect second.int_at("items.size") == 1 and second.text_at("items.0.key") == "hat"
+    expect ann.get("/catalog/product?brand=acme&category=shoes").json_at("items") == "[{boot}]"
+    expect ann.get("/catalog/product").int_at("items.size") == 3
+  })
+}

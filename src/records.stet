@@ -1,14 +1,17 @@
 // The routes that show the catalog as it is now.
 import error
 import json { Json }
+import sql { Row }
 import server/db { Tx }
 import server/http
+import server/owned
 import server/verbs { Verbs }
 import ./access { Member }
 import ./cells { Kind, Slug }
 import ./store { StoredCell }
 
 pub fn add_routes(edit router: http.Router<Text>) {
+  router.query("GET /catalog/:kind", list_records)
   router.query("GET /catalog/:kind/:key", show_record)
 }
 
@@ -51,4 +54,32 @@ fn find_all(member: Member, edit tx: Tx, kind: Kind, keys: [Text]) -> List<Recor
 
 fn show_record(member: Member, edit tx: Tx, kind: Kind, key: Slug) -> Record {
   find_all(member, edit tx, kind, [key]).first() else fail error.not_found()
+}
+
+data Filter is http.Query { brand: Slug? = none, category: Slug? = none }
+data Listed is Row { key: Text }
+data RecordPage is Json { items: List<Record>, next: Text? }
+
+fn list_records(
+  member: Member,
+  edit tx: Tx,
+  kind: Kind,
+  filter: Filter,
+  paging: owned.Wanted<500>,
+) -> RecordPage {
+  var rows = access.cells(member).where("kind = {kind} and field = 'exists'")
+  for (target_kind, wanted) in [(Kind.brand, filter.brand), (Kind.category, filter.category)] {
+    target_key = wanted else continue
+    rows = rows.where("""
+      (kind, key) in (
+        select link.kind, link.key from {access.cells(member)} link
+        where link.target_kind = {target_kind} and link.target_key = {target_key})
+      """)
+  }
+
+  page = tx.page<Listed>(rows, "key", paging.page())
+  RecordPage {
+    items: find_all(member, edit tx, kind, page.items.map(each => copy each.key)),
+    next: page.next,
+  }
 }
