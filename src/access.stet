@@ -69,6 +69,14 @@ EditCounter is tables.Shared { name = "edit_counter" }
 
 // The whole team shares one catalog.
 pub fn cells(_: Member) -> sql.Rows<Cells> { Cells.rows().read_only() }
+pub fn edits(_: Member) -> sql.Rows<Edits> { Edits.rows().read_only() }
+pub fn changes(_: Member) -> sql.Rows<Changes> { Changes.rows().read_only() }
+
+pub data AccountName is Row { id: Int, name: Text }
+
+pub fn names(_: Member) -> sql.Rows<AccountName> {
+  "select id, name from {Accounts.whole().shared()}"
+}
 
 // ## Writing
 // Writers take turns. So what one reads stays true until it commits, and edits are numbered in the

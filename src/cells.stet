@@ -53,6 +53,8 @@ pub data Cell is Row { record: RecordId, field: Field }
 // The value of a cell that's only there or not, which is `exists` or a link to a category.
 pub const present: Str = "true"
 
+pub fn cents(value: Str) -> Int { value.to_int() else panic("a price is saved as its digits") }
+
 pub fn RecordId.cell(self, take field: Field) -> Cell { Cell { record: self, field } }
 
 // Returns the record that this cell links to when it holds `value`. Only products have links, and

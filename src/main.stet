@@ -14,6 +14,7 @@ import ./access { Role }
 import ./accounts
 import ./database
 import ./editing
+import ./history
 import ./records
 
 // Room for `draft.max_writes` cells. Even deleting one brand can write that many.
@@ -23,6 +24,7 @@ fn add_routes(edit router: http.Router<Text>) {
   accounts.add_routes(edit router)
   router.with(bulk_limits, editing.add_routes)
   records.add_routes(edit router)
+  history.add_routes(edit router)
   router.health("/healthz", () => true)
 }
 

@@ -156,3 +156,28 @@ test "products are listed a page at a time, by brand and by category" {
     expect ann.get("/catalog/product").int_at("items.size") == 3
   })
 }
+
+// ## History
+
+test "the history says who ran each job, and what it changed" {
+  with_server(() => {
+    (ann, bo) = (hire("ann"), hire("bo"))
+    stock_shop(bo)
+    id = ann.post("/jobs", mistake).int_at("edit_id")
+
+    jobs = bo.get("/edits?kind=job")
+    expect jobs.json_at("items") == "[{bo.get("/edits/{id}").body}]"
+    expect jobs.text_at("items.0.author") == "ann"
+      and jobs.text_at("items.0.note") == "Spring cleanup"
+    expect bo.get("/edits?author=bo").int_at("items.size") == 3
+
+    first = bo.get("/edits/{id}/changes?limit=2")
+    expect first.json_at("items.1")
+      == `{"edit_id":4,"kind":"brand","key":"acme","field":"exists","before":true,"after":false}`
+    expect bo.get("/edits/{id}/changes?after={first.text_at("next")}").int_at("items.size") == 8
+    expect bo.get("/edits/99/changes").status() == 404
+
+    deleted = bo.get("/catalog/brand/acme/changes")
+    expect deleted.int_at("items.size") == 6 and deleted.text_at("items.0.before") == "Acme"
+  })
+}

@@ -30,7 +30,7 @@ fn Record.from_cells(kind: Kind, key: Text, stored: [StoredCell]) -> Record {
     match cell.field {
       :exists => {}
       :name => record.name = value
-      :price_cents => record.price_cents = value.to_int() else panic("a price is saved as digits")
+      :price_cents => record.price_cents = cells.cents(value)
       :brand => record.brand = value
       :attribute(name) => record.attributes[name] = value
       :category(category) => categories.push(category)

@@ -1,0 +1,109 @@
+// The routes that show who changed what, and when.
+import error
+import json { Json, RawJson }
+import sql { Row }
+import server/db { Page, Tx }
+import server/http
+import server/owned
+import server/verbs { Verbs }
+import ./access { Member }
+import ./cells { Cell, Field, Kind, Slug }
+import ./store { EditKind }
+
+pub fn add_routes(edit router: http.Router<Text>) {
+  router.query("GET /edits", list_edits)
+  router.query("GET /edits/:id", show_edit)
+  router.query("GET /edits/:id/changes", changes_by_edit)
+  router.query("GET /catalog/:kind/:key/changes", changes_to_record)
+}
+
+type Paging = owned.Wanted<500>
+
+pub data Edit {
+  id: Int,
+  kind: EditKind,
+  author: Text,
+  made_at: Moment,
+  note: Text,
+  undoes: Int?,
+  undone_by: Int?,
+}
+
+pub Edit is Json
+pub Edit is Row
+
+pub fn edits(member: Member) -> sql.Rows<Edit> {
+  """
+    select edit.id, edit.kind, author.name as author, edit.made_at, edit.note, edit.undoes,
+      undo.id as undone_by
+    from {access.edits(member)}
+    join {access.names(member)} author on author.id = edit.author_id
+    left join {access.edits(member)} undo on undo.undoes = edit.id
+    """
+}
+
+data Filter is http.Query { kind: EditKind? = none, author: Text? = none }
+
+fn list_edits(member: Member, edit tx: Tx, filter: Filter, paging: Paging) -> Page<Edit> {
+  var rows = edits(member)
+  if filter.kind is some(kind) { rows = rows.where("kind = {kind}") }
+  if filter.author is some(author) { rows = rows.where("author = {author}") }
+  tx.page<Edit>(rows, "id desc", paging.page())
+}
+
+fn show_edit(member: Member, edit tx: Tx, id: Int) -> Edit {
+  error.found(tx.find<Edit>(edits(member), id))
+}
+
+// Returns a cell's value as the API writes it.
+pub fn shown(field: Field, value: Text?) -> RawJson {
+  match field {
+    :exists | :category(_) => json.encode_raw(value is not none)
+    :price_cents => json.encode_raw(value.map(text => cells.cents(text)))
+    :name | :brand | :attribute(_) => json.encode_raw(value)
+  }
+}
+
+data StoredChange is Row { edit_id: Int, cell: Cell, before: Text?, after: Text? }
+
+data Change is Json {
+  edit_id: Int,
+  kind: Kind,
+  key: Text,
+  field: Field,
+  before: RawJson,
+  after: RawJson,
+}
+
+data ChangePage is Json { items: List<Change>, next: Text? }
+
+fn ChangePage.of(page: Page<StoredChange>) -> ChangePage {
+  items = page.items.map(change => Change {
+    edit_id: change.edit_id,
+    kind: change.cell.record.kind,
+    key: change.cell.record.key,
+    field: change.cell.field,
+    before: shown(change.cell.field, change.before),
+    after: shown(change.cell.field, change.after),
+  })
+
+  ChangePage { items, next: page.next }
+}
+
+fn changes_by_edit(member: Member, edit tx: Tx, id: Int, paging: Paging) -> ChangePage {
+  found = show_edit(member, edit tx, id)
+  rows = access.changes(member).where("edit_id = {found.id}")
+  ChangePage.of(tx.page<StoredChange>(rows, "kind, key, field", paging.page()))
+}
+
+// A deleted record still has its history.
+fn changes_to_record(
+  member: Member,
+  edit tx: Tx,
+  kind: Kind,
+  key: Slug,
+  paging: Paging,
+) -> ChangePage {
+  rows = access.changes(member).where("kind = {kind} and key = {key}")
+  ChangePage.of(tx.page<StoredChange>(rows, "edit_id desc, field desc", paging.page()))
+}
