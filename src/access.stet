@@ -9,6 +9,7 @@ import server/db { Tx }
 import server/http
 import server/row
 import server/tables
+import server/verbs
 
 // ## Callers
 
@@ -18,7 +19,11 @@ pub type Role = editor | manager | admin
 pub Role is Json
 pub Role is Row
 
+const manager_rank = 1
+expect manager_rank == Int(Role.manager)
+
 pub type Member = http.SignedIn<Text>
+pub type Manager = verbs.HasRole<Text, manager_rank>
 pub type Admin = http.Staff<Text>
 
 // The first migration adds this account.

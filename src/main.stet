@@ -16,6 +16,7 @@ import ./database
 import ./editing
 import ./history
 import ./records
+import ./undoing
 
 // Room for `draft.max_writes` cells. Even deleting one brand can write that many.
 const bulk_limits = http.Options { time_limit: 5m, cpu: 20s, memory: 3 << 30 }
@@ -23,6 +24,7 @@ const bulk_limits = http.Options { time_limit: 5m, cpu: 20s, memory: 3 << 30 }
 fn add_routes(edit router: http.Router<Text>) {
   accounts.add_routes(edit router)
   router.with(bulk_limits, editing.add_routes)
+  router.with(bulk_limits, undoing.add_routes)
   records.add_routes(edit router)
   history.add_routes(edit router)
   router.health("/healthz", () => true)

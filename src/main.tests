@@ -1,6 +1,6 @@
 // These tests run the real server beside an empty database, on a simulated network and clock.
 import server/db { Schema }
-import server/scenarios { TestClient, anonymous }
+import server/scenarios { Reply, TestClient, anonymous, day, kill, start, wait }
 import server/test_db
 import ./team { admin, hire }
 
@@ -179,5 +179,142 @@ test "the history says who ran each job, and what it changed" {
 
     deleted = bo.get("/catalog/brand/acme/changes")
     expect deleted.int_at("items.size") == 6 and deleted.text_at("items.0.before") == "Acme"
+  })
+}
+
+// ## Undoing
+
+fn all_cells() -> List<List<Text?>> { test_db.rows("select * from cell order by kind, key, field") }
+
+fn conflicts_in(report: Reply) -> List<Text> {
+  List.filled_by(report.int_at("conflicts.size"), at => {
+    parts: List<Str> = ["key", "field", "reason", "later_edit.id", "later_edit.author"]
+    parts.map(part => report.text_at("conflicts.{at}.{part}")).join(" ")
+  })
+}
+
+test "with no later edits, an undo restores everything, and a second one does nothing" {
+  with_server(() => {
+    (ann, meg) = (hire("ann"), hire("meg", :manager))
+    stock_shop(ann)
+    original = all_cells()
+    _ = ann.post("/jobs", mistake)
+    mistaken = all_cells()
+
+    preview = meg.get("/jobs/4/undo")
+    expect preview.text_at("status") == "preview" and all_cells() == mistaken
+    expect preview.int_at("restore_count") == 10 and preview.int_at("conflict_count") == 0
+    expect preview.json_at("restores.7")
+      == `{"kind":"product","key":"boot","field":"brand","from":null,"to":"acme"}`
+
+    undone = meg.post("/jobs/4/undo", "")
+    expect undone.text_at("status") == "undone" and all_cells() == original
+    expect undone.json_at("restores") == preview.json_at("restores")
+    expect ann.get("/edits/{undone.int_at("job.undone_by")}").text_at("author") == "meg"
+
+    // Even if the job's values come back, they're no longer the job's.
+    _ = ann.post("/jobs", mistake)
+    again = meg.post("/jobs/4/undo", "")
+    expect again.text_at("status") == "already_undone" and all_cells() == mistaken
+    expect again.json_at("restores") == undone.json_at("restores")
+    expect ann.get("/edits").int_at("items.size") == 6
+  })
+}
+
+test "days later, an undo keeps colleagues' work, and names each of them" {
+  with_server(() => {
+    (ann, bo, cy, meg) = (hire("ann"), hire("bo"), hire("cy"), hire("meg", :manager))
+    stock_shop(ann)
+    _ = ann.post("/jobs", mistake)
+    _ = bo.patch("/catalog/product/boot", `{"price_cents":8000,"attributes":{"color":"tan"}}`)
+    _ = cy.post("/catalog/product/hat", `{"name":"Hat","add_categories":["sale"]}`)
+    kill()
+    wait(day * 9)
+    start([])
+
+    preview = meg.get("/jobs/4/undo")
+    expect conflicts_in(preview) == [
+      "sale exists record_in_use 6 cy",
+      "sale name record_in_use 6 cy",
+      "boot attributes.color edited 5 bo",
+    ]
+    expect preview.contains(`"before_job":"brown","after_job":"red","kept":"tan"`)
+
+    expect conflicts_in(meg.post("/jobs/4/undo", "")) == conflicts_in(preview)
+    expect ann.get("/catalog/product/boot").body
+      == boot.replace("9000", "8000").replace("brown", "tan")
+    expect ann.get("/catalog/product/hat").json_at("categories") == `["sale"]`
+    expect ann.get("/catalog/brand/acme").text_at("attributes.country") == "US"
+  })
+}
+
+test "an edit after the preview is kept, even one that only confirms the job's value" {
+  with_server(() => {
+    (ann, meg) = (hire("ann"), hire("meg", :manager))
+    stock_shop(ann)
+    _ = ann.post("/jobs", mistake)
+    expect meg.get("/jobs/4/undo").int_at("conflict_count") == 0
+    _ = ann.patch("/catalog/product/boot", `{"attributes":{"color":"red"}}`)
+    expect conflicts_in(meg.post("/jobs/4/undo", "")) == ["boot attributes.color edited 5 ann"]
+    expect ann.get("/catalog/product/boot").body == boot.replace("brown", "red")
+  })
+}
+
+const new_brand: Str = `{"op":"create","kind":"brand","key":"zed","fields":{"name":"Zed"}}`
+const to_zed: Str = `{"op":"update","kind":"product","key":"boot","fields":{"brand":"zed"}}`
+const to_acme: Str = `{"op":"update","kind":"product","key":"boot","fields":{"brand":"acme"}}`
+
+test "two jobs on one field are both reversed, newest first" {
+  with_server(() => {
+    meg = hire("meg", :manager)
+    stock_shop(meg)
+    original = all_cells()
+    _ = meg.post("/jobs", job_of([new_brand, to_zed]))
+    _ = meg.post("/jobs", job_of([to_zed]))
+    expect meg.get("/jobs/4/undo").int_at("conflict_count") == 3
+    for id in [5, 4] {
+      expect meg.post("/jobs/{id}/undo", "").int_at("conflict_count") == 0
+    }
+
+    expect all_cells() == original
+  })
+}
+
+test "undoing an earlier job counts as later work" {
+  with_server(() => {
+    (ann, meg) = (hire("ann"), hire("meg", :manager))
+    stock_shop(ann)
+    _ = ann.post("/jobs", job_of([new_brand, to_zed]))
+    _ = ann.post("/jobs", job_of([to_acme]))
+    expect conflicts_in(meg.post("/jobs/4/undo", "")) == ["boot brand edited 5 ann"]
+    expect conflicts_in(meg.post("/jobs/5/undo", "")) == ["boot brand target_deleted 6 meg"]
+    expect ann.get("/catalog/product/boot").body == boot
+  })
+}
+
+test "a report is shown a part at a time, but all of the job is undone" {
+  with_server(() => {
+    meg = hire("meg", :manager)
+    stock_shop(meg)
+    original = all_cells()
+    _ = meg.post("/jobs", mistake)
+    last = meg.get("/jobs/4/undo?offset=7&limit=3")
+    expect last.text_at("restores.0.field") == "brand" and not last.contains("next_offset")
+    expect meg.get("/jobs/4/undo?offset=99").int_at("restores.size") == 0
+
+    undone = meg.post("/jobs/4/undo?limit=3", "")
+    expect undone.int_at("restores.size") == 3 and undone.int_at("next_offset") == 3
+    expect all_cells() == original
+  })
+}
+
+test "only a manager can undo, and only a job" {
+  with_server(() => {
+    (ann, meg) = (hire("ann"), hire("meg", :manager))
+    stock_shop(ann)
+    _ = ann.post("/jobs", mistake)
+    expect ann.get("/jobs/4/undo").status() == 403 and ann.post("/jobs/4/undo", "").status() == 403
+    expect meg.post("/jobs/4/undo", "").status() == 200
+    for id in [3, 5, 6] { expect meg.post("/jobs/{id}/undo", "").status() == 404 }
   })
 }

@@ -1,0 +1,101 @@
+// What a manager is shown of an undo.
+import json { Json, RawJson }
+import server/db { Tx }
+import server/http
+import server/row_ids
+import ./access { Member }
+import ./cells { Cell, Field, Kind }
+import ./history { Edit, shown }
+import ./reversal { Job, Later, Plan, Reason }
+
+// Which part of each list to show. A large job has too many cells for one reply.
+pub data Window { offset: Size = 0, limit: Limit = 1000 }
+pub Window is http.Query
+type Limit = Int where 1 <= it <= 10_000
+
+fn Window.cells_of<V: Owned>(self, all: Map<Cell, V>) -> List<Cell> {
+  copy all.keys()[min(@offset, all.size)..].first_items(@limit)
+}
+
+pub type Status = preview | undone | already_undone
+
+pub data Report {
+  status: Status,
+  job: Edit,
+  restore_count: Int,
+  conflict_count: Int,
+  restores: List<Restore>,
+  conflicts: List<Conflict>,
+  next_offset: Int?,
+}
+
+pub Report is Json
+
+// A report is never stored for an idempotency key, so a repeat can't show stale rows.
+pub Report is row_ids.Searchable {
+  skip job
+  skip restores
+  skip conflicts
+}
+
+data Restore { kind: Kind, key: Text, field: Field, from: RawJson, to: RawJson }
+
+data Conflict {
+  kind: Kind,
+  key: Text,
+  field: Field,
+  before_job: RawJson,
+  after_job: RawJson,
+  kept: RawJson,
+  reason: Reason,
+  later_edit: Edit,
+}
+
+pub fn describe(
+  member: Member,
+  edit tx: Tx,
+  job_id: Int,
+  status: Status,
+  job: Job,
+  later: Later,
+  plan: Plan,
+  window: Window,
+) -> Report {
+  in_conflict = window.cells_of(plan.conflicts)
+  ids = in_conflict.map(cell => plan.conflicts[cell].edit_id) + [job_id]
+  named = tx.all<Edit>("select * from {history.edits(member)} edit where id = any({ids})")
+  edits = Map.of(named, each => (each.id, copy each))
+
+  restores = window.cells_of(plan.restores).map(cell => Restore {
+    kind: cell.record.kind,
+    key: cell.record.key,
+    field: cell.field,
+    from: shown(cell.field, job[cell].after),
+    to: shown(cell.field, plan.restores[cell]),
+  })
+
+  conflicts = in_conflict.map(cell => Conflict {
+    kind: cell.record.kind,
+    key: cell.record.key,
+    field: cell.field,
+    before_job: shown(cell.field, job[cell].before),
+    after_job: shown(cell.field, job[cell].after),
+    kept: shown(
+      cell.field,
+      if later.get(cell) is some(write) { write.value } else { job[cell].after },
+    ),
+    reason: plan.conflicts[cell].reason,
+    later_edit: edits[plan.conflicts[cell].edit_id],
+  })
+
+  end = window.offset + window.limit
+  Report {
+    status,
+    job: edits[job_id],
+    restore_count: plan.restores.size,
+    conflict_count: plan.conflicts.size,
+    restores,
+    conflicts,
+    next_offset: if end < max(plan.restores.size, plan.conflicts.size) { end } else { none },
+  }
+}
