@@ -1,7 +1,9 @@
 // These tests run the real server beside an empty database, on a simulated network and clock.
+import random
 import server/db { Schema }
 import server/scenarios { Reply, TestClient, anonymous, day, kill, start, wait }
 import server/test_db
+import ./model { Model }
 import ./team { admin, hire }
 
 with scenarios
@@ -316,5 +318,40 @@ test "only a manager can undo, and only a job" {
     expect ann.get("/jobs/4/undo").status() == 403 and ann.post("/jobs/4/undo", "").status() == 403
     expect meg.post("/jobs/4/undo", "").status() == 200
     for id in [3, 5, 6] { expect meg.post("/jobs/{id}/undo", "").status() == 404 }
+  })
+}
+
+// ## Against a model
+
+fn catalog_rows() -> List<Text> {
+  all_cells().map(row => row.first_items(4).filter_map(column => copy column).join(" ")).sorted()
+}
+
+test "random jobs and undos leave the same catalog and conflicts as a plain model" {
+  set_time_limit(5m)
+  var rng = random.new(u64(each(0..12))), expected = Model {}
+  with_server(() => {
+    meg = hire("meg", :manager)
+    for _ in 0..100 {
+      // An old job is all conflicts, so this picks among the recent ones.
+      recent = expected.originals.keys().sorted()
+      if rng.below(5) < 2 and rng.choice(recent.last_items(3)) is some(job) {
+        preview = meg.get("/jobs/{job}/undo")
+        undone = meg.post("/jobs/{job}/undo", "")
+        again = meg.post("/jobs/{job}/undo", "")
+        for list in ["restores", "conflicts"] {
+          expect preview.json_at(list) == undone.json_at(list)
+          expect again.json_at(list) == undone.json_at(list)
+        }
+
+        fields = conflicts_in(undone).map(line => line.words().list().first_items(2).join(" "))
+        expect fields.sorted() == expected.undo(job)
+      } else {
+        request = expected.random_job(edit rng)
+        expect meg.post("/jobs", request).int_at("edit_id") == expected.last_edit
+      }
+
+      expect catalog_rows() == expected.rows()
+    }
   })
 }
