@@ -1,5 +1,7 @@
 // These tests run the real server beside an empty database, on a simulated network and clock.
 import random
+import tasks
+import server/access_test { Customer }
 import server/db { Schema }
 import server/scenarios { Reply, TestClient, anonymous, day, kill, start, wait }
 import server/test_db
@@ -319,6 +321,95 @@ test "only a manager can undo, and only a job" {
     expect meg.post("/jobs/4/undo", "").status() == 200
     for id in [3, 5, 6] { expect meg.post("/jobs/{id}/undo", "").status() == 404 }
   })
+}
+
+// ## Races and failures
+
+test "when two managers undo while colleagues edit, it's undone once and no edit is lost" {
+  set_time_limit(5m)
+  first = each(0..4)
+  with_server(() => {
+    (ann, meg, max) = (hire("ann"), hire("meg", :manager), hire("max", :manager))
+    stock_shop(ann)
+    _ = ann.post("/jobs", mistake)
+
+    replies = tasks.map_index(4, at => match (first + at) % 4 {
+      0 => meg.post("/jobs/4/undo", "")
+      1 => ann.patch("/catalog/product/boot", `{"attributes":{"color":"tan"}}`)
+      2 => ann.post("/catalog/product/hat", `{"name":"Hat","add_categories":["sale"]}`)
+      else => max.post("/jobs/4/undo", "")
+    })
+
+    expect replies.count(reply => reply.body.contains(`"status":"undone"`)) == 1
+    expect replies.count(reply => reply.body.contains(`"status":"already_undone"`)) == 1
+    expect ann.get("/catalog/product/boot").body == boot.replace("brown", "tan")
+
+    // The hat either came first and keeps the category, or came too late and was refused.
+    hat = replies[(6 - first) % 4].status()
+    expect (hat, ann.get("/catalog/category/sale").status()) is (201, 200) | (422, 404)
+  })
+}
+
+test "whatever fails, an undo is saved whole or not at all, and can be asked for again" {
+  set_time_limit(5m)
+  with_server(() => {
+    meg = hire("meg", :manager)
+    stock_shop(meg)
+    original = all_cells()
+    _ = meg.post("/jobs", mistake)
+    mistaken = all_cells()
+
+    reply = simulate(() => meg.post("/jobs/4/undo", ""))
+    now = all_cells()
+    expect now == original or (now == mistaken and reply.end is not :status(200))
+    expect meg.post("/jobs/4/undo", "").int_at("job.undone_by") == 5
+    expect all_cells() == original
+  })
+}
+
+test "the database itself refuses a dangling link, a field with no record and a second undo" {
+  with_server(() => {
+    meg = hire("meg", :manager)
+    stock_shop(meg)
+    _ = meg.post("/jobs", mistake)
+    _ = meg.post("/jobs/4/undo", "")
+    with db.Pool = db.new_pool(), db.Db = test_db.of_scene() {
+      expect db.execute(db.unchecked("delete from cell where key = 'acme'")) fails error.Error {
+        cause: :foreign_key("target_exists"),
+        ..,
+      }
+
+      expect db.execute(
+        db.unchecked("delete from cell where key = 'boot' and field = 'exists'")
+      ) fails error.Error { cause: :foreign_key("record_exists"), .. }
+      expect db.execute(
+        db.unchecked("insert into edit values (6, 'undo', 1, now(), '', 4)")
+      ) fails error.Error { cause: :duplicate("edit_undoes_key"), .. }
+    }
+  })
+}
+
+// ## Access
+
+fn set_up_colleagues(name: Str) -> Customer {
+  (manager, editor) = (hire("{name}-manager", :manager), hire(name))
+  fields = json.object().text("name", name).finish()
+  _ = editor.post("/catalog/brand/{name}", fields)
+  _ = editor.patch("/catalog/brand/{name}", fields)
+  job = editor.post("/jobs", job_of([new_brand.replace("zed", "{name}-zed")])).int_at("edit_id")
+  _ = manager.get("/jobs/{job}/undo")
+  Customer {
+    people: [manager, editor],
+    refused: [(editor, "/jobs/:id/undo")],
+    staff: [admin()],
+    staff_only: ["/accounts/*"],
+  }
+}
+
+// This finds each route by itself, including any that are added later.
+test "each route turns away strangers and lower roles" {
+  set_time_limit(5m)
+  access_test.run(with_server, set_up_colleagues, [:shared("/*")])
 }
 
 // ## Against a model
