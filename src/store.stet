@@ -8,14 +8,18 @@ import ./draft { Needs }
 
 pub data StoredCell is Row { cell: Cell, value: Text }
 
+// `offset 0` makes Postgres look each record up by its index. As a join, this can take quadratic
+// time just after a large job, while the table's statistics are stale.
 pub fn load(edit tx: Tx, turn: Turn, needs: Needs) -> Map<Cell, Text> {
   rows = tx.all<StoredCell>("""
-    select kind, key, field, value from {turn.cells()}
-      where field = 'exists' and (kind, key) in ({listed(needs.existence_of)})
-    union all select kind, key, field, value from {turn.cells()}
-      where (kind, key) in ({listed(needs.cells_of)})
-    union all select kind, key, field, value from {turn.cells()}
-      where (target_kind, target_key) in ({listed(needs.links_to)})
+    select found.* from ({listed(needs.existence_of)}) wanted, lateral (
+      select * from {turn.cells()}
+      where kind = wanted.kind and key = wanted.key and field = 'exists' offset 0) found
+    union all select found.* from ({listed(needs.cells_of)}) wanted, lateral (
+      select * from {turn.cells()} where kind = wanted.kind and key = wanted.key offset 0) found
+    union all select found.* from ({listed(needs.links_to)}) wanted, lateral (
+      select * from {turn.cells()}
+      where target_kind = wanted.kind and target_key = wanted.key offset 0) found
     """)
   Map.of(rows, stored => (copy stored.cell, copy stored.value))
 }
@@ -23,7 +27,7 @@ pub fn load(edit tx: Tx, turn: Turn, needs: Needs) -> Map<Cell, Text> {
 fn listed(records: Set<RecordId>) -> sql.Fragment<RecordId> {
   kinds = records.map(record => record.kind)
   keys = records.map(record => copy record.key)
-  "select * from unnest({kinds}::text[], {keys}::text[])"
+  "select * from unnest({kinds}::text[], {keys}::text[]) as listed (kind, key)"
 }
 
 pub type EditKind = single | job | undo

@@ -61,28 +61,36 @@ data WriteRow is Row { cell: Cell, edit_id: Int, after: Text? }
 //
 // A later job's write and the write that undid it cancel out. But what an earlier job's undo
 // changed is later work, since it may have deleted a record that this job's cells used to link to.
+//
+// This sorts the history, and doesn't join it to itself. Postgres has no statistics for a job that
+// has just run, and can then pick a join that takes quadratic time.
 fn work_since(member: Member, edit tx: Tx, job: Edit) -> Later {
   (edits, changes) = (access.edits(member), access.changes(member))
   until = job.undone_by else Int.max_value()
   rows = tx.all<WriteRow>("""
-    with own as (select * from {changes} where edit_id = {job.id}),
-    created as (select kind, key from own where field = 'exists' and before is null),
-    since as (
-      select change.*, edit.undoes from {changes} join {edits} on edit.id = change.edit_id
-      where change.edit_id > {job.id} and change.edit_id < {until}),
+    with since as (
+      select change.*, edit.undoes,
+        count(*) over (
+          partition by change.kind, key, field, coalesce(edit.undoes, edit.id)) = 2 as is_canceled
+      from {changes} join {edits} on edit.id = change.edit_id
+      where change.edit_id >= {job.id} and change.edit_id < {until}),
     latest as (
-      select distinct on (kind, key, field) * from since
-      where (undoes is null or undoes < {job.id} and before is distinct from after)
-        and not exists (
-          select 1 from since undo
-          where (undo.undoes, undo.kind, undo.key, undo.field)
-            = (since.edit_id, since.kind, since.key, since.field))
-      order by kind, key, field, edit_id desc)
-    select kind, key, field, edit_id, after from latest
-    where (kind, key, field) in (select kind, key, field from own)
-      or field = 'exists'
-      or (kind, key) in (select kind, key from created)
-      or (target_kind, target_key) in (select kind, key from created)
+      select distinct on (kind, key, field)
+        kind, key, field, edit_id, after, target_kind, target_key,
+        bool_or(edit_id = {job.id}) over same_cell as is_own,
+        bool_or(edit_id = {job.id} and field = 'exists' and before is null) over same_cell as is_new
+      from since
+      where not is_canceled and (undoes is null or before is distinct from after)
+      window same_cell as (partition by kind, key, field)
+      order by kind, key, field, edit_id desc),
+    related as (
+      select *,
+        bool_or(is_new) over (partition by kind, key) as edits_new,
+        bool_or(is_new) over (
+          partition by coalesce(target_kind, kind), coalesce(target_key, key)) as links_to_new
+      from latest)
+    select kind, key, field, edit_id, after from related
+    where edit_id > {job.id} and (is_own or field = 'exists' or edits_new or links_to_new)
     """)
 
   var later = Later()
