@@ -2,7 +2,7 @@
 import error
 import json { Json, RawJson }
 import sql { Row }
-import server/db { Page, Tx }
+import server/db { Page }
 import server/http
 import server/owned
 import server/verbs { Verbs }
@@ -11,10 +11,10 @@ import ./cells { Cell, Field, Kind, Slug }
 import ./store { EditKind }
 
 pub fn add_routes(edit router: http.Router<Text>) {
-  router.query("GET /edits", list_edits)
-  router.query("GET /edits/:id", show_edit)
-  router.query("GET /edits/:id/changes", changes_by_edit)
-  router.query("GET /catalog/:kind/:key/changes", changes_to_record)
+  router.read("GET /edits", list_edits)
+  router.read("GET /edits/:id", show_edit)
+  router.read("GET /edits/:id/changes", changes_by_edit)
+  router.read("GET /catalog/:kind/:key/changes", changes_to_record)
 }
 
 type Paging = owned.Wanted<500>
@@ -44,16 +44,14 @@ pub fn edits(member: Member) -> sql.Rows<Edit> {
 
 data Filter is http.Query { kind: EditKind? = none, author: Text? = none }
 
-fn list_edits(member: Member, edit tx: Tx, filter: Filter, paging: Paging) -> Page<Edit> {
+fn list_edits(member: Member, filter: Filter, paging: Paging) -> Page<Edit> {
   var rows = edits(member)
   if filter.kind is some(kind) { rows = rows.where("kind = {kind}") }
   if filter.author is some(author) { rows = rows.where("author = {author}") }
-  tx.page<Edit>(rows, "id desc", paging.page())
+  db.page<Edit>(rows, "id desc", paging.page())
 }
 
-fn show_edit(member: Member, edit tx: Tx, id: Int) -> Edit {
-  error.found(tx.find<Edit>(edits(member), id))
-}
+fn show_edit(member: Member, id: Int) -> Edit { error.found(db.find<Edit>(edits(member), id)) }
 
 // Returns a cell's value as the API writes it.
 pub fn shown(field: Field, value: Text?) -> RawJson {
@@ -90,20 +88,14 @@ fn ChangePage.of(page: Page<StoredChange>) -> ChangePage {
   ChangePage { items, next: page.next }
 }
 
-fn changes_by_edit(member: Member, edit tx: Tx, id: Int, paging: Paging) -> ChangePage {
-  found = show_edit(member, edit tx, id)
+fn changes_by_edit(member: Member, id: Int, paging: Paging) -> ChangePage {
+  found = show_edit(member, id)
   rows = access.changes(member).where("edit_id = {found.id}")
-  ChangePage.of(tx.page<StoredChange>(rows, "kind, key, field", paging.page()))
+  ChangePage.of(db.page<StoredChange>(rows, "kind, key, field", paging.page()))
 }
 
 // A deleted record still has its history.
-fn changes_to_record(
-  member: Member,
-  edit tx: Tx,
-  kind: Kind,
-  key: Slug,
-  paging: Paging,
-) -> ChangePage {
+fn changes_to_record(member: Member, kind: Kind, key: Slug, paging: Paging) -> ChangePage {
   rows = access.changes(member).where("kind = {kind} and key = {key}")
-  ChangePage.of(tx.page<StoredChange>(rows, "edit_id desc, field desc", paging.page()))
+  ChangePage.of(db.page<StoredChange>(rows, "edit_id desc, field desc", paging.page()))
 }

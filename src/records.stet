@@ -2,7 +2,7 @@
 import error
 import json { Json }
 import sql { Row }
-import server/db { Tx }
+import server/db
 import server/http
 import server/owned
 import server/verbs { Verbs }
@@ -10,9 +10,11 @@ import ./access { Member }
 import ./cells { Kind, Slug }
 import ./store { StoredCell }
 
+// These use no transaction, and so have connections of their own. Writers that are waiting behind a
+// large job may be holding all of the others.
 pub fn add_routes(edit router: http.Router<Text>) {
-  router.query("GET /catalog/:kind", list_records)
-  router.query("GET /catalog/:kind/:key", show_record)
+  router.read("GET /catalog/:kind", list_records)
+  router.read("GET /catalog/:kind/:key", show_record)
 }
 
 data Record is Json {
@@ -42,8 +44,8 @@ fn Record.from_cells(kind: Kind, key: Text, stored: [StoredCell]) -> Record {
 }
 
 // Returns those of the records that exist, in order of key.
-fn find_all(member: Member, edit tx: Tx, kind: Kind, keys: [Text]) -> List<Record> {
-  stored = tx.all<StoredCell>("""
+fn find_all(member: Member, kind: Kind, keys: [Text]) -> List<Record> {
+  stored = db.all<StoredCell>("""
     select * from {access.cells(member)} where kind = {kind} and key = any({keys})
     order by key, field
     """)
@@ -52,8 +54,8 @@ fn find_all(member: Member, edit tx: Tx, kind: Kind, keys: [Text]) -> List<Recor
     .map((key, own) => Record.from_cells(kind, key, own))
 }
 
-fn show_record(member: Member, edit tx: Tx, kind: Kind, key: Slug) -> Record {
-  find_all(member, edit tx, kind, [key]).first() else fail error.not_found()
+fn show_record(member: Member, kind: Kind, key: Slug) -> Record {
+  find_all(member, kind, [key]).first() else fail error.not_found()
 }
 
 data Filter is http.Query { brand: Slug? = none, category: Slug? = none }
@@ -62,7 +64,6 @@ data RecordPage is Json { items: List<Record>, next: Text? }
 
 fn list_records(
   member: Member,
-  edit tx: Tx,
   kind: Kind,
   filter: Filter,
   paging: owned.Wanted<500>,
@@ -77,9 +78,9 @@ fn list_records(
       """)
   }
 
-  page = tx.page<Listed>(rows, "key", paging.page())
+  page = db.page<Listed>(rows, "key", paging.page())
   RecordPage {
-    items: find_all(member, edit tx, kind, page.items.map(each => copy each.key)),
+    items: find_all(member, kind, page.items.map(each => copy each.key)),
     next: page.next,
   }
 }
