@@ -41,15 +41,55 @@ pub fn plan(job: Job, later: Later) -> Plan {
   claim every cell, _ in job { result.restores.has(cell) != result.conflicts.has(cell) }
 
   // A record that the job created stays as it is if later work refers to it.
-  tested claim every cell, _ in result.restores {
+  claim every cell, _ in result.restores {
     every other, write in later {
       not (is_created(job, cell.record) and refers_to(other, write.value, cell.record))
     }
   }
 
-  tested claim if later.is_empty() { result.conflicts.is_empty() }
+  // A conflict names a later edit, which did what the reason says.
+  claim every cell, conflict in result.conflicts { explains(job, later, cell, conflict) }
+  claim every _, conflict in result.conflicts { is_later_edit(later, conflict.edit_id) }
+  claim if later.is_empty() { result.conflicts.is_empty() }
 
-  in_use = with_stuck_links(job, later, used_by(later))
+  // A link isn't put back if its target has been deleted since.
+  claim every cell, value in result.restores {
+    if cell.target(value) is some(target) { not is_deleted(later, target) }
+  }
+
+  // A new record stays as it is if one of the job's own links to it can't be taken back.
+  claim every cell, _ in result.restores {
+    every other, change in job {
+      if is_created(job, cell.record) and other.target(change.after) == cell.record {
+        later.has(other) or result.restores.has(other)
+      }
+    }
+  }
+
+  used = used_by(later)
+  in_use = with_stuck_links(job, later, used)
+  prove every cell, change in job {
+    if cell.target(change.after) is some(target) and not later.has(cell) {
+      conflict_for(job, later, in_use, cell, change.before) is none or in_use.has(target)
+    }
+  }
+
+  sort_out(job, later, in_use)
+}
+
+fn sort_out(job: Job, later: Later, in_use: InUse) -> Plan {
+  claim every cell, _ in job { result.restores.has(cell) or result.conflicts.has(cell) }
+  claim every cell, value in result.restores {
+    job.get(cell) is some(change)
+      and value == change.before
+      and conflict_for(job, later, in_use, cell, change.before) is none
+  }
+
+  claim every cell, conflict in result.conflicts {
+    job.get(cell) is some(change)
+      and conflict_for(job, later, in_use, cell, change.before) == conflict
+  }
+
   var restores = Map<Cell, Text?>(), conflicts = Map<Cell, Conflict>()
   for cell, change in job {
     match conflict_for(job, later, in_use, cell, change.before) {
@@ -67,6 +107,32 @@ spec fn is_created(job: Job, record: RecordId) -> Bool {
 
 spec fn refers_to(cell: Cell, value: Text?, record: RecordId) -> Bool {
   cell.record == record or cell.target(value) == record
+}
+
+spec fn is_deleted(later: Later, record: RecordId) -> Bool {
+  later.get(record.cell(:exists)) is some(write) and write.value is none
+}
+
+spec fn is_later_edit(later: Later, edit_id: Int) -> Bool {
+  any _, write in later { write.edit_id == edit_id }
+}
+
+spec fn was_written_by(later: Later, cell: Cell, edit_id: Int) -> Bool {
+  later.get(cell) is some(write) and write.edit_id == edit_id
+}
+
+spec fn explains(job: Job, later: Later, cell: Cell, conflict: Conflict) -> Bool {
+  blames_existence = was_written_by(later, cell.record.cell(:exists), conflict.edit_id)
+  match conflict.reason {
+    :edited => was_written_by(later, cell, conflict.edit_id)
+    :record_deleted => blames_existence and is_deleted(later, cell.record)
+    :record_replaced => blames_existence and not is_deleted(later, cell.record)
+    :target_deleted => job.get(cell) is some(change)
+      and cell.target(change.before) is some(target)
+      and is_deleted(later, target)
+      and was_written_by(later, target.cell(:exists), conflict.edit_id)
+    :record_in_use => is_created(job, cell.record)
+  }
 }
 
 // The records that something depends on, each with the latest edit that's responsible.
@@ -93,6 +159,13 @@ fn Write.causes(self, reason: Reason) -> Conflict { Conflict { reason, edit_id: 
 
 // Returns the records that later work has edited or linked to.
 fn used_by(later: Later) -> InUse {
+  claim every cell, _ in later { result.has(cell.record) }
+  claim every cell, write in later {
+    if cell.target(write.value) is some(target) { result.has(target) }
+  }
+
+  claim every _, edit_id in result { is_later_edit(later, edit_id) }
+
   var in_use = InUse()
   for cell, write in later {
     mark(edit in_use, cell.record, write.edit_id)
@@ -105,6 +178,18 @@ fn used_by(later: Later) -> InUse {
 // Adds the targets of the job's own links that have to stay, such as the new brand of a new product
 // that's kept. One pass is enough, since a brand or a category has no links of its own.
 fn with_stuck_links(job: Job, later: Later, used: InUse) -> InUse {
+  proved require every _, edit_id in used { is_later_edit(later, edit_id) }
+  claim every _, edit_id in result { is_later_edit(later, edit_id) }
+  claim every record, _ in used { result.has(record) }
+  claim every record, _ in result { record.kind != :product or used.has(record) }
+  claim every cell, change in job {
+    if cell.target(change.after) is some(target) {
+      later.has(cell)
+        or conflict_for(job, later, used, cell, change.before) is none
+        or result.has(target)
+    }
+  }
+
   var in_use = copy used
   for cell, change in job {
     if later.has(cell) { continue }
@@ -118,4 +203,50 @@ fn with_stuck_links(job: Job, later: Later, used: InUse) -> InUse {
 
 fn mark(edit in_use: InUse, record: RecordId, edit_id: Int) {
   in_use[record] = max(edit_id, in_use.get(record) else edit_id)
+}
+
+// ## What this means for a whole catalog
+// `original` is the catalog just before the job.
+
+type Catalog = Map<Cell, Text>
+
+spec fn ran_on(job: Job, original: Catalog) -> Bool {
+  every cell, change in job { change.before == original.get(cell) }
+}
+
+spec fn before_undo(original: Catalog, job: Job, later: Later, cell: Cell) -> Text? {
+  if later.get(cell) is some(write) { return write.value }
+  if job.get(cell) is some(change) { change.after } else { original.get(cell) }
+}
+
+spec fn after_undo(original: Catalog, job: Job, later: Later, undo: Plan, cell: Cell) -> Text? {
+  if undo.restores.get(cell) is some(value) {
+    value
+  } else {
+    before_undo(original, job, later, cell)
+  }
+}
+
+pub proof fn restores_exactly(original: Catalog, job: Job, later: Later, cell: Cell) {
+  require ran_on(job, original), later.is_empty()
+  claim after_undo(original, job, later, plan(job, later), cell) == original.get(cell)
+}
+
+// If a link didn't dangle before the job or before the undo, it doesn't afterward.
+pub proof fn leaves_no_dangling_link(
+  original: Catalog,
+  job: Job,
+  later: Later,
+  link: Cell,
+  target: RecordId,
+) {
+  require ran_on(job, original)
+  require if link.target(original.get(link)) == target { original.has(target.cell(:exists)) }
+  require if link.target(before_undo(original, job, later, link)) == target {
+    before_undo(original, job, later, target.cell(:exists)) is not none
+  }
+
+  claim if link.target(after_undo(original, job, later, plan(job, later), link)) == target {
+    after_undo(original, job, later, plan(job, later), target.cell(:exists)) is not none
+  }
 }
