@@ -68,11 +68,6 @@ pub fn plan(job: Job, later: Later) -> Plan {
 
   used = used_by(later)
   in_use = with_stuck_links(job, later, used)
-  prove every cell, change in job {
-    if cell.target(change.after) is some(target) and not later.has(cell) {
-      conflict_for(job, later, in_use, cell, change.before) is none or in_use.has(target)
-    }
-  }
 
   sort_out(job, later, in_use)
 }
