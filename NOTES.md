@@ -20,3 +20,23 @@
    with the later edit and the person responsible.
 6. A preview changes nothing, and shows just what an undo at that moment would do.
 7. No product is ever left with a brand or a category that doesn't exist.
+
+## Other rules that a user would notice
+- Only a job can be undone, however old it is. A single edit or an undo can't.
+- An undo puts back all that it safely can, and conflicts don't stop it. It's worked out afresh, so
+  it can differ from an earlier preview.
+- Each attribute and each link to a category is a field of its own. Adding a product to a third
+  category doesn't keep it out of the one that the job took it from.
+- A new record that's kept is kept whole, with its links and any new records that those need. The
+  job's links to it from older products still go back.
+- Deleting a brand or a category counts as an edit of each product that linked to it.
+- A key is a record's identity, and keys are case-sensitive. If a deleted brand or category is
+  created again, an undo restores links to it, which is how to clear a `target_deleted` conflict.
+- A record that the job deleted comes back without the links whose targets have since been deleted.
+- A report lists every field that the job wrote, even one that already had that value.
+- If one update both removes and adds a category, the product ends up in it.
+- A key or an attribute's name has 1 to 64 ASCII letters, digits, hyphens or underscores. A name, an
+  attribute's value or a note has up to 1,000 bytes.
+- A job's request can be 32 MiB, and any other 64 KiB. An edit of over 200,000 writes gets 413, so a
+  category that's larger than that has to be emptied in parts before it's deleted.
+- No two people have the same name, since a conflict names the person responsible.

@@ -2,3 +2,110 @@
 
 A catalog service on Postgres that reverses one mistaken bulk edit days later, and keeps the work
 that other people have done since.
+
+It holds products, brands and categories, and remembers who wrote each field and link. A manager
+previews the undo of one job, sees what would go back and what conflicts with whose later edit, and
+then carries it out.
+
+## Running it
+
+    stet build
+    export ADMIN_TOKEN=$(openssl rand -hex 16)
+    kit/bin/with-database tmp/main &
+
+That serves http://127.0.0.1:8080 on a development database, for which Postgres 14 or later has to
+be installed. Set DATABASE_URL to use your own, and HOST, PORT and HOSTS (the names that it answers
+to) to serve elsewhere. Several copies can share a database.
+
+## An example
+
+    api() { curl -s -w '\n' -H "Authorization: Bearer $1" -X "$2" "127.0.0.1:8080$3" ${4:+--json "$4"}; }
+    hire() {
+      id=$(api $ADMIN_TOKEN POST /accounts "{\"name\": \"$1\", \"role\": \"$2\"}" | tr -dc 0-9)
+      api $ADMIN_TOKEN POST /accounts/$id/token | cut -d'"' -f4
+    }
+    ann=$(hire ann editor) bo=$(hire bo editor) meg=$(hire meg manager)
+
+    api $ann POST /catalog/brand/acme '{"name": "Acme"}'
+    api $ann POST /catalog/product/boot '{"name": "Boot", "brand": "acme", "attributes": {"color": "brown"}}'
+
+    # Ann's mistake is edit 3, and Bo then edits one of the same fields.
+    api $ann POST /jobs '{"note": "Spring cleanup", "operations": [
+      {"op": "update_products", "select": {"brand": "acme"}, "fields": {"attributes": {"color": "red"}}},
+      {"op": "delete", "kind": "brand", "key": "acme"}]}'
+    api $bo PATCH /catalog/product/boot '{"attributes": {"color": "tan"}}'
+
+    api $meg GET /jobs/3/undo
+    api $meg POST /jobs/3/undo
+    api $meg GET /catalog/product/boot    # It's Acme's again, and still tan.
+
+The preview has three `restores`, which bring back the brand and its link, and this conflict:
+
+    {"kind": "product", "key": "boot", "field": "attributes.color",
+     "before_job": "brown", "after_job": "red", "kept": "tan", "reason": "edited",
+     "later_edit": {"id": 4, "kind": "single", "author": "bo", "made_at": "…", "note": ""}}
+
+## The API
+
+Each request has a bearer token. The roles are `editor`, `manager` and `admin`, and each may do all
+that the one before may. A `:kind` is `product`, `brand` or `category`.
+
+| Route | Role | What it does |
+|-|-|-|
+| `POST /accounts`, `POST /accounts/:id/token` | admin | Adds a person, or gives them a token that ends their last one |
+| `GET /catalog/:kind` | editor | Lists records, or just the products of a `brand` or `category` |
+| `GET`, `POST`, `PATCH`, `DELETE /catalog/:kind/:key` | editor | Shows, creates, edits or deletes one record |
+| `POST /jobs` | editor | Runs a bulk edit. Its `edit_id` is the job's id |
+| `GET /edits`, `GET /edits/:id` | editor | Shows edits, newest first, by `author` or `kind` (`single`, `job` or `undo`) |
+| `GET /edits/:id/changes`, `GET /catalog/:kind/:key/changes` | editor | Shows values before and after |
+| `GET /jobs/:id/undo` | manager | Previews an undo, or shows the one that was done |
+| `POST /jobs/:id/undo` | manager | Undoes the job |
+
+A list takes a `limit`, and the last page's `next` as `after`. An undo's report has the full counts,
+and shows up to `limit` (1,000, and at most 10,000) of each list from `offset`. An edit that's sent
+again with the same `idempotency-key` header is only made once.
+
+**Fields** are `name` and `attributes`, and for a product also `price_cents`, `brand`,
+`add_categories` and `remove_categories`. One that's left out is untouched, and null clears a price,
+a brand or an attribute.
+
+**A job's operations** run in order, and all are saved or none is.
+
+| `op` | Its other members |
+|-|-|
+| `create`, `update` | `kind`, `key` and `fields` |
+| `update_products` | `fields`, and a `select` of `{"keys": […]}`, `{"brand": …}` or `{"category": …}` |
+| `delete` | `kind` and `key`. Links to the record are removed with it |
+
+| A conflict's `reason` | Why the field stays as it is |
+|-|-|
+| `edited` | Someone wrote it after the job |
+| `record_deleted` | Its record was deleted afterward |
+| `record_replaced` | Its record's key has been given to a new record |
+| `target_deleted` | It used to link to a brand or a category that was deleted afterward |
+| `record_in_use` | The job created its record, and later work edited that or needs a link to it |
+
+One edit can write 200,000 fields and links, as in ten on each of 20,000 products. On four cores,
+such a job or its undo took about 8 s. With 1,000-byte attributes they took about 20 s and 1 GB of
+memory. Other edits wait meanwhile, and reads go on.
+
+## What's proved, and what's tested
+
+src/reversal.stet decides what an undo writes, from the job's changes and the later writes that were
+found in the history. For any of those, it's proved that this plan:
+
+- never overwrites a field or a link that was written later;
+- leaves a record that the job created as it is, if later work edited it or links to it;
+- restores every value and link exactly, if there are no later writes;
+- touches only what the job wrote, and either gives each field its old value or lists it as a
+  conflict that names a later edit;
+- leaves no link to a missing record, if there was none before the job or before the undo.
+
+It's also proved that the named edit did what the conflict's reason says, except for
+`record_in_use`. That such a record is really in use, and by that edit, is only tested.
+
+Finding the later writes, saving the plan, the report, jobs and roles are only tested. So is that a
+preview matches its undo, and that a second undo does nothing. The tests compare random jobs and
+undos with a plain model, race undos against edits, inject crashes and lost replies, and undo the
+largest job on the built program. On every write, the database also refuses a link to a missing
+record, and a second undo of one job.

@@ -1,5 +1,8 @@
 // A catalog service that can undo one bulk edit and keep the work that was done after it.
 // NOTES.md lists the rules that must always hold, and README.md says what checks each.
+//
+// cells.stet has the data model. draft.stet works out what an edit writes, and reversal.stet what
+// an undo writes, and store.stet saves both. access.stet says who may do what.
 
 import cores
 import error
