@@ -26,6 +26,15 @@ test "an update writes just the fields that it names, and null clears one" {
   ]) == "boot.brand=- boot.price_cents=5 hat.attributes.a=red hat.attributes.b=-"
 }
 
+test "an update that both adds and removes a category leaves the product in it" {
+  expect written([
+    `
+      {"op":"update","kind":"product","key":"hat",
+        "fields":{"add_categories":["shoes"],"remove_categories":["shoes"]}}
+      `,
+  ]) == "hat.categories.shoes=true"
+}
+
 test "deleting a record empties its cells and the links to it" {
   expect written([`{"op":"delete","kind":"brand","key":"acme"}`])
     == "acme.exists=- acme.name=- boot.brand=-"

@@ -267,6 +267,10 @@ test "an edit after the preview is kept, even one that only confirms the job's v
 const new_brand: Str = `{"op":"create","kind":"brand","key":"zed","fields":{"name":"Zed"}}`
 const to_zed: Str = `{"op":"update","kind":"product","key":"boot","fields":{"brand":"zed"}}`
 const to_acme: Str = `{"op":"update","kind":"product","key":"boot","fields":{"brand":"acme"}}`
+const unlink_boot: Str = `
+  {"op":"update","kind":"product","key":"boot",
+    "fields":{"brand":null,"remove_categories":["shoes"]}}
+  `
 
 test "two jobs on one field are both reversed, newest first" {
   with_server(() => {
@@ -293,6 +297,73 @@ test "undoing an earlier job counts as later work" {
     expect conflicts_in(meg.post("/jobs/4/undo", "")) == ["boot brand edited 5 ann"]
     expect conflicts_in(meg.post("/jobs/5/undo", "")) == ["boot brand target_deleted 6 meg"]
     expect ann.get("/catalog/product/boot").body == boot
+  })
+}
+
+test "creating a deleted brand or category again clears a target_deleted conflict" {
+  with_server(() => {
+    (ann, bo, cy, meg) = (hire("ann"), hire("bo"), hire("cy"), hire("meg", :manager))
+    stock_shop(ann)
+    _ = ann.post("/jobs", job_of([unlink_boot]))
+    _ = bo.delete("/catalog/brand/acme")
+    _ = cy.delete("/catalog/category/shoes")
+
+    // Neither of these is the same record: one's key has another case, and the other's kind
+    // differs.
+    expect ann.post("/catalog/brand/ACME", `{"name":"Acme"}`).status() == 201
+    expect ann.post("/catalog/brand/shoes", `{"name":"Shoes"}`).status() == 201
+    expect conflicts_in(meg.get("/jobs/4/undo"))
+      == ["boot brand target_deleted 5 bo", "boot categories.shoes target_deleted 6 cy"]
+
+    _ = ann.post("/catalog/brand/acme", `{"name":"New Acme"}`)
+    expect conflicts_in(meg.get("/jobs/4/undo")) == ["boot categories.shoes target_deleted 6 cy"]
+    _ = ann.post("/catalog/category/shoes", `{"name":"New shoes"}`)
+    expect meg.post("/jobs/4/undo", "").int_at("conflict_count") == 0
+    expect ann.get("/catalog/product/boot").body == boot
+    expect ann.get("/catalog/brand/acme").text_at("name") == "New Acme"
+  })
+}
+
+test "a deleted record comes back without its links to targets that were deleted since" {
+  with_server(() => {
+    (ann, bo, meg) = (hire("ann"), hire("bo"), hire("meg", :manager))
+    stock_shop(ann)
+    _ = ann.post("/jobs", job_of([`{"op":"delete","kind":"product","key":"boot"}`]))
+    (path, field, link) = each(
+      ("/catalog/brand/acme", "brand", `"brand":"acme",`),
+      ("/catalog/category/shoes", "categories.shoes", `"shoes"`),
+    )
+
+    _ = bo.delete(path)
+    expect conflicts_in(meg.post("/jobs/4/undo", "")) == ["boot {field} target_deleted 5 bo"]
+    expect ann.get("/catalog/product/boot").body == boot.replace(link, "")
+    expect ann.get(path).status() == 404
+  })
+}
+
+test "a second undo doesn't pick up a conflict that has since gone away" {
+  with_server(() => {
+    meg = hire("meg", :manager)
+    stock_shop(meg)
+    _ = meg.post("/jobs", job_of([unlink_boot]))
+    _ = meg.delete("/catalog/brand/acme")
+    _ = meg.post("/jobs/4/undo", "")
+    _ = meg.post("/catalog/brand/acme", `{"name":"Acme"}`)
+
+    expect conflicts_in(meg.post("/jobs/4/undo", "")) == ["boot brand target_deleted 5 meg"]
+    expect meg.get("/catalog/product/boot").body == boot.replace(`"brand":"acme",`, "")
+  })
+}
+
+test "deleting a brand counts as an edit of a new product that linked to it" {
+  with_server(() => {
+    (ann, bo, meg) = (hire("ann"), hire("bo"), hire("meg", :manager))
+    stock_shop(ann)
+    hat: Str = `{"op":"create","kind":"product","key":"hat","fields":{"name":"Hat","brand":"acme"}}`
+    _ = ann.post("/jobs", job_of([hat]))
+    _ = bo.delete("/catalog/brand/acme")
+    expect conflicts_in(meg.post("/jobs/4/undo", ""))
+      == ["hat brand edited 5 bo", "hat exists record_in_use 5 bo", "hat name record_in_use 5 bo"]
   })
 }
 
