@@ -489,12 +489,12 @@ fn catalog_rows() -> List<Text> {
   all_cells().map(row => row.first_items(4).filter_map(column => copy column).join(" ")).sorted()
 }
 
-test "random jobs and undos leave the same catalog and conflicts as a plain model" {
+test "random edits and undos leave the same catalog and conflicts as a plain model" {
   set_time_limit(5m)
   var rng = random.new(u64(each(0..12))), expected = Model {}
   with_server(() => {
     meg = hire("meg", :manager)
-    for _ in 0..100 {
+    for _ in 0..130 {
       // An old job is all conflicts, so this picks among the recent ones.
       recent = expected.originals.keys().sorted()
       if rng.below(5) < 2 and rng.choice(recent.last_items(3)) is some(job) {
@@ -509,8 +509,8 @@ test "random jobs and undos leave the same catalog and conflicts as a plain mode
         fields = conflicts_in(undone).map(line => line.words().list().first_items(2).join(" "))
         expect fields.sorted() == expected.undo(job)
       } else {
-        request = expected.random_job(edit rng)
-        expect meg.post("/jobs", request).int_at("edit_id") == expected.last_edit
+        (request, receipt) = expected.random_edit(edit rng)
+        expect meg.call(request.method, request.path, request.body).body == receipt
       }
 
       expect catalog_rows() == expected.rows()
