@@ -489,31 +489,51 @@ fn catalog_rows() -> List<Text> {
   all_cells().map(row => row.first_items(4).filter_map(column => copy column).join(" ")).sorted()
 }
 
-test "random edits and undos leave the same catalog and conflicts as a plain model" {
-  set_time_limit(5m)
-  var rng = random.new(u64(each(0..12))), expected = Model {}
-  with_server(() => {
-    meg = hire("meg", :manager)
-    for _ in 0..130 {
-      // An old job is all conflicts, so this picks among the recent ones.
-      recent = expected.originals.keys().sorted()
-      if rng.below(5) < 2 and rng.choice(recent.last_items(3)) is some(job) {
-        preview = meg.get("/jobs/{job}/undo")
-        undone = meg.post("/jobs/{job}/undo", "")
-        again = meg.post("/jobs/{job}/undo", "")
-        for list in ["restores", "conflicts"] {
-          expect preview.json_at(list) == undone.json_at(list)
-          expect again.json_at(list) == undone.json_at(list)
-        }
+// Compares a line at a time, so that a failure shows the field that differs.
+fn expect_report(reply: Reply, due: model.Report) {
+  shown = json.decode<model.Report>(reply.body)
+  for at, conflict in due.conflicts {
+    expect json.encode(shown.conflicts.get(at)) == json.encode(conflict)
+  }
 
-        fields = conflicts_in(undone).map(line => line.words().list().first_items(2).join(" "))
-        expect fields.sorted() == expected.undo(job)
-      } else {
-        (request, receipt) = expected.random_edit(edit rng)
-        expect meg.call(request.method, request.path, request.body).body == receipt
+  expect json.encode(shown) == json.encode(due)
+}
+
+test "random edits and undos give the same catalog and reports as a plain model" {
+  set_time_limit(5m)
+  var rng = random.new(u64(each(0..model.seed_count))), expected = Model {}
+  with_server(() => {
+    var people = Map<Text, TestClient>(), undone = Map<Int, model.Report>()
+    for name in model.editors { people[name] = hire(name) }
+    for name in model.managers { people[name] = hire(name, :manager) }
+
+    for _ in 0..model.step_count {
+      match expected.random_step(edit rng) {
+        :send(author, request, receipt) => {
+          expect people[author].call(request.method, request.path, request.body).body == receipt
+        }
+        :preview(job, report) => expect_report(people["meg"].get("/jobs/{job}/undo"), report)
+        :undo(manager, job, report) => {
+          preview = people[manager].get("/jobs/{job}/undo")
+          expect_report(preview, report)
+          for _ in 0..2 {
+            reply = people[manager].post("/jobs/{job}/undo", "")
+            expect_report(reply, report)
+            expect reply.json_at("conflicts") == preview.json_at("conflicts")  // with their times
+          }
+
+          undone[job] = report
+        }
       }
 
       expect catalog_rows() == expected.rows()
     }
+
+    // Whatever has happened since, undoing a job again only shows what its undo did.
+    for job, report in undone {
+      expect_report(people["max"].post("/jobs/{job}/undo", ""), report)
+    }
+
+    expect catalog_rows() == expected.rows()
   })
 }

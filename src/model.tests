@@ -1,7 +1,7 @@
 // A plain model of the service, written from SPEC.md and NOTES.md. It shares no code with the
 // server, and works differently: each field has a stack of its writers, and an undo tries to put
 // everything back, and gives fields up until the catalog that results is whole.
-import json
+import json { Json, RawJson }
 import random
 
 pub data Spot { kind: Text, key: Text, field: Text }
@@ -13,16 +13,29 @@ fn Spot.link(self, value: Str) -> Spot? {
   Spot { kind: "category", key: try @field.strip_prefix("categories."), field: "exists" }
 }
 
+pub data Edit { id: Int, kind: Text, author: Text }
+
+// A field that an undo changed.
+pub data Reversal { spot: Spot, job: Int, undo: Int }
+
 pub data Model {
   values: Map<Spot, Text> = Map(),
   writers: Map<Spot, List<Int>> = Map(),
-  // For each job that hasn't been undone, what its fields held before it.
+  reversals: List<Reversal> = [],
+  // For each job that hasn't been undone, what its fields held before it, and just after it.
   originals: Map<Int, Map<Spot, Text?>> = Map(),
-  last_edit: Int = 0,
+  results: Map<Int, Map<Spot, Text?>> = Map(),
+  edits: List<Edit> = [],
 }
 
 pub fn Model.rows(self) -> List<Text> {
   @values.map((spot, value) => "{spot.kind} {spot.key} {spot.field} {value}").sorted()
+}
+
+fn Model.last_edit(self) -> Int { @edits.size }
+
+fn Model.begin(edit self, kind: Str, author: Str) {
+  @edits.push(Edit { id: @last_edit() + 1, kind, author })
 }
 
 fn put(edit values: Map<Spot, Text>, spot: Spot, value: Text?) {
@@ -31,22 +44,27 @@ fn put(edit values: Map<Spot, Text>, spot: Spot, value: Text?) {
 
 // ## Undoing
 
-// Returns the fields that are in conflict.
-pub fn Model.undo(edit self, job: Int) -> List<Text> {
-  original = @originals.swap_remove(job) else panic("the job has been undone")
+pub fn Model.undo(edit self, job: Int, manager: Str) {
+  back = @going_back(job)
+  @begin("undo", manager)
+  _ = @originals.swap_remove(job)
+  for spot, value in back {
+    if @values.get(spot) != value { @reversals.push(Reversal { spot, job, undo: @last_edit() }) }
+    put(edit @values, spot, value)
+    _ = @writers[spot].pop()
+  }
+}
+
+// Returns the fields that an undo would put back, with their old values.
+fn Model.going_back(self, job: Int) -> Map<Spot, Text?> {
+  original = @originals[job]
   var back = copy original
   back.retain((spot, _) => not @is_taken_over(job, original, spot))
   while @must_give_up(back) is some(given_up) {
     back.retain((spot, _) => spot != given_up and spot.existence() != given_up)
   }
 
-  @last_edit += 1
-  for spot, value in back {
-    put(edit @values, spot, value)
-    _ = @writers[spot].pop()
-  }
-
-  original.keys().filter(spot => not back.has(spot)).map(spot => "{spot.key} {spot.field}").sorted()
+  back
 }
 
 fn Model.is_taken_over(self, job: Int, original: Map<Spot, Text?>, spot: Spot) -> Bool {
@@ -72,6 +90,122 @@ fn Model.must_give_up(self, back: Map<Spot, Text?>) -> Spot? {
   none
 }
 
+// ## Reports
+
+// A report, without its status, times and notes.
+pub data Report {
+  restore_count: Int,
+  conflict_count: Int,
+  restores: List<Restore>,
+  conflicts: List<Conflict>,
+}
+
+pub Report is Json
+pub Conflict is Json
+
+pub data Restore { kind: Text, key: Text, field: Text, from: RawJson, to: RawJson }
+
+pub data Conflict {
+  kind: Text,
+  key: Text,
+  field: Text,
+  before_job: RawJson,
+  after_job: RawJson,
+  kept: RawJson,
+  reason: Text,
+  later_edit: Edit,
+}
+
+pub fn Model.preview(self, job: Int) -> Report {
+  (original, back) = (@originals[job], @going_back(job))
+  var restores = List<Restore>(), conflicts = List<Conflict>()
+  for spot in original.keys().sorted_by(spot => "{spot.kind} {spot.key} {spot.field}") {
+    Spot { kind, key, field } = spot
+    (before, now) = (spot.shown(original[spot]), spot.shown(@values.get(spot)))
+    if back.has(spot) {
+      restores.push(Restore { kind, key, field, from: now, to: before })
+      continue
+    }
+
+    (reason, edit_id) = @explain(job, back, spot)
+    conflicts.push(Conflict {
+      kind,
+      key,
+      field,
+      before_job: before,
+      after_job: spot.shown(@results[job][spot]),
+      kept: now,
+      reason,
+      later_edit: @edits[edit_id - 1],
+    })
+  }
+
+  Report { restore_count: restores.size, conflict_count: conflicts.size, restores, conflicts }
+}
+
+fn Spot.shown(self, value: Text?) -> RawJson {
+  if @field == "price_cents" { return json.decode<RawJson>(value else "null") }
+  is_flag = @field == "exists" or @field.starts_with("categories.")
+  if is_flag { json.encode_raw(value is not none) } else { json.encode_raw(value) }
+}
+
+// Says why a field was given up, and which edit is responsible.
+fn Model.explain(self, job: Int, back: Map<Spot, Text?>, spot: Spot) -> (Text, Int) {
+  record = spot.existence()
+  is_gone = not @values.has(record)
+  if is_gone and @last_writer(job, record) is some(id) { return ("record_deleted", id) }
+  if @last_writer(job, spot) is some(id) { return ("edited", id) }
+  if @last_writer(job, record) is some(id) { return ("record_replaced", id) }
+  if @originals[job][spot] is some(value) and spot.link(value) is some(target) {
+    return ("target_deleted", @last_writer(job, target) else panic("nobody deleted the target"))
+  }
+
+  // What keeps the record is an edit of one of its fields, or a link to it that will remain.
+  fields = @writers.keys().filter(other => other.existence() == record)
+  links = @values.filter_map((other, value) => {
+    if other.link(value) == record and not back.has(other) { some(copy other) } else { none }
+  })
+
+  responsible = fields.filter_map(field => @last_writer(job, field))
+    + links.map(link => @last_writer(job, link) else @explain(job, back, link).1)
+  ("record_in_use", responsible.max() else panic("nothing keeps the record"))
+}
+
+// Returns the latest edit of the field since the job, which may be an older job's undo.
+fn Model.last_writer(self, job: Int, spot: Spot) -> Int? {
+  undos = @reversals.filter(each => each.spot == spot and each.job < job).map(each => each.undo)
+  (undos + (@writers.get(spot) else [])).filter(id => id > job).max()
+}
+
+// ## Random steps
+
+pub type Step =
+  | send(author: Text, request: Request, receipt: Text)
+  | preview(job: Int, report: Report)
+  | undo(manager: Text, job: Int, report: Report)
+
+pub const editors: List<Text> = ["ann", "bo"]
+pub const managers: List<Text> = ["meg", "max"]
+
+// Takes a step on the model. Returns it, with the reply that the server owes.
+pub fn Model.random_step(edit self, edit rng: random.Rng) -> Step {
+  jobs = @originals.keys().sorted()
+  draw = rng.below(10)
+  if draw < 2 and rng.choice(jobs.last_items(12)) is some(job) {
+    return :preview(job, @preview(job))
+  }
+
+  // An old job is all conflicts, so this picks among the recent ones.
+  if draw < 5 and rng.choice(jobs.last_items(3)) is some(job) {
+    (manager, report) = (managers[rng.below(managers.size)], @preview(job))
+    @undo(job, manager)
+    return :undo(manager, job, report)
+  }
+
+  people = editors + managers
+  @random_edit(edit rng, people[rng.below(people.size)])
+}
+
 // ## Random edits
 // There are few keys and few values, so that edits often meet.
 
@@ -87,16 +221,15 @@ const records: List<(Text, Text)> = [
 
 pub data Request { method: Text, path: Text, body: Text }
 
-// Makes a job or a single edit on the model. Returns the request that makes it on the server, and
-// the receipt that's due.
-pub fn Model.random_edit(edit self, edit rng: random.Rng) -> (Request, Text) {
-  @last_edit += 1
-  @originals[@last_edit] = Map()
+fn Model.random_edit(edit self, edit rng: random.Rng, author: Str) -> Step {
   is_job = rng.below(3) > 0
+  @begin(if is_job { "job" } else { "single" }, author)
+  id = @last_edit()
+  @originals[id] = Map()
+  @results[id] = Map()
   request = if is_job { @random_job(edit rng) } else { @random_operation(edit rng).as_single() }
-  receipt = json.object().put("edit_id", @last_edit).put("writes", @originals[@last_edit].size)
-  if not is_job { _ = @originals.swap_remove(@last_edit) }
-  (request, receipt.finish())
+  if not is_job { _ = @originals.swap_remove(id) }
+  :send(author, request, json.object().put("edit_id", id).put("writes", @results[id].size).finish())
 }
 
 fn Model.random_job(edit self, edit rng: random.Rng) -> Request {
@@ -120,7 +253,7 @@ data Operation { op: Text, record: Spot, fields: Text = "" }
 fn Operation.as_step(self) -> Text {
   step = json.object().text("op", @op).text("kind", @record.kind).text("key", @record.key)
   if @op == "delete" { return step.finish() }
-  step.put("fields", json.decode<json.RawJson>(@fields)).finish()
+  step.put("fields", json.decode<RawJson>(@fields)).finish()
 }
 
 fn Operation.as_single(self) -> Request {
@@ -226,10 +359,33 @@ fn Model.keys_of(self, kind: Str) -> List<Text> {
 
 fn Model.write(edit self, record: Spot, field: Str, value: Text?) {
   spot = Spot { kind: record.kind, key: record.key, field }
-  if not @originals[@last_edit].has(spot) {
-    @originals[@last_edit][spot] = @values.get(spot)
-    @writers.get_or_insert(spot, []).push(@last_edit)
+  id = @last_edit()
+  if not @originals[id].has(spot) {
+    @originals[id][spot] = @values.get(spot)
+    @writers.get_or_insert(spot, []).push(id)
   }
 
+  @results[id][spot] = value
   put(edit @values, spot, value)
+}
+
+// The server's test runs this many steps on each seed.
+pub const seed_count = 12
+pub const step_count = 160
+
+test "the steps reach each reason for a conflict, with each kind of edit to blame" {
+  var seen = Set<Text>()
+  for seed in 0..seed_count {
+    var rng = random.new(u64(seed)), model = Model {}
+    for _ in 0..step_count {
+      (:preview(_, report) | :undo(_, _, report)) = model.random_step(edit rng) else continue
+      seen.extend(report.conflicts.map(each => "{each.reason} by {each.later_edit.kind}"))
+    }
+  }
+
+  for reason in ["edited", "record_deleted", "record_replaced", "target_deleted", "record_in_use"] {
+    expect seen.has("{reason} by single") and seen.has("{reason} by job")
+  }
+
+  expect seen.has("target_deleted by undo") and seen.has("record_in_use by undo")
 }
