@@ -47,10 +47,20 @@ pub fn plan(job: Job, later: Later) -> Plan {
     }
   }
 
-  // A conflict names a later edit, which did what the reason says.
+  // A conflict is one of the job's writes. It names a later edit, which did what the reason says.
+  claim every cell, _ in result.conflicts { job.has(cell) }
   claim every cell, conflict in result.conflicts { explains(job, later, cell, conflict) }
   claim every _, conflict in result.conflicts { is_later_edit(later, conflict.edit_id) }
   claim if later.is_empty() { result.conflicts.is_empty() }
+
+  // If several edits used a new record, none of them is later than the one that's named.
+  claim every cell, conflict in result.conflicts {
+    every other, write in later {
+      if conflict.reason == :record_in_use and refers_to(other, write.value, cell.record) {
+        write.edit_id <= conflict.edit_id
+      }
+    }
+  }
 
   // A link isn't put back if its target has been deleted since.
   claim every cell, value in result.restores {
@@ -116,6 +126,10 @@ spec fn was_written_by(later: Later, cell: Cell, edit_id: Int) -> Bool {
   later.get(cell) is some(write) and write.edit_id == edit_id
 }
 
+spec fn was_deleted_by(later: Later, record: RecordId, edit_id: Int) -> Bool {
+  is_deleted(later, record) and was_written_by(later, record.cell(:exists), edit_id)
+}
+
 spec fn explains(job: Job, later: Later, cell: Cell, conflict: Conflict) -> Bool {
   blames_existence = was_written_by(later, cell.record.cell(:exists), conflict.edit_id)
   match conflict.reason {
@@ -124,10 +138,34 @@ spec fn explains(job: Job, later: Later, cell: Cell, conflict: Conflict) -> Bool
     :record_replaced => blames_existence and not is_deleted(later, cell.record)
     :target_deleted => job.get(cell) is some(change)
       and cell.target(change.before) is some(target)
-      and is_deleted(later, target)
-      and was_written_by(later, target.cell(:exists), conflict.edit_id)
-    :record_in_use => is_created(job, cell.record)
+      and was_deleted_by(later, target, conflict.edit_id)
+    :record_in_use =>
+      is_created(job, cell.record) and is_needed_by(job, later, cell.record, conflict.edit_id)
   }
+}
+
+// The edit wrote one of the record's fields, or a link to it.
+spec fn is_used_by(later: Later, record: RecordId, edit_id: Int) -> Bool {
+  any cell, write in later {
+    write.edit_id == edit_id and refers_to(cell, write.value, record)
+  }
+}
+
+// The edit used the record, or is the reason that one of the job's own links to it has to stay.
+spec fn is_needed_by(job: Job, later: Later, record: RecordId, edit_id: Int) -> Bool {
+  is_used_by(later, record, edit_id) or any link, change in job {
+    link.target(change.after) == record and is_held_by(job, later, link, change, edit_id)
+  }
+}
+
+// Nobody has written this link since the job, but the edit keeps it from going back. It deleted the
+// link's old target, it deleted or replaced the link's product, or that product is new and it used
+// it.
+spec fn is_held_by(job: Job, later: Later, link: Cell, change: Change, edit_id: Int) -> Bool {
+  if later.has(link) { return false }
+  (link.target(change.before) is some(target) and was_deleted_by(later, target, edit_id))
+    or was_written_by(later, link.record.cell(:exists), edit_id)
+    or (is_created(job, link.record) and is_used_by(later, link.record, edit_id))
 }
 
 // The records that something depends on, each with the latest edit that's responsible.
@@ -154,12 +192,12 @@ fn Write.causes(self, reason: Reason) -> Conflict { Conflict { reason, edit_id: 
 
 // Returns the records that later work has edited or linked to.
 fn used_by(later: Later) -> InUse {
-  claim every cell, _ in later { result.has(cell.record) }
+  claim every cell, write in later { is_marked(result, cell.record, write.edit_id) }
   claim every cell, write in later {
-    if cell.target(write.value) is some(target) { result.has(target) }
+    if cell.target(write.value) is some(target) { is_marked(result, target, write.edit_id) }
   }
 
-  claim every _, edit_id in result { is_later_edit(later, edit_id) }
+  claim every record, edit_id in result { is_used_by(later, record, edit_id) }
 
   var in_use = InUse()
   for cell, write in later {
@@ -173,15 +211,20 @@ fn used_by(later: Later) -> InUse {
 // Adds the targets of the job's own links that have to stay, such as the new brand of a new product
 // that's kept. One pass is enough, since a brand or a category has no links of its own.
 fn with_stuck_links(job: Job, later: Later, used: InUse) -> InUse {
-  proved require every _, edit_id in used { is_later_edit(later, edit_id) }
-  claim every _, edit_id in result { is_later_edit(later, edit_id) }
-  claim every record, _ in used { result.has(record) }
-  claim every record, _ in result { record.kind != :product or used.has(record) }
+  claim every record, edit_id in used { is_marked(result, record, edit_id) }
   claim every cell, change in job {
-    if cell.target(change.after) is some(target) {
-      later.has(cell)
-        or conflict_for(job, later, used, cell, change.before) is none
-        or result.has(target)
+    if cell.target(change.after) is some(target)
+        and not later.has(cell)
+        and conflict_for(job, later, used, cell, change.before) is some(conflict) {
+      is_marked(result, target, conflict.edit_id)
+    }
+  }
+
+  claim every record, edit_id in result {
+    used.get(record) == edit_id or any cell, change in job {
+      cell.target(change.after) == record
+        and not later.has(cell)
+        and conflict_for(job, later, used, cell, change.before)?.edit_id == edit_id
     }
   }
 
@@ -194,6 +237,10 @@ fn with_stuck_links(job: Job, later: Later, used: InUse) -> InUse {
   }
 
   in_use
+}
+
+spec fn is_marked(in_use: InUse, record: RecordId, edit_id: Int) -> Bool {
+  in_use.get(record) is some(latest) and edit_id <= latest
 }
 
 fn mark(edit in_use: InUse, record: RecordId, edit_id: Int) {
