@@ -247,6 +247,47 @@ fn mark(edit in_use: InUse, record: RecordId, edit_id: Int) {
   in_use[record] = max(edit_id, in_use.get(record) else edit_id)
 }
 
+// ## Which later writes a plan needs
+// There may be far too many to load, so `plan` is only given some of them.
+
+// `found` has no write that isn't in `all`, and has each one that could matter.
+pub spec fn is_enough(job: Job, all: Later, found: Later) -> Bool {
+  (every cell, write in found { all.get(cell) == write })
+    and every cell, write in all { found.has(cell) or not could_matter(job, cell, write.value) }
+}
+
+spec fn could_matter(job: Job, cell: Cell, value: Text?) -> Bool {
+  job.has(cell)
+    or cell.field == :exists
+    or is_created(job, cell.record)
+    or (cell.target(value) is some(target) and is_created(job, target))
+}
+
+pub proof fn needs_no_other_writes(job: Job, all: Later, found: Later, cell: Cell) {
+  require is_enough(job, all, found)
+  claim plan(job, found).restores.get(cell) == plan(job, all).restores.get(cell)
+  claim plan(job, found).conflicts.get(cell) == plan(job, all).conflicts.get(cell)
+
+  (used_in_all, used_in_found) = (used_by(all), used_by(found))
+  prove agree(job, used_in_all, used_in_found)
+  prove every link, change in job {
+    conflict_for(job, all, used_in_all, link, change.before)
+      == conflict_for(job, found, used_in_found, link, change.before)
+  }
+
+  prove agree(
+    job,
+    with_stuck_links(job, all, used_in_all),
+    with_stuck_links(job, found, used_in_found),
+  )
+}
+
+spec fn agree(job: Job, a: InUse, b: InUse) -> Bool {
+  every record: RecordId {
+    if is_created(job, record) { a.get(record) == b.get(record) }
+  }
+}
+
 // ## What this means for a whole catalog
 // `original` is the catalog just before the job.
 
