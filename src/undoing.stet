@@ -7,8 +7,9 @@ import server/verbs { Verbs }
 import ./access { Manager, Member }
 import ./cells { Cell }
 import ./history { Edit }
+import ./later_work
 import ./report { Report, Window }
-import ./reversal { Change, Job, Later, Write }
+import ./reversal { Change, Job, Later }
 import ./store { Purpose }
 
 pub fn add_routes(edit router: http.Router<Text>) {
@@ -53,50 +54,8 @@ fn changes_of(member: Member, edit tx: Tx, job_id: Int) -> Job {
   job
 }
 
-data WriteRow is Row { cell: Cell, edit_id: Int, after: Text? }
-
-// Returns the later writes that a plan looks at. Those are the writes to the job's own cells, to
-// whether any record exists, and to the fields of the job's new records or the links to them. For a
-// job that has been undone, it stops at that undo.
-//
-// A later job's write and the write that undid it cancel out. But what an earlier job's undo
-// changed is later work, since it may have deleted a record that this job's cells used to link to.
-//
-// This sorts the history, and doesn't join it to itself. Postgres has no statistics for a job that
-// has just run, and can then pick a join that takes quadratic time.
+// For a job that has been undone, this stops at that undo.
 fn work_since(member: Member, edit tx: Tx, job: Edit) -> Later {
-  (edits, changes) = (access.edits(member), access.changes(member))
   until = job.undone_by else Int.max_value()
-  rows = tx.all<WriteRow>("""
-    with since as (
-      select change.*, edit.undoes,
-        count(*) over (
-          partition by change.kind, key, field, coalesce(edit.undoes, edit.id)) = 2 as is_canceled
-      from {changes} join {edits} on edit.id = change.edit_id
-      where change.edit_id >= {job.id} and change.edit_id < {until}),
-    latest as (
-      select distinct on (kind, key, field)
-        kind, key, field, edit_id, after, target_kind, target_key,
-        bool_or(edit_id = {job.id}) over same_cell as is_own,
-        bool_or(edit_id = {job.id} and field = 'exists' and before is null) over same_cell as is_new
-      from since
-      where not is_canceled and (undoes is null or before is distinct from after)
-      window same_cell as (partition by kind, key, field)
-      order by kind, key, field, edit_id desc),
-    related as (
-      select *,
-        bool_or(is_new) over (partition by kind, key) as edits_new,
-        bool_or(is_new) over (
-          partition by coalesce(target_kind, kind), coalesce(target_key, key)) as links_to_new
-      from latest)
-    select kind, key, field, edit_id, after from related
-    where edit_id > {job.id} and (is_own or field = 'exists' or edits_new or links_to_new)
-    """)
-
-  var later = Later()
-  for WriteRow { cell, edit_id, after } in take rows {
-    later[cell] = Write { edit_id, value: after }
-  }
-
-  later
+  later_work.find(edit tx, access.edits(member), access.changes(member), job.id, until)
 }
