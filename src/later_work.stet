@@ -8,7 +8,7 @@ import sql { Row }
 import server/db { Tx }
 import ./access { Changes, Edits }
 import ./cells { Cell }
-import ./reversal { Later, Write }
+import ./reversal { Catalog, Job, Later, Write }
 
 data WriteRow is Row { cell: Cell, edit_id: Int, after: Text? }
 
@@ -92,4 +92,162 @@ pub fn all_in(history: History, job_id: Int) -> Later {
   }
 
   later
+}
+
+// ## What this means for the history
+// Each of these is about the plan that's made from `found`, given that `find` did as it should.
+
+// `job` is what that edit wrote, and it hasn't been undone.
+spec fn is_open_job(history: History, job_id: Int, job: Job) -> Bool {
+  (every cell, _ in job {
+    history.get(cell) is some(entries) and any entry in entries { entry.edit_id == job_id }
+  })
+    and every cell, entries in history {
+      every entry in entries {
+        entry.undoes != job_id
+          and if entry.edit_id == job_id {
+            entry.undoes is none
+              and job.get(cell) is some(change)
+              and change.before == entry.before
+              and change.after == entry.after
+          }
+      }
+    }
+}
+
+// An undo leaves a cell alone if any job or single edit wrote it afterward, unless that write has
+// itself been undone. If the cell is a field of a new record, the undo leaves all of that alone.
+pub proof fn keeps_each_later_edit(
+  history: History,
+  job_id: Int,
+  job: Job,
+  found: Later,
+  cell: Cell,
+  entry: Entry,
+) {
+  require reversal.is_enough(job, all_in(history, job_id), found)
+  require history.get(cell) is some(entries)
+    and entries.has(entry)
+    and every other in entries { other.undoes != entry.edit_id }
+  require entry.edit_id > job_id, entry.undoes is none
+  claim not reversal.plan(job, found).restores.has(cell)
+  claim every other, _ in reversal.plan(job, found).restores {
+    not (other.record == cell.record and reversal.is_created(job, cell.record))
+  }
+}
+
+// Canceling loses nothing. The catalog that reversal.stet's proofs put together, from `original`,
+// the job and the later work, has the value that was really written last.
+pub proof fn sees_the_real_catalog(
+  history: History,
+  job_id: Int,
+  job: Job,
+  original: Catalog,
+  cell: Cell,
+) {
+  require is_open_job(history, job_id, job), history.has(cell), is_sound(history[cell])
+  require original.get(cell) == value_as_of(history[cell], job_id - 1)
+  claim if job.get(cell) is some(change) { change.before == original.get(cell) }
+  claim reversal.before_undo(original, job, all_in(history, job_id), cell)
+    == value_after(history[cell], history[cell].size)
+
+  canceling_keeps_the_value(history[cell], job_id)
+}
+
+// An undo only overwrites the job's own value, and leaves a history that's sound for the next undo.
+pub proof fn undoes_fairly(
+  history: History,
+  job_id: Int,
+  job: Job,
+  found: Later,
+  cell: Cell,
+  undo: Entry,
+) {
+  require is_open_job(history, job_id, job), history.has(cell), is_sound(history[cell])
+  require reversal.is_enough(job, all_in(history, job_id), found)
+  require reversal.plan(job, found).restores.get(cell) == some(undo.after)
+  require undo.undoes == job_id, undo.before == value_after(history[cell], history[cell].size)
+  require every entry in history[cell] { entry.edit_id < undo.edit_id }
+  claim undo.before == job[cell].after
+  claim is_sound(history[cell] + [undo])
+
+  canceling_keeps_the_value(history[cell], job_id)
+}
+
+// What the cell held once it had been written `count` times.
+spec fn value_after(entries: [Entry], count: Int) -> Text? {
+  if 1 <= count <= entries.size { entries[count - 1].after } else { none }
+}
+
+spec fn value_as_of(entries: [Entry], edit_id: Int) -> Text? {
+  if entries.last_where(entry => entry.edit_id <= edit_id) is some(entry) {
+    entry.after
+  } else {
+    none
+  }
+}
+
+// The history of a cell that only this service has written.
+pub spec fn is_sound(entries: [Entry]) -> Bool {
+  (every at, entry in entries { entry.before == value_after(entries, at) })
+    and (every at, entry in entries {
+      every earlier in 0..at { entries[earlier].edit_id < entry.edit_id }
+    })
+    and every at, entry in entries {
+      entry.undoes is none or any origin in 0..at { is_fair_undo(entries, origin, at) }
+    }
+}
+
+// The entry at `at` is the first to undo the one at `origin`, and there was no work between them.
+spec fn is_fair_undo(entries: [Entry], origin: Int, at: Int) -> Bool {
+  0 <= origin < at < entries.size
+    and entries[origin].undoes is none
+    and entries[at].undoes == entries[origin].edit_id
+    and entries[at].after == entries[origin].before
+    and (every other in 0..at { entries[other].undoes != entries[at].undoes })
+    and every other in (origin + 1)..at {
+      not is_later_work(entries[other], entries[..at], entries[origin].edit_id)
+    }
+}
+
+proof fn canceling_keeps_the_value(entries: [Entry], job_id: Int) {
+  require is_sound(entries), every entry in entries { entry.undoes != job_id }
+  claim value_after(entries, entries.size)
+    == if latest_write(entries, job_id) is some(write) {
+      write.value
+    } else {
+      value_as_of(entries, job_id)
+    }
+
+  last_kept = entries.find_last_where(
+    entry => entry.edit_id <= job_id or is_later_work(entry, entries, job_id)
+  )
+  cancels_out(entries, job_id, (last_kept else -1) + 1)
+}
+
+// If none of the entries from `from` on is later work, they leave the value as it was.
+proof fn cancels_out(entries: [Entry], job_id: Int, from: Size) {
+  require is_sound(entries), from <= entries.size
+  require every at in from..entries.size {
+    entries[at].edit_id > job_id
+      and entries[at].undoes != job_id
+      and not is_later_work(entries[at], entries, job_id)
+  }
+
+  require every at in from..entries.size {
+    every origin in 0..from {
+      if entries[at].undoes == entries[origin].edit_id { entries[origin].edit_id < job_id }
+    }
+  }
+
+  claim value_after(entries, entries.size) == value_after(entries, from)
+  decreases entries.size - from
+
+  if from == entries.size { return }
+  if entries.find_where(entry => entry.undoes == entries[from].edit_id) is some(undo) {
+    prove is_fair_undo(entries, from, undo)
+    cancels_out(entries, job_id, undo + 1)
+  } else {
+    cancels_out(entries, job_id, from + 1)
+  }
 }

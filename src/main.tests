@@ -5,6 +5,7 @@ import server/access_test { Customer }
 import server/db { Schema }
 import server/scenarios { Reply, TestClient, anonymous, day, kill, start, wait }
 import server/test_db
+import ./later_work
 import ./model { Model }
 import ./team { admin, hire }
 
@@ -499,6 +500,28 @@ fn expect_report(reply: Reply, due: model.Report) {
   expect json.encode(shown) == json.encode(due)
 }
 
+// The proofs in later_work.stet take this for granted of the history that the server saves.
+fn expect_sound_history() {
+  var history = Map<List<Text?>, List<later_work.Entry>>()
+  for row in test_db.rows("""
+    select change.kind, key, field, edit_id, undoes, before, after
+    from change join edit on edit.id = edit_id order by edit_id
+    """) {
+    history.get_or_insert(copy row[..3], []).push(later_work.Entry {
+      edit_id: row[3]?.to_int() else panic("an edit has an id"),
+      undoes: row[4]?.to_int(),
+      before: row[5],
+      after: row[6],
+    })
+  }
+
+  expect_sound(history.values())
+}
+
+fn expect_sound(cells_entries: [List<later_work.Entry>]) {
+  claim every entries in cells_entries { later_work.is_sound(entries) }
+}
+
 test "random edits and undos give the same catalog and reports as a plain model" {
   set_time_limit(5m)
   var rng = random.new(u64(each(0..model.seed_count))), expected = Model {}
@@ -535,5 +558,6 @@ test "random edits and undos give the same catalog and reports as a plain model"
     }
 
     expect catalog_rows() == expected.rows()
+    expect_sound_history()
   })
 }

@@ -106,7 +106,7 @@ fn sort_out(job: Job, later: Later, in_use: InUse) -> Plan {
   Plan { restores, conflicts }
 }
 
-spec fn is_created(job: Job, record: RecordId) -> Bool {
+pub spec fn is_created(job: Job, record: RecordId) -> Bool {
   job.get(record.cell(:exists)) is some(Change { before: none, after: some(_) })
 }
 
@@ -291,13 +291,13 @@ spec fn agree(job: Job, a: InUse, b: InUse) -> Bool {
 // ## What this means for a whole catalog
 // `original` is the catalog just before the job.
 
-type Catalog = Map<Cell, Text>
+pub type Catalog = Map<Cell, Text>
 
 spec fn ran_on(job: Job, original: Catalog) -> Bool {
   every cell, change in job { change.before == original.get(cell) }
 }
 
-spec fn before_undo(original: Catalog, job: Job, later: Later, cell: Cell) -> Text? {
+pub spec fn before_undo(original: Catalog, job: Job, later: Later, cell: Cell) -> Text? {
   if later.get(cell) is some(write) { return write.value }
   if job.get(cell) is some(change) { change.after } else { original.get(cell) }
 }
