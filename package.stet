@@ -8,3 +8,7 @@ limits src/main.stet
   // One file says which rows a statement can reach. Plain SQL can reach any (stet doc POSTGRES).
   only src/access may use server/tables
   only src/access may use db.unchecked
+
+  // Only the module that keeps the history may write the catalog, or the history itself.
+  only src/store may use src/access.Turn.cells, src/access.Turn.edits, src/access.Turn.changes
+  only src/store may use src/access.Turn.next_edit_id

@@ -19,7 +19,17 @@ import ./database
 import ./editing
 import ./history
 import ./records
+import ./store
 import ./undoing
+
+// An undo only knows of later work from the history, so `store.save`, which keeps that, is the only
+// way to write the catalog. The others here can't reach its tables (package.stet).
+claim never uses Db.write except [
+  store.save,
+  access.take_turn,
+  accounts.add_account,
+  accounts.replace_token,
+]
 
 // Room for `draft.max_writes` cells. Even deleting one brand can write that many.
 const bulk_limits = http.Options { time_limit: 5m, cpu: 20s, memory: 3 << 30 }

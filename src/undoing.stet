@@ -19,6 +19,11 @@ pub fn add_routes(edit router: http.Router<Text>) {
 
 // For a job that has been undone, this shows what that undo did.
 fn preview(manager: Manager, edit tx: Tx, id: Int, window: Window) -> Report {
+  // It plans just as `undo` does.
+  claim before report.describe(_, _, _, _, job, later, plan, _) {
+    is_plan_for(id, job, later, plan)
+  }
+
   member = manager.caller
   found = find_job(member, edit tx, id)
   (job, later) = (changes_of(member, edit tx, id), work_since(member, edit tx, found))
@@ -28,6 +33,29 @@ fn preview(manager: Manager, edit tx: Tx, id: Int, window: Window) -> Report {
 
 // This plans afresh, since someone may have edited the catalog after the preview.
 fn undo(manager: Manager, edit tx: Tx, id: Int, window: Window) -> Report {
+  // It reads nothing until it has the turn, so no edit can come between its plan and its save.
+  claim before find_job(_, _, _) { access.take_turn returned _ }
+  claim before changes_of(_, _, _) { access.take_turn returned _ }
+  claim before work_since(_, _, _) { access.take_turn returned _ }
+
+  // It saves once, only if the job hasn't been undone, and saves just the plan that it then shows.
+  claim before store.save(_, _, purpose, _) {
+    purpose.undoes == id
+      and not store.save called
+      and any find_job(_, _, asked) returned found { asked == id and found.undone_by is none }
+  }
+
+  claim before report.describe(_, _, _, status, job, later, plan, _) {
+    is_plan_for(id, job, later, plan)
+      and if status == :undone {
+        any store.save(_, _, _, writes) returned _ { identical(writes, plan.restores) }
+      } else {
+        not store.save called
+      }
+  }
+
+  claim if succeeds { report.describe returned _ }
+
   member = manager.caller
   turn = access.take_turn(edit tx, member)
   found = find_job(member, edit tx, id)
@@ -37,6 +65,16 @@ fn undo(manager: Manager, edit tx: Tx, id: Int, window: Window) -> Report {
   plan = reversal.plan(job, later)
   _ = store.save(edit tx, turn, Purpose { kind: :undo, undoes: id }, plan.restores)
   report.describe(member, edit tx, id, :undone, job, later, plan, window)
+}
+
+// The plan is the one for this job's changes and the work since it, as they've just been read.
+spec fn is_plan_for(id: Int, job: Job, later: Later, plan: reversal.Plan) -> Bool {
+  identical(plan, reversal.plan(job, later))
+    and (any changes_of(_, _, asked) returned changes { asked == id and identical(changes, job) })
+    and any work_since(_, _, since) returned work {
+      identical(work, later)
+        and any find_job(_, _, asked) returned found { asked == id and found == since }
+    }
 }
 
 fn find_job(member: Member, edit tx: Tx, id: Int) -> Edit {
