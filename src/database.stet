@@ -1,5 +1,6 @@
 // The tables.
 import server/db
+import server/db_rules
 import server/idempotency_sql
 
 pub type Migrations {}
@@ -69,5 +70,22 @@ pub Migrations is db.Schema {
         create index change_by_record on change (kind, key, edit_id)
         """,
     ),
+    db_rules.on_update("edit_is_never_changed", "edit", "false").ignorable(),
+    db_rules.on_delete("edit_is_never_deleted", "edit", "false").ignorable(),
+    db_rules.on_update("change_is_never_changed", "change", "false").ignorable(),
+    db_rules.on_delete("change_is_never_deleted", "change", "false").ignorable(),
+    // A foreign key ignores nulls, so a link whose target was left out could dangle unnoticed.
+    db.step(
+      "check_cell_target",
+      """
+        alter table cell add constraint link_names_target check (
+          coalesce(target_kind || '/' || target_key, '') = case
+            when kind = 'product' and field = 'brand' then 'brand/' || value
+            when kind = 'product' and field like 'categories.%' then 'category/' || substr(field, 12)
+            else '' end) not valid
+        """,
+    ).ignorable(),
+    db.step("validate_cell_target", "alter table cell validate constraint link_names_target")
+      .ignorable(),
   ]
 }

@@ -1,5 +1,6 @@
 // These tests run the real server beside an empty database, on a simulated network and clock.
 import random
+import sql
 import tasks
 import server/access_test { Customer }
 import server/db { Schema }
@@ -457,6 +458,56 @@ test "the database itself refuses a dangling link, a field with no record and a 
       expect db.execute(
         db.unchecked("insert into edit values (6, 'undo', 1, now(), '', 4)")
       ) fails error.Error { cause: :duplicate("edit_undoes_key"), .. }
+    }
+  })
+}
+
+// Sends a statement as another program would.
+fn by_hand(statement: Sql) {
+  with db.Pool = db.new_pool(), db.Db = test_db.of_scene() {
+    _ = db.execute(db.unchecked(statement))
+  }
+}
+
+test "the database itself refuses a link that doesn't name its target" {
+  with_server(() => {
+    stock_shop(hire("ann"))
+    expect by_hand("update cell set value = 'zed' where field = 'brand'") fails error.Error {
+      cause: :constraint("link_names_target"),
+      ..,
+    }
+
+    expect by_hand(
+      "insert into cell values ('product', 'boot', 'categories.sale', 'true')"
+    ) fails error.Error { cause: :constraint("link_names_target"), .. }
+  })
+}
+
+test "the database itself refuses to change or delete any of the history" {
+  with_server(() => {
+    ann = hire("ann")
+    stock_shop(ann)
+
+    // This job writes nothing, so no foreign key holds on to it.
+    _ = ann.post("/jobs", job_of([`{"op":"update_products","select":{"keys":[]},"fields":{}}`]))
+    expect by_hand("delete from edit where id = 4") fails error.Error {
+      reason: "it broke the rule edit_is_never_deleted",
+      ..,
+    }
+
+    expect by_hand("update edit set author_id = 1") fails error.Error {
+      reason: "it broke the rule edit_is_never_changed",
+      ..,
+    }
+
+    expect by_hand("delete from change where edit_id = 3") fails error.Error {
+      reason: "it broke the rule change_is_never_deleted",
+      ..,
+    }
+
+    expect by_hand("update change set before = 'Old'") fails error.Error {
+      reason: "it broke the rule change_is_never_changed",
+      ..,
     }
   })
 }
