@@ -20,11 +20,14 @@
    with the later edit and the person responsible.
 6. A preview changes nothing, and shows just what an undo at that moment would do.
 7. No product is ever left with a brand or a category that doesn't exist.
+8. Every write that the service makes to the catalog is in the history, which is only ever added to.
 
 ## Other rules that a user would notice
 - Only a job can be undone, however old it is. A single edit or an undo can't.
 - An undo puts back all that it safely can, and conflicts don't stop it. It's worked out afresh, so
   it can differ from an earlier preview.
+- If an undo finds that a field was changed in the database by hand, it's refused with 409, and names
+  that field. A preview doesn't notice. Saving the field through the API makes it an ordinary conflict.
 - Each attribute and each link to a category is a field of its own. Adding a product to a third
   category doesn't keep it out of the one that the job took it from.
 - A new record that's kept is kept whole, with its links and any new records that those need. The

@@ -52,7 +52,7 @@ fn perform(edit tx: Tx, author: Member, purpose: Purpose, steps: [Operation]) ->
   turn = access.take_turn(edit tx, author)
   stored = store.load(edit tx, turn, draft.needs_of(steps))
   writes = draft.writes_of(steps, stored) catch refusal { fail error_for(refusal) }
-  Receipt { edit_id: store.save(edit tx, turn, purpose, writes), writes: writes.size }
+  Receipt { edit_id: store.save(edit tx, turn, purpose, writes).edit_id, writes: writes.size }
 }
 
 table explain(fault: Fault) -> (u16, Literal) {

@@ -512,6 +512,26 @@ test "the database itself refuses to change or delete any of the history" {
   })
 }
 
+test "an undo doesn't overwrite an edit that was made behind the service's back" {
+  with_server(() => {
+    meg = hire("meg", :manager)
+    stock_shop(meg)
+    _ = meg.post("/jobs", mistake)
+    by_hand("update cell set value = 'tan' where field = 'attributes.color'")
+    edited = all_cells()
+
+    refused = meg.post("/jobs/4/undo", "")
+    expect refused.status() == 409 and refused.text_at("code") == "unrecorded_edit"
+    expect refused.text_at("record") == "product/boot"
+      and refused.text_at("field") == "attributes.color"
+    expect all_cells() == edited and meg.get("/edits").int_at("items.size") == 4
+
+    _ = meg.patch("/catalog/product/boot", `{"attributes":{"color":"tan"}}`)
+    expect conflicts_in(meg.post("/jobs/4/undo", "")) == ["boot attributes.color edited 5 meg"]
+    expect meg.get("/catalog/product/boot").body == boot.replace("brown", "tan")
+  })
+}
+
 // ## Access
 
 fn set_up_colleagues(name: Str) -> Customer {

@@ -47,9 +47,12 @@ fn Target.of(cell: Cell, value: Text?) -> Target {
 data CellRow is Row { cell: Cell, value: Text, target: Target }
 data ChangeRow is Row { edit_id: Int, cell: Cell, before: Text?, after: Text?, target: Target }
 
-// Writes the cells as one edit, and returns its id. Every write to the catalog has to come through
-// here, because an undo only knows of later work from the history.
-pub fn save(edit tx: Tx, turn: Turn, purpose: Purpose, writes: Map<Cell, Text?>) -> Int {
+// `replaced` has what the written cells held before, apart from those that were empty.
+pub data Saved { edit_id: Int, replaced: Map<Cell, Text> }
+
+// Writes the cells as one edit, with their history. A claim in main.stet makes every write to the
+// catalog come through here.
+pub fn save(edit tx: Tx, turn: Turn, purpose: Purpose, writes: Map<Cell, Text?>) -> Saved {
   edit_id = turn.next_edit_id(edit tx)
   tx.execute("""
     insert into {turn.edits()} (id, kind, author_id, made_at, note, undoes)
@@ -79,7 +82,7 @@ pub fn save(edit tx: Tx, turn: Turn, purpose: Purpose, writes: Map<Cell, Text?>)
 
   emptied = before.keys().filter(cell => writes[cell] is none)
   tx.execute("delete from {turn.cells()} where (kind, key, field) in ({listed_cells(emptied)})")
-  edit_id
+  Saved { edit_id, replaced: before }
 }
 
 fn current_values(edit tx: Tx, turn: Turn, wanted: [Cell]) -> Map<Cell, Text> {

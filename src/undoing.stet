@@ -48,7 +48,9 @@ fn undo(manager: Manager, edit tx: Tx, id: Int, window: Window) -> Report {
   claim before report.describe(_, _, _, status, job, later, plan, _) {
     is_plan_for(id, job, later, plan)
       and if status == :undone {
-        any store.save(_, _, _, writes) returned _ { identical(writes, plan.restores) }
+        any store.save(_, _, _, writes) returned saved {
+          identical(writes, plan.restores) and held_job_values(job, plan, saved.replaced)
+        }
       } else {
         not store.save called
       }
@@ -63,7 +65,8 @@ fn undo(manager: Manager, edit tx: Tx, id: Int, window: Window) -> Report {
 
   (job, later) = (changes_of(member, edit tx, id), work_since(member, edit tx, found))
   plan = reversal.plan(job, later)
-  _ = store.save(edit tx, turn, Purpose { kind: :undo, undoes: id }, plan.restores)
+  saved = store.save(edit tx, turn, Purpose { kind: :undo, undoes: id }, plan.restores)
+  check_replaced(job, plan, saved.replaced)
   report.describe(member, edit tx, id, :undone, job, later, plan, window)
 }
 
@@ -75,6 +78,31 @@ spec fn is_plan_for(id: Int, job: Job, later: Later, plan: reversal.Plan) -> Boo
       identical(work, later)
         and any find_job(_, _, asked) returned found { asked == id and found == since }
     }
+}
+
+// Fails, and so rolls the undo back, if it overwrote anything but the job's own values. That takes
+// a write that the history doesn't have, as from psql, or a bug in finding the later work.
+fn check_replaced(job: Job, plan: reversal.Plan, replaced: Map<Cell, Text>) {
+  claim succeeds == held_job_values(job, plan, replaced)
+
+  for cell, _ in plan.restores {
+    if replaced.get(cell) == job[cell].after { continue }
+    fail error.with_sentence(
+      error.conflict(code: "unrecorded_edit"),
+      "This field was changed outside the service. Save it again to keep it, and then undo.",
+      [
+        ("code", "unrecorded_edit"),
+        ("field", "{cell.field}"),
+        ("record", "{cell.record.kind}/{cell.record.key}"),
+      ],
+    )
+  }
+}
+
+spec fn held_job_values(job: Job, plan: reversal.Plan, replaced: Map<Cell, Text>) -> Bool {
+  every cell, _ in plan.restores {
+    job.get(cell) is some(change) and replaced.get(cell) == change.after
+  }
 }
 
 fn find_job(member: Member, edit tx: Tx, id: Int) -> Edit {
