@@ -60,6 +60,14 @@ pub fn RecordId.cell(self, take field: Field) -> Cell { Cell { record: self, fie
 // Returns the record that this cell links to when it holds `value`. Only products have links, and
 // nothing links to a product.
 pub fn Cell.target(self, value: Text?) -> RecordId? {
+  // The undo's claims say "links to" by calling this, so it needs claims of its own.
+  claim (result is not none)
+    == (@record.kind == :product and value is not none and @field is :brand | :category(_))
+  claim if result is some(target) {
+    (target.kind == :brand and @field == :brand and value == target.key)
+      or (target.kind == :category and @field is :category(key) and key == target.key)
+  }
+
   if @record.kind != :product { return none }
   held = try value
   match @field {

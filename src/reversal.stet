@@ -62,6 +62,9 @@ pub fn plan(job: Job, later: Later) -> Plan {
     }
   }
 
+  // Nothing is put back on a record that was deleted or replaced later.
+  claim every cell, _ in result.restores { not later.has(cell.record.cell(:exists)) }
+
   // A link isn't put back if its target has been deleted since.
   claim every cell, value in result.restores {
     if cell.target(value) is some(target) { not is_deleted(later, target) }
@@ -331,5 +334,18 @@ pub proof fn leaves_no_dangling_link(
 
   claim if link.target(after_undo(original, job, later, plan(job, later), link)) == target {
     after_undo(original, job, later, plan(job, later), target.cell(:exists)) is not none
+  }
+}
+
+// If a field had its record before the job and before the undo, it has it afterward.
+pub proof fn leaves_no_stray_field(original: Catalog, job: Job, later: Later, cell: Cell) {
+  require ran_on(job, original)
+  require every other, _ in original { original.has(other.record.cell(:exists)) }
+  require if before_undo(original, job, later, cell) is not none {
+    before_undo(original, job, later, cell.record.cell(:exists)) is not none
+  }
+
+  claim if after_undo(original, job, later, plan(job, later), cell) is not none {
+    after_undo(original, job, later, plan(job, later), cell.record.cell(:exists)) is not none
   }
 }
