@@ -96,6 +96,24 @@ test "a bad edit is refused, and saves nothing" {
   })
 }
 
+test "a text may have 1,000 bytes, and a single edit's request 64 KiB" {
+  with_server(() => {
+    ann = hire("ann")
+    stock_shop(ann)
+    (extra, is_allowed) = each((0, true), (1, false))
+    text = "é".repeat(500) + "x".repeat(extra)
+    for body in [`{"name":"TEXT"}`, `{"attributes":{"color":"TEXT"}}`] {
+      reply = ann.patch("/catalog/product/boot", body.replace("TEXT", text))
+      expect reply.status() == if is_allowed { 200 } else { 400 }
+    }
+
+    job = ann.post("/jobs", mistake.replace("Spring cleanup", text))
+    expect job.status() == if is_allowed { 201 } else { 400 }
+    padded = ann.patch("/catalog/product/boot", `{"name":"Boot"}`.pad_end(65_536 + extra))
+    expect padded.status() == if is_allowed { 200 } else { 413 }
+  })
+}
+
 // ## Jobs
 
 // It moves the shoes to a new category, rewrites their attributes and deletes their brand.
@@ -385,6 +403,28 @@ test "a report is shown a part at a time, but all of the job is undone" {
   })
 }
 
+test "a report's pages show every conflict once, even after its restores have run out" {
+  with_server(() => {
+    meg = hire("meg", :manager)
+    stock_shop(meg)
+    _ = meg.post("/jobs", mistake)
+    _ = meg.delete("/catalog/product/boot")
+    _ = meg.patch("/catalog/category/sale", `{"name":"Bargains"}`)
+    whole = meg.get("/jobs/4/undo")
+    expect whole.int_at("restore_count") == 3 and whole.int_at("conflict_count") == 7
+
+    var listed = List<Text>(), offset = 0
+    loop {
+      page = meg.get("/jobs/4/undo?limit=3&offset={offset}")
+      listed.append(conflicts_in(page))
+      if not page.contains("next_offset") { break }
+      offset = page.int_at("next_offset")
+    }
+
+    expect listed == conflicts_in(whole) and offset == 6
+  })
+}
+
 test "only a manager can undo, and only a job" {
   with_server(() => {
     (ann, meg) = (hire("ann"), hire("meg", :manager))
@@ -420,6 +460,7 @@ test "when two managers undo while colleagues edit, it's undone once and no edit
     // The hat either came first and keeps the category, or came too late and was refused.
     hat = replies[(6 - first) % 4].status()
     expect (hat, ann.get("/catalog/category/sale").status()) is (201, 200) | (422, 404)
+    expect_sound_history()
   })
 }
 
