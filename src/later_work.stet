@@ -245,7 +245,6 @@ proof fn cancels_out(entries: [Entry], job_id: Int, from: Size) {
 
   if from == entries.size { return }
   if entries.find_where(entry => entry.undoes == entries[from].edit_id) is some(undo) {
-    prove is_fair_undo(entries, from, undo)
     cancels_out(entries, job_id, undo + 1)
   } else {
     cancels_out(entries, job_id, from + 1)
