@@ -32,6 +32,8 @@
   category doesn't keep it out of the one that the job took it from.
 - A new record that's kept is kept whole, with its links and any new records that those need. The
   job's links to it from older products still go back.
+- A later link that has since been removed doesn't keep a new record. If several edits keep one, its
+  conflicts name the latest.
 - Deleting a brand or a category counts as an edit of each product that linked to it.
 - A key is a record's identity, and keys are case-sensitive. If a deleted brand or category is
   created again, an undo restores links to it, which is how to clear a `target_deleted` conflict.

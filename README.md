@@ -91,21 +91,58 @@ memory. Other edits wait meanwhile, and reads go on.
 
 ## What's proved, and what's tested
 
-src/reversal.stet decides what an undo writes, from the job's changes and the later writes that were
-found in the history. For any of those, it's proved that this plan:
+### Proved
+
+src/reversal.stet decides what an undo writes, from the job's changes and the later writes. For any
+of those, this plan:
 
 - never overwrites a field or a link that was written later;
 - leaves a record that the job created as it is, if later work edited it or links to it;
 - restores every value and link exactly, if there are no later writes;
 - touches only what the job wrote, and either gives each field its old value or lists it as a
-  conflict that names a later edit;
-- leaves no link to a missing record, if there was none before the job or before the undo.
+  conflict;
+- has a conflict only for one of the five reasons above, and names a later edit that did what the
+  reason says. For `record_in_use`, that edit wrote to the record, linked to it, or is why one of the
+  job's own links to it has to stay. No later write to the record, or of a link to it, is newer;
+- leaves no link to a missing record and no field of one, if there was none before the job or before
+  the undo.
 
-It's also proved that the named edit did what the conflict's reason says, except for
-`record_in_use`. That such a record is really in use, and by that edit, is only tested.
+src/later_work.stet defines which writes in the history count as later work, and which of those its
+SQL statement has to return. If the statement does return them, the plan:
 
-Finding the later writes, saving the plan, the report, jobs and roles are only tested. So is that a
-preview matches its undo, and that a second undo does nothing. The tests compare random jobs and
-undos with a plain model, race undos against edits, inject crashes and lost replies, and undo the
-largest job on the built program. On every write, the database also refuses a link to a missing
-record, and a second undo of one job.
+- is the same as if it had been given all of the later work;
+- leaves alone each field that a job or a single edit wrote afterward, unless that write has
+  itself been undone;
+- overwrites only the job's own values, and the catalog that the proofs above speak of is the one
+  that the history ends with. Both take for granted that each write in the history starts from the
+  value that the one before left, and that earlier undos followed these rules.
+
+The undo's route reads nothing until it has the writers' turn. It saves at most once, and only if
+the job that it read hadn't been undone. What it saves is the plan that it hands to the report, and
+a preview makes its plan in the same way.
+
+### Checked by the compiler
+
+A preview can't write. The only function that can write the catalog or its history is `store.save`.
+
+### Checked at run time
+
+The database refuses a link to a missing record, a field of one, a second undo of a job, and an
+update or a deletion of a row of the history.
+
+Each undo checks that the fields it overwrote held the job's values, and otherwise is rolled back
+with 409 `unrecorded_edit`. That's the only defense against another program's writes to the `cell`
+table, and it can't notice one that left the job's value there.
+
+### Only tested
+
+No proof sees what a SQL statement does. So these are only tested:
+
+- **That the statement finds the later work.** It's compared with its definition on random histories.
+- **Saving,** and that the history which it leaves is as the proofs assume.
+- **What a job or a single edit writes, and what a report shows,** including the author of the edit
+  that it names. Four people's random edits, previews and undos are compared with a plain model, on
+  the whole catalog and on each conflict's field, values, reason, later edit and author.
+- **That writers take turns, and that an undo is saved whole or not at all.** The tests race undos
+  against edits, inject crashes and lost replies, and undo the largest job on the built program.
+- **Roles, paging and the limits on sizes.**
