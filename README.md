@@ -93,8 +93,8 @@ memory. Other edits wait meanwhile, and reads go on.
 
 ### Proved
 
-src/reversal.stet decides what an undo writes, from the job's changes and the later writes. For any
-of those, this plan:
+src/reversal.stet decides what an undo writes, from the job's changes and the last later write to
+each field and link. For any of those, this plan:
 
 - never overwrites a field or a link that was written later;
 - leaves a record that the job created as it is, if later work edited it or links to it;
@@ -123,7 +123,8 @@ a preview makes its plan in the same way.
 
 ### Checked by the compiler
 
-A preview can't write. The only function that can write the catalog or its history is `store.save`.
+A preview can't write. Outside src/access.stet, which declares the tables, the only function that
+can write the catalog or its history is `store.save`.
 
 ### Checked at run time
 

@@ -24,7 +24,7 @@ import ./store
 import ./undoing
 
 // An undo only knows of later work from the history, so `store.save`, which keeps that, is the only
-// way to write the catalog. The others here can't reach its tables (package.stet).
+// way to write the catalog. `take_turn` only locks, and package.stet keeps accounts.stet out.
 claim never uses Db.write except [
   store.save,
   access.take_turn,
