@@ -136,7 +136,8 @@ def scene():
     assert catalog() == expected
 
 
-def main():
+def serve(scene):
+    """Plays the scene on two copies of the server. The other scripts use this too."""
     settings = [{**os.environ, "PORT": str(port), "ADMIN_TOKEN": ADMIN} for port in PORTS]
     servers = [subprocess.Popen([os.environ["PROGRAM"]], env=env) for env in settings]
     try:
@@ -151,4 +152,4 @@ def main():
 
 
 if __name__ == "__main__":
-    main()
+    serve(scene)
