@@ -87,5 +87,21 @@ pub Migrations is db.Schema {
     ).ignorable(),
     db.step("validate_cell_target", "alter table cell validate constraint link_names_target")
       .ignorable(),
+    // Postgres looks for references to each deleted row whose referenced key isn't null. With
+    // `anchor` that was every cell, and each search read all of its record's fields and links.
+    db.step(
+      "refer_only_to_records",
+      """
+        alter table cell
+          drop column anchor,
+          add column record_key text collate "C"
+            generated always as (case when field = 'exists' then key end) stored,
+          add constraint one_record unique (record_key, kind);
+        alter table cell
+          add constraint record_exists foreign key (key, kind) references cell (record_key, kind),
+          add constraint target_exists foreign key (target_key, target_kind)
+            references cell (record_key, kind)
+        """,
+    ).ignorable(),
   ]
 }

@@ -83,10 +83,12 @@ pub fn writes_of(
   take draft.writes
 }
 
+type CellIndex = Map<RecordId, Set<Cell>>
+
 type Draft {
   values: Map<Cell, Text> = Map(),
-  // For each record, its own cells and those that link to it.
-  attached: Map<RecordId, Set<Cell>> = Map(),
+  cells_of: CellIndex = Map(),
+  links_to: CellIndex = Map(),
   writes: Map<Cell, Text?> = Map(),
   writes_left: Size,
   position: Int = 0,
@@ -106,7 +108,9 @@ fn Draft.run(edit self, operation: Operation) {
       values = many.fields.values()
       for product in @selected(many.select) { @update(product, values) }
     }
-    :delete(record) => for cell in @attached_to(record) { @write(cell, none) }
+    :delete(record) => for cell in @look_up(@cells_of, record) + @look_up(@links_to, record) {
+      @write(cell, none)
+    }
   }
 }
 
@@ -136,12 +140,12 @@ fn Draft.selected(self, selection: Selection) -> List<RecordId> {
 }
 
 fn Draft.products_of(self, group: RecordId) -> List<RecordId> {
-  @attached_to(group).filter(cell => cell.record != group).map(cell => copy cell.record)
+  @look_up(@links_to, group).map(link => copy link.record)
 }
 
-fn Draft.attached_to(self, record: RecordId) -> List<Cell> {
+fn Draft.look_up(self, index: CellIndex, record: RecordId) -> List<Cell> {
   if not @has(record) { fail @refusal(:not_found, record) }
-  @attached[record].keys()
+  if index.get(record) is some(found) { found.keys() } else { [] }
 }
 
 fn Draft.has(self, record: RecordId) -> Bool { @values.has(record.cell(:exists)) }
@@ -160,12 +164,12 @@ fn Draft.write(edit self, cell: Cell, value: Text?) {
 
 fn Draft.fill(edit self, cell: Cell, value: Text) {
   @values[cell] = value
-  @attached.get_or_insert(cell.record, Set()).add(cell)
-  if cell.target(value) is some(target) { @attached.get_or_insert(target, Set()).add(cell) }
+  @cells_of.get_or_insert(cell.record, Set()).add(cell)
+  if cell.target(value) is some(target) { @links_to.get_or_insert(target, Set()).add(cell) }
 }
 
 fn Draft.empty(edit self, cell: Cell) {
   value = @values.swap_remove(cell) else return
-  _ = @attached[cell.record].swap_remove(cell)
-  if cell.target(value) is some(target) { _ = @attached[target].swap_remove(cell) }
+  _ = @cells_of[cell.record].swap_remove(cell)
+  if cell.target(value) is some(target) { _ = @links_to[target].swap_remove(cell) }
 }
