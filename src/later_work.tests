@@ -4,6 +4,7 @@ import server/db { Schema }
 import server/test_db
 import ./cells { Field, RecordId, present }
 import ./database
+import ./effort
 import ./reversal { Change, Job }
 
 with fake_net.Network = test_db.network(),
@@ -122,4 +123,43 @@ test "the statement finds enough of the later work, and nothing that isn't later
     (job, all) = (past.job(job_id), all_in(past.until(until), job_id))
     claim reversal.is_enough(job, all, found)
   }
+}
+
+// ## What the statement costs
+
+// Later jobs that create records which `random_cell` never picks, and link them to others.
+fn add_unrelated_work(edit tx: Tx) {
+  tx.execute("""
+    insert into edit (id, kind, author_id, made_at, note)
+    select id, 'job', 1, now(), '' from generate_series(101, 105) id
+    """)
+  tx.execute("""
+    insert into change (edit_id, kind, key, field, after, target_kind, target_key)
+    select id, 'product', 'other' || number, cell.*
+    from generate_series(101, 105) id, generate_series(1, 2000) number, (values
+      ('exists', 'true', null, null),
+      ('name', 'Other', null, null),
+      ('brand', 'other', 'brand', 'other')) cell
+    """)
+}
+
+test "finding a job's later work doesn't read the work on other records" {
+  set_time_limit(2m)
+  var rng = random.new(u64(each(0..3))), past = Past {}
+  for _ in 0..30 { past.add_random_edit(edit rng) }
+
+  jobs = past.edits.filter(row => row.kind == "job")
+  counts = test_db.connect(connection => with db.Pool = db.new_pool(), db.Db = connection {
+    db.transaction(tx => past.insert(edit tx))
+    db.transaction(tx => add_unrelated_work(edit tx))
+
+    // Postgres soon does this by itself. Until then, it may scan the rows that it doesn't know of.
+    _ = db.execute(db.unchecked("analyze"))
+    db.snapshot(tx => jobs.map(job => effort.rows_read(edit tx, same => {
+      _ = find(edit same, access.all_edits(), access.all_changes(), job.id, Int.max_value())
+    })))
+  })
+
+  own_rows = past.history.values().sum(entries => entries.size) + past.edits.size
+  for count in counts { expect count <= 20 * own_rows }
 }
