@@ -103,5 +103,12 @@ pub Migrations is db.Schema {
             references cell (record_key, kind)
         """,
     ).ignorable(),
+    db.step(
+      "index_change_by_target",
+      """
+        create index concurrently if not exists change_by_target
+        on change (target_kind, target_key, edit_id) where target_key is not null
+        """,
+    ),
   ]
 }

@@ -7,48 +7,76 @@
 import sql { Row }
 import server/db { Tx }
 import ./access { Changes, Edits }
-import ./cells { Cell }
+import ./cells { Cell, RecordId }
+import ./planning
 import ./reversal { Catalog, Job, Later, Write }
 
-data WriteRow is Row { cell: Cell, edit_id: Int, after: Text? }
-
-// Returns the later writes that a plan looks at, among the edits before `until`. Those are the
-// writes to the job's own cells, to whether any record exists, and to the fields of the job's new
-// records or the links to them. The result has to meet `reversal.is_enough`.
-//
-// This sorts the history, and doesn't join it to itself. Postgres has no statistics for a job that
-// has just run, and can then pick a join that takes quadratic time.
+// Returns the later writes that a plan looks at, among the edits before `until`. The result has to
+// meet `reversal.is_enough`. Work on records that have nothing to do with the job isn't read.
 pub fn find(
   edit tx: Tx,
   edits: sql.Rows<Edits>,
   changes: sql.Rows<Changes>,
   job_id: Int,
+  job: Job,
   until: Int,
 ) -> Later {
+  since = changes.where("edit_id > {job_id} and edit_id < {until}")
+  planning.afresh(edit tx, same => {
+    var wanted = Set.of(cells_referring_to(edit same, since, new_records(job)))
+    for cell, change in job {
+      wanted.add(cell)
+      wanted.add(cell.record.cell(:exists))
+      if cell.target(change.before) is some(target) { wanted.add(target.cell(:exists)) }
+    }
+
+    latest_writes(edit same, edits, since, wanted)
+  })
+}
+
+fn new_records(job: Job) -> List<RecordId> {
+  job.filter_map((cell, change) => {
+    if cell.field == :exists and change.before is none { some(copy cell.record) } else { none }
+  })
+}
+
+// These statements match each column against a list of its own, which may find a few more cells
+// than were asked for. They join no list to the history, nor the history to itself, since Postgres
+// has no statistics for a job that has just run, and can pick a join that takes quadratic time.
+
+// Returns the records' own cells that have been written, and those that were linked to them.
+fn cells_referring_to(edit tx: Tx, since: sql.Rows<Changes>, records: [RecordId]) -> List<Cell> {
+  kinds = Set.of(records.map(record => record.kind))
+  keys = records.map(record => copy record.key)
+  tx.all<Cell>("""
+    select kind, key, field from {since} where kind = any({kinds}) and key = any({keys})
+    union select kind, key, field from {since}
+    where target_kind = any({kinds}) and target_key = any({keys})
+    """)
+}
+
+data WriteRow is Row { cell: Cell, edit_id: Int, after: Text? }
+
+fn latest_writes(
+  edit tx: Tx,
+  edits: sql.Rows<Edits>,
+  since: sql.Rows<Changes>,
+  wanted: Set<Cell>,
+) -> Later {
+  kinds = Set.of(wanted.map(cell => cell.record.kind))
+  keys = Set.of(wanted.map(cell => copy cell.record.key))
+  fields = Set.of(wanted.map(cell => "{cell.field}"))
   rows = tx.all<WriteRow>("""
-    with since as (
-      select change.*, edit.undoes,
+    select distinct on (kind, key, field) kind, key, field, edit_id, after
+    from (
+      select change.kind, key, field, edit_id, after,
+        edit.undoes is null or before is distinct from after as is_work,
         count(*) over (
           partition by change.kind, key, field, coalesce(edit.undoes, edit.id)) = 2 as is_canceled
-      from {changes} join {edits} on edit.id = change.edit_id
-      where change.edit_id >= {job_id} and change.edit_id < {until}),
-    latest as (
-      select distinct on (kind, key, field)
-        kind, key, field, edit_id, after, target_kind, target_key,
-        bool_or(edit_id = {job_id}) over same_cell as is_own,
-        bool_or(edit_id = {job_id} and field = 'exists' and before is null) over same_cell as is_new
-      from since
-      where not is_canceled and (undoes is null or before is distinct from after)
-      window same_cell as (partition by kind, key, field)
-      order by kind, key, field, edit_id desc),
-    related as (
-      select *,
-        bool_or(is_new) over (partition by kind, key) as edits_new,
-        bool_or(is_new) over (
-          partition by coalesce(target_kind, kind), coalesce(target_key, key)) as links_to_new
-      from latest)
-    select kind, key, field, edit_id, after from related
-    where edit_id > {job_id} and (is_own or field = 'exists' or edits_new or links_to_new)
+      from {since} join {edits} on edit.id = change.edit_id
+      where change.kind = any({kinds}) and key = any({keys}) and field = any({fields})) written
+    where is_work and not is_canceled
+    order by kind, key, field, edit_id desc
     """)
 
   var later = Later()

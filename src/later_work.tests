@@ -94,6 +94,10 @@ fn Past.insert(self, edit tx: Tx) {
 // What the statement returned for a job, given the edits before `until`.
 data Answer { job_id: Int, until: Int, found: Later }
 
+fn Past.found_for(self, edit tx: Tx, job_id: Int, until: Int) -> Later {
+  find(edit tx, access.all_edits(), access.all_changes(), job_id, @job(job_id), until)
+}
+
 // Asks about each job, as of the end of its life and of some earlier moments.
 fn Past.ask(self, edit tx: Tx) -> List<Answer> {
   var answers = List<Answer>()
@@ -101,7 +105,7 @@ fn Past.ask(self, edit tx: Tx) -> List<Answer> {
     end = @edits.first_where(row => row.undoes == job.id)?.id else @edits.size + 1
     for until in (job.id + 1)..=end {
       if (end - until) % 4 != 0 { continue }
-      found = find(edit tx, access.all_edits(), access.all_changes(), job.id, until)
+      found = @found_for(edit tx, job.id, until)
       answers.push(Answer { job_id: job.id, until, found })
     }
   }
@@ -156,7 +160,7 @@ test "finding a job's later work doesn't read the work on other records" {
     // Postgres soon does this by itself. Until then, it may scan the rows that it doesn't know of.
     _ = db.execute(db.unchecked("analyze"))
     db.snapshot(tx => jobs.map(job => effort.rows_read(edit tx, same => {
-      _ = find(edit same, access.all_edits(), access.all_changes(), job.id, Int.max_value())
+      _ = past.found_for(edit same, job.id, Int.max_value())
     })))
   })
 

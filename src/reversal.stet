@@ -261,9 +261,14 @@ pub spec fn is_enough(job: Job, all: Later, found: Later) -> Bool {
 
 spec fn could_matter(job: Job, cell: Cell, value: Text?) -> Bool {
   job.has(cell)
-    or cell.field == :exists
+    or (cell.field == :exists and relies_on(job, cell.record))
     or is_created(job, cell.record)
     or (cell.target(value) is some(target) and is_created(job, target))
+}
+
+// The job wrote one of the record's fields, or took a link to it away.
+spec fn relies_on(job: Job, record: RecordId) -> Bool {
+  any cell, change in job { refers_to(cell, change.before, record) }
 }
 
 pub proof fn needs_no_other_writes(job: Job, all: Later, found: Later, cell: Cell) {

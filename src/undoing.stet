@@ -26,7 +26,8 @@ fn preview(manager: Manager, edit tx: Tx, id: Int, window: Window) -> Report {
 
   member = manager.caller
   found = find_job(member, edit tx, id)
-  (job, later) = (changes_of(member, edit tx, id), work_since(member, edit tx, found))
+  job = changes_of(member, edit tx, id)
+  later = work_since(member, edit tx, found, job)
   status: report.Status = if found.undone_by is none { :preview } else { :already_undone }
   report.describe(member, edit tx, id, status, job, later, reversal.plan(job, later), window)
 }
@@ -36,7 +37,7 @@ fn undo(manager: Manager, edit tx: Tx, id: Int, window: Window) -> Report {
   // It reads nothing until it has the turn, so no edit can come between its plan and its save.
   claim before find_job(_, _, _) { access.take_turn returned _ }
   claim before changes_of(_, _, _) { access.take_turn returned _ }
-  claim before work_since(_, _, _) { access.take_turn returned _ }
+  claim before work_since(_, _, _, _) { access.take_turn returned _ }
 
   // It saves once, only if the job hasn't been undone, and saves just the plan that it then shows.
   claim before store.save(_, _, purpose, _) {
@@ -63,7 +64,8 @@ fn undo(manager: Manager, edit tx: Tx, id: Int, window: Window) -> Report {
   found = find_job(member, edit tx, id)
   if found.undone_by is not none { return preview(manager, edit tx, id, window) }
 
-  (job, later) = (changes_of(member, edit tx, id), work_since(member, edit tx, found))
+  job = changes_of(member, edit tx, id)
+  later = work_since(member, edit tx, found, job)
   plan = reversal.plan(job, later)
   saved = store.save(edit tx, turn, Purpose { kind: :undo, undoes: id }, plan.restores)
   check_replaced(job, plan, saved.replaced)
@@ -74,8 +76,9 @@ fn undo(manager: Manager, edit tx: Tx, id: Int, window: Window) -> Report {
 spec fn is_plan_for(id: Int, job: Job, later: Later, plan: reversal.Plan) -> Bool {
   identical(plan, reversal.plan(job, later))
     and (any changes_of(_, _, asked) returned changes { asked == id and identical(changes, job) })
-    and any work_since(_, _, since) returned work {
+    and any work_since(_, _, since, written) returned work {
       identical(work, later)
+        and identical(written, job)
         and any find_job(_, _, asked) returned found { asked == id and found == since }
     }
 }
@@ -121,7 +124,7 @@ fn changes_of(member: Member, edit tx: Tx, job_id: Int) -> Job {
 }
 
 // For a job that has been undone, this stops at that undo.
-fn work_since(member: Member, edit tx: Tx, job: Edit) -> Later {
-  until = job.undone_by else Int.max_value()
-  later_work.find(edit tx, access.edits(member), access.changes(member), job.id, until)
+fn work_since(member: Member, edit tx: Tx, found: Edit, job: Job) -> Later {
+  until = found.undone_by else Int.max_value()
+  later_work.find(edit tx, access.edits(member), access.changes(member), found.id, job, until)
 }
