@@ -464,6 +464,26 @@ test "when two managers undo while colleagues edit, it's undone once and no edit
   })
 }
 
+// Any of the read's statements may be held up, so that the job is saved just before it.
+fn read_during_job(reader: TestClient, path: Str, author: TestClient, job: Str) -> Reply {
+  replies = simulate(only: [:slow], () => tasks.map_index(2, at => {
+    if at == 0 { reader.get(path) } else { author.post("/jobs", job) }
+  }))
+
+  expect replies[1].status() == 201
+  replies[0]
+}
+
+test "a list of a brand's products never shows one that a job has just moved to another" {
+  with_server(() => {
+    (ann, bo) = (hire("ann"), hire("bo"))
+    stock_shop(ann)
+    _ = ann.post("/jobs", job_of([new_brand]))
+    list = read_during_job(bo, "/catalog/product?brand=acme", ann, job_of([to_zed]))
+    expect list.json_at("items") == "[]" or list.json_at("items") == "[{boot}]"
+  })
+}
+
 test "whatever fails, an undo is saved whole or not at all, and can be asked for again" {
   set_time_limit(5m)
   with_server(() => {
