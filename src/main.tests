@@ -484,6 +484,28 @@ test "a list of a brand's products never shows one that a job has just moved to 
   })
 }
 
+test "a read during a job shows what it would just before the job, or just after it" {
+  set_time_limit(5m)
+  path: Str = each(
+    "/catalog/product",
+    "/catalog/product?brand=acme",
+    "/catalog/product?brand=acme&category=shoes",
+    "/catalog/product/boot",
+    "/catalog/product/boot/changes",
+    "/catalog/brand",
+  )
+
+  with_server(() => {
+    (ann, bo) = (hire("ann"), hire("bo"))
+    stock_shop(ann)
+    hat: Str = `{"op":"create","kind":"product","key":"hat","fields":{"name":"Hat"}}`
+    delete: Str = `{"op":"delete","kind":"brand","key":"acme"}`
+    before = bo.get(path).body
+    during = read_during_job(bo, path, ann, job_of([new_brand, to_zed, hat, delete])).body
+    expect during == before or during == bo.get(path).body
+  })
+}
+
 test "whatever fails, an undo is saved whole or not at all, and can be asked for again" {
   set_time_limit(5m)
   with_server(() => {
