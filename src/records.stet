@@ -6,9 +6,8 @@ import server/db
 import server/http
 import server/owned
 import server/verbs { Verbs }
-import ./access { Member }
-import ./cells { Kind, Slug }
-import ./store { StoredCell }
+import ./access { Cells, Member }
+import ./cells { Field, Kind, Slug }
 
 // These use no transaction, and so have connections of their own. Writers that are waiting behind a
 // large job may be holding all of the others.
@@ -26,10 +25,27 @@ data Record is Json {
   attributes: Map<Text, Text> = Map(),
 }
 
-fn Record.from_cells(kind: Kind, key: Text, stored: [StoredCell]) -> Record {
-  var record = Record { key }, categories = List<Text>()
-  for StoredCell { cell, value } in stored {
-    match cell.field {
+data StoredRecord is Row { key: Text, fields: List<Field>, contents: List<Text> }
+
+// Returns the record of each of those cells. A reply is read by one statement, so that a job which
+// is saved meanwhile is either all in it or not in it at all.
+fn records_of(member: Member, chosen: sql.Rows<Cells>) -> sql.Rows<StoredRecord> {
+  all = access.cells(member)
+  """
+    select chosen.key,
+      array(select own.field from {all} own
+        where own.kind = chosen.kind and own.key = chosen.key order by own.field) as fields,
+      array(select own.value from {all} own
+        where own.kind = chosen.kind and own.key = chosen.key order by own.field) as contents
+    from {chosen} chosen
+    """
+}
+
+fn Record.from_stored(kind: Kind, stored: StoredRecord) -> Record {
+  var record = Record { key: stored.key }, categories = List<Text>()
+  for at, field in stored.fields {
+    value = stored.contents[at]
+    match field {
       :exists => {}
       :name => record.name = value
       :price_cents => record.price_cents = cells.cents(value)
@@ -43,23 +59,13 @@ fn Record.from_cells(kind: Kind, key: Text, stored: [StoredCell]) -> Record {
   record
 }
 
-// Returns those of the records that exist, in order of key.
-fn find_all(member: Member, kind: Kind, keys: [Text]) -> List<Record> {
-  stored = db.all<StoredCell>("""
-    select * from {access.cells(member)} where kind = {kind} and key = any({keys})
-    order by key, field
-    """)
-  stored
-    .group_by(each => copy each.cell.record.key)
-    .map((key, own) => Record.from_cells(kind, key, own))
-}
-
 fn show_record(member: Member, kind: Kind, key: Slug) -> Record {
-  find_all(member, kind, [key]).first() else fail error.not_found()
+  rows = records_of(member, one_cell_each(member, kind, Filter {}))
+  stored = db.one<StoredRecord>("select * from {rows} record where key = {key}")
+  Record.from_stored(kind, error.found(stored))
 }
 
 data Filter is http.Query { brand: Slug? = none, category: Slug? = none }
-data Listed is Row { key: Text }
 data RecordPage is Json { items: List<Record>, next: Text? }
 
 fn list_records(
@@ -68,19 +74,24 @@ fn list_records(
   filter: Filter,
   paging: owned.Wanted<500>,
 ) -> RecordPage {
-  var rows = access.cells(member).where("kind = {kind} and field = 'exists'")
-  for (target_kind, wanted) in [(Kind.brand, filter.brand), (Kind.category, filter.category)] {
-    target_key = wanted else continue
-    rows = rows.where("""
-      (kind, key) in (
-        select link.kind, link.key from {access.cells(member)} link
-        where link.target_kind = {target_kind} and link.target_key = {target_key})
-      """)
-  }
+  rows = records_of(member, one_cell_each(member, kind, filter))
+  page = db.page<StoredRecord>(rows, "key", paging.page())
+  RecordPage { items: page.items.map(stored => Record.from_stored(kind, stored)), next: page.next }
+}
 
-  page = db.page<Listed>(rows, "key", paging.page())
-  RecordPage {
-    items: find_all(member, kind, page.items.map(each => copy each.key)),
-    next: page.next,
-  }
+// Picks one cell of each record that the filter lets through. This has no join, since Postgres can
+// pick one that takes quadratic time while its statistics are stale.
+fn one_cell_each(member: Member, kind: Kind, filter: Filter) -> sql.Rows<Cells> {
+  all = access.cells(member)
+  all.where("kind = {kind}").where(match (filter.brand, filter.category) {
+    (none, none) => "field = 'exists'"
+    (some(brand), none) => "target_kind = 'brand' and target_key = {brand}"
+    (none, some(category)) => "target_kind = 'category' and target_key = {category}"
+    (some(brand), some(category)) => """
+      target_kind = 'brand' and target_key = {brand} and exists (
+        select from {all} link
+        where link.kind = cell.kind and link.key = cell.key
+          and link.field = {Field.category(category)} offset 0)
+      """
+  })
 }

@@ -6,7 +6,7 @@ import ./access { Turn }
 import ./cells { Cell, Kind, RecordId }
 import ./draft { Needs }
 
-pub data StoredCell is Row { cell: Cell, value: Text }
+data StoredCell is Row { cell: Cell, value: Text }
 
 // `offset 0` makes Postgres look each record up by its index. As a join, this can take quadratic
 // time just after a large job, while the table's statistics are stale.
