@@ -615,6 +615,16 @@ test "an undo doesn't overwrite an edit that was made behind the service's back"
   })
 }
 
+test "a preview doesn't promise to restore a field that was edited behind the service's back" {
+  with_server(() => {
+    meg = hire("meg", :manager)
+    stock_shop(meg)
+    _ = meg.post("/jobs", mistake)
+    by_hand("update cell set value = 'tan' where field = 'attributes.color'")
+    expect meg.get("/jobs/4/undo").status() == 409
+  })
+}
+
 // ## Access
 
 fn set_up_colleagues(name: Str) -> Customer {
