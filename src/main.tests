@@ -625,6 +625,58 @@ test "a preview doesn't promise to restore a field that was edited behind the se
   })
 }
 
+// Each of these changes the shop by hand, once its boot is in `sale` and has lost its brand and its
+// size. It comes with the field that then stands in the way of an undo, if any does.
+const hand_edits: List<(Sql, Text?)> = [
+  (
+    "update cell set value = 'tan' where field = 'attributes.color'",
+    "product/boot attributes.color",
+  ),
+  ("delete from cell where field = 'attributes.color'", "product/boot attributes.color"),
+  (
+    "insert into cell values ('product', 'boot', 'attributes.size', '9')",
+    "product/boot attributes.size",
+  ),
+  ("delete from cell where key = 'boot'", "product/boot exists"),
+  ("delete from cell where key = 'shoes'", "category/shoes exists"),
+  ("insert into cell values ('brand', 'acme', 'exists', 'true')", "brand/acme exists"),
+  (
+    "insert into cell values ('category', 'sale', 'attributes.ends', 'May')",
+    "category/sale attributes.ends",
+  ),
+  (
+    """
+      insert into cell values ('product', 'hat', 'exists', 'true', null, null),
+        ('product', 'hat', 'categories.sale', 'true', 'category', 'sale')
+      """,
+    "product/hat categories.sale",
+  ),
+  ("update cell set value = '1' where field = 'price_cents'", none),
+  ("insert into cell values ('category', 'shoes', 'attributes.aisle', '3')", none),
+]
+
+test "whatever was changed by hand, a preview and an undo agree, and name what's in the way" {
+  set_time_limit(2m)
+  (statement, obstacle) = hand_edits[each(0..hand_edits.size)]
+  with_server(() => {
+    meg = hire("meg", :manager)
+    stock_shop(meg)
+    _ = meg.post("/jobs", mistake)
+    by_hand(statement)
+    edited = all_cells()
+
+    (preview, undo) = (meg.get("/jobs/4/undo"), meg.post("/jobs/4/undo", ""))
+    if obstacle is some(field) {
+      expect undo.status() == 409 and undo.text_at("code") == "unrecorded_edit"
+      expect "{undo.text_at("record")} {undo.text_at("field")}" == field
+      expect preview.status() == 409 and preview.body == undo.body and all_cells() == edited
+    } else {
+      expect undo.int_at("restore_count") == 10
+      expect preview.json_at("restores") == undo.json_at("restores")
+    }
+  })
+}
+
 // ## Access
 
 fn set_up_colleagues(name: Str) -> Customer {
