@@ -26,8 +26,9 @@
 - Only a job can be undone, however old it is. A single edit or an undo can't.
 - An undo puts back all that it safely can, and conflicts don't stop it. It's worked out afresh, so
   it can differ from an earlier preview.
-- If an undo finds that a field was changed in the database by hand, it's refused with 409, and names
-  that field. A preview doesn't notice. Saving the field through the API makes it an ordinary conflict.
+- If a change that was made in the database by hand is in an undo's way, the undo and its preview get
+  409, and name one such field. Saving that field through the API lets the undo go ahead. If the field
+  is `exists`, create its record if that's missing, and otherwise delete it.
 - Each attribute and each link to a category is a field of its own. Adding a product to a third
   category doesn't keep it out of the one that the job took it from.
 - A new record that's kept is kept whole, with its links and any new records that those need. The

@@ -131,9 +131,10 @@ can write the catalog or its history is `store.save`.
 The database refuses a link to a missing record, a field of one, a second undo of a job, and an
 update or a deletion of a row of the history.
 
-Each undo checks that the fields it overwrote held the job's values, and otherwise is rolled back
-with 409 `unrecorded_edit`. That's the only defense against another program's writes to the `cell`
-table, and it can't notice one that left the job's value there.
+Each undo and preview checks that the fields to go back hold the job's values, that the records they
+need are there, and that a record to be deleted has gained no field or link. Otherwise it gets 409
+`unrecorded_edit`. That's the only defense against another program's writes to the `cell` table, and
+it can't notice one that left the job's value there, or one that's made while the undo is saving.
 
 ### Only tested
 

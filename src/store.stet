@@ -2,23 +2,28 @@
 import json { Json }
 import sql { Row }
 import server/db { Tx }
-import ./access { Turn }
+import ./access { Cells, Turn }
 import ./cells { Cell, Kind, RecordId }
 import ./draft { Needs }
 
 data StoredCell is Row { cell: Cell, value: Text }
 
+// What this returns stays true for as long as the turn lasts.
+pub fn load(edit tx: Tx, turn: Turn, needs: Needs) -> Map<Cell, Text> {
+  load_from(edit tx, turn.cells().read_only(), needs)
+}
+
 // `offset 0` makes Postgres look each record up by its index. As a join, this can take quadratic
 // time just after a large job, while the table's statistics are stale.
-pub fn load(edit tx: Tx, turn: Turn, needs: Needs) -> Map<Cell, Text> {
+pub fn load_from(edit tx: Tx, catalog: sql.Rows<Cells>, needs: Needs) -> Map<Cell, Text> {
   rows = tx.all<StoredCell>("""
     select found.* from ({listed(needs.existence_of)}) wanted, lateral (
-      select * from {turn.cells()}
+      select * from {catalog}
       where kind = wanted.kind and key = wanted.key and field = 'exists' offset 0) found
     union all select found.* from ({listed(needs.cells_of)}) wanted, lateral (
-      select * from {turn.cells()} where kind = wanted.kind and key = wanted.key offset 0) found
+      select * from {catalog} where kind = wanted.kind and key = wanted.key offset 0) found
     union all select found.* from ({listed(needs.links_to)}) wanted, lateral (
-      select * from {turn.cells()}
+      select * from {catalog}
       where target_kind = wanted.kind and target_key = wanted.key offset 0) found
     """)
   Map.of(rows, stored => (copy stored.cell, copy stored.value))
@@ -59,7 +64,7 @@ pub fn save(edit tx: Tx, turn: Turn, purpose: Purpose, writes: Map<Cell, Text?>)
     values ({edit_id}, {purpose.kind}, {turn.author_id}, {Clock.now()}, {purpose.note}, {purpose.undoes})
     """)
 
-  before = current_values(edit tx, turn, writes.keys())
+  before = current_values(edit tx, turn.cells().read_only(), writes.keys())
   _ = tx.insert_all(
     turn.changes(),
     writes.map((cell, after) => {
@@ -85,9 +90,9 @@ pub fn save(edit tx: Tx, turn: Turn, purpose: Purpose, writes: Map<Cell, Text?>)
   Saved { edit_id, replaced: before }
 }
 
-fn current_values(edit tx: Tx, turn: Turn, wanted: [Cell]) -> Map<Cell, Text> {
+pub fn current_values(edit tx: Tx, catalog: sql.Rows<Cells>, wanted: [Cell]) -> Map<Cell, Text> {
   rows = tx.all<StoredCell>(
-    "select * from {turn.cells()} where (kind, key, field) in ({listed_cells(wanted)})"
+    "select * from {catalog} where (kind, key, field) in ({listed_cells(wanted)})"
   )
   Map.of(rows, stored => (copy stored.cell, copy stored.value))
 }

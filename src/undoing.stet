@@ -6,6 +6,7 @@ import server/http
 import server/verbs { Verbs }
 import ./access { Manager, Member }
 import ./cells { Cell }
+import ./hand_edits { held_job_values }
 import ./history { Edit }
 import ./later_work
 import ./report { Report, Window }
@@ -19,9 +20,9 @@ pub fn add_routes(edit router: http.Router<Text>) {
 
 // For a job that has been undone, this shows what that undo did.
 fn preview(manager: Manager, edit tx: Tx, id: Int, window: Window) -> Report {
-  // It plans just as `undo` does.
-  claim before report.describe(_, _, _, _, job, later, plan, _) {
-    is_plan_for(id, job, later, plan)
+  // It plans and checks just as `undo` does.
+  claim before report.describe(_, _, _, status, job, later, plan, _) {
+    is_plan_for(id, job, later, plan) and if status == :preview { was_checked(job, plan) }
   }
 
   member = manager.caller
@@ -29,7 +30,9 @@ fn preview(manager: Manager, edit tx: Tx, id: Int, window: Window) -> Report {
   job = changes_of(member, edit tx, id)
   later = work_since(member, edit tx, found, job)
   status: report.Status = if found.undone_by is none { :preview } else { :already_undone }
-  report.describe(member, edit tx, id, status, job, later, reversal.plan(job, later), window)
+  plan = reversal.plan(job, later)
+  if status == :preview { hand_edits.check(member, edit tx, job, plan) }
+  report.describe(member, edit tx, id, status, job, later, plan, window)
 }
 
 // This plans afresh, since someone may have edited the catalog after the preview.
@@ -49,7 +52,7 @@ fn undo(manager: Manager, edit tx: Tx, id: Int, window: Window) -> Report {
   claim before report.describe(_, _, _, status, job, later, plan, _) {
     is_plan_for(id, job, later, plan)
       and if status == :undone {
-        any store.save(_, _, _, writes) returned saved {
+        was_checked(job, plan) and any store.save(_, _, _, writes) returned saved {
           identical(writes, plan.restores) and held_job_values(job, plan, saved.replaced)
         }
       } else {
@@ -67,8 +70,9 @@ fn undo(manager: Manager, edit tx: Tx, id: Int, window: Window) -> Report {
   job = changes_of(member, edit tx, id)
   later = work_since(member, edit tx, found, job)
   plan = reversal.plan(job, later)
+  hand_edits.check(member, edit tx, job, plan)
   saved = store.save(edit tx, turn, Purpose { kind: :undo, undoes: id }, plan.restores)
-  check_replaced(job, plan, saved.replaced)
+  hand_edits.check_values(job, plan, saved.replaced)  // psql doesn't wait for the turn.
   report.describe(member, edit tx, id, :undone, job, later, plan, window)
 }
 
@@ -83,28 +87,9 @@ spec fn is_plan_for(id: Int, job: Job, later: Later, plan: reversal.Plan) -> Boo
     }
 }
 
-// Fails, and so rolls the undo back, if it overwrote anything but the job's own values. That takes
-// a write that the history doesn't have, as from psql, or a bug in finding the later work.
-fn check_replaced(job: Job, plan: reversal.Plan, replaced: Map<Cell, Text>) {
-  claim succeeds == held_job_values(job, plan, replaced)
-
-  for cell, _ in plan.restores {
-    if replaced.get(cell) == job[cell].after { continue }
-    fail error.with_sentence(
-      error.conflict(code: "unrecorded_edit"),
-      "This field was changed outside the service. Save it again to keep it, and then undo.",
-      [
-        ("code", "unrecorded_edit"),
-        ("field", "{cell.field}"),
-        ("record", "{cell.record.kind}/{cell.record.key}"),
-      ],
-    )
-  }
-}
-
-spec fn held_job_values(job: Job, plan: reversal.Plan, replaced: Map<Cell, Text>) -> Bool {
-  every cell, _ in plan.restores {
-    job.get(cell) is some(change) and replaced.get(cell) == change.after
+spec fn was_checked(job: Job, plan: reversal.Plan) -> Bool {
+  any hand_edits.check(_, _, changes, checked) returned _ {
+    identical(changes, job) and identical(checked, plan)
   }
 }
 
