@@ -9,7 +9,16 @@
   say yes, since deleting it would lose that edit.
 - **May a second undo pick up conflicts that have since gone away?** We say no, since "undoing again
   does nothing". So if two jobs wrote one field and the older is undone first, undoing the newer
-  brings back the older job's value.
+  brings back the older job's value, with no warning, and neither undo can then restore the original.
+- **If one job deletes a record and creates another with the same key, did it create that record?** We
+  say no, since a key is a record's identity. So an undo brings the old fields back, beside any that
+  were edited since. The alternative is to keep the new record whole once someone has used it.
+- **May other programs write to the catalog's tables?** We assume not, but the database doesn't stop
+  them. Triggers could, and would slow large jobs down.
+- **Should names that only look alike count as the same?** We say no, so an admin can add `bo`, `Bo`
+  and `bo `, or a name that's just a space. A conflict shows only the name.
+- **Should a record's size have a limit?** We set none. A page of about 150 MB of fields gets 507, and
+  needs a smaller `limit`. A single record of that size can be edited and undone, but not shown.
 
 ## Rules that must always hold
 1. An undo never overwrites a field or a link that someone edited after the job.
@@ -45,4 +54,7 @@
   attribute's value or a note has up to 1,000 bytes.
 - A job's request can be 32 MiB, and any other 64 KiB. An edit of over 200,000 writes gets 413, so a
   category that's larger than that has to be emptied in parts before it's deleted.
+- A page of a list shows the catalog at one moment, so a job is either all in it or not in it at all.
+- ADMIN_TOKEN is separate from a token that's handed out for the `admin` account. Replacing either one
+  doesn't end the other.
 - No two people have the same name, since a conflict names the person responsible.

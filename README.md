@@ -63,7 +63,7 @@ that the one before may. A `:kind` is `product`, `brand` or `category`.
 
 A list takes a `limit`, and the last page's `next` as `after`. An undo's report has the full counts,
 and shows up to `limit` (1,000, and at most 10,000) of each list from `offset`. An edit that's sent
-again with the same `idempotency-key` header is only made once.
+again within a day, with the same `idempotency-key` header, is only made once.
 
 **Fields** are `name` and `attributes`, and for a product also `price_cents`, `brand`,
 `add_categories` and `remove_categories`. One that's left out is untouched, and null clears a price,
@@ -86,8 +86,9 @@ a brand or an attribute.
 | `record_in_use` | The job created its record, and later work edited that or needs a link to it |
 
 One edit can write 200,000 fields and links, as in ten on each of 20,000 products. On four cores,
-such a job or its undo took about 8 s. With 1,000-byte attributes they took about 20 s and 1 GB of
-memory. Other edits wait meanwhile, and reads go on.
+such a job or its undo took about 5 s. With 1,000-byte attributes they took about 10 s and 1.2 GB of
+memory. Other edits wait meanwhile, and reads go on. A preview waits too, if 14 edits are under way.
+An undo takes longer the more its job's records have been edited since.
 
 ## What's proved, and what's tested
 
@@ -108,7 +109,7 @@ each field and link. For any of those, this plan:
   the undo.
 
 src/later_work.stet defines which writes in the history count as later work, and which of those its
-SQL statement has to return. If the statement does return them, the plan:
+SQL statements have to return. If they do return them, the plan:
 
 - is the same as if it had been given all of the later work;
 - leaves alone each field that a job or a single edit wrote afterward, unless that write has
@@ -119,7 +120,8 @@ SQL statement has to return. If the statement does return them, the plan:
 
 The undo's route reads nothing until it has the writers' turn. It saves at most once, and only if
 the job that it read hadn't been undone. What it saves is the plan that it hands to the report, and
-a preview makes its plan in the same way.
+a preview makes its plan in the same way. Neither reports a new plan until the check for edits by
+hand, below, has passed.
 
 ### Checked by the compiler
 
@@ -140,11 +142,16 @@ it can't notice one that left the job's value there, or one that's made while th
 
 No proof sees what a SQL statement does. So these are only tested:
 
-- **That the statement finds the later work.** It's compared with its definition on random histories.
-- **Saving,** and that the history which it leaves is as the proofs assume.
+- **That the statements find the later work.** They're compared with the definition on random
+  histories.
+- **Reading the job's changes, and saving,** and that the history which that leaves is as the proofs
+  assume.
+- **That the check for edits by hand finds them.** Only its comparison of values is proved.
 - **What a job or a single edit writes, and what a report shows,** including the author of the edit
   that it names. Four people's random edits, previews and undos are compared with a plain model, on
   the whole catalog and on each conflict's field, values, reason, later edit and author.
 - **That writers take turns, and that an undo is saved whole or not at all.** The tests race undos
   against edits, inject crashes and lost replies, and undo the largest job on the built program.
+- **That a read during a job shows one moment,** and that a wide record or a long history of other
+  records doesn't make an undo slow.
 - **Roles, paging and the limits on sizes.**
