@@ -1,24 +1,7 @@
 # Notes
 
 ## Open questions about the spec
-- **Does a later job still protect a field once it has been undone itself?** We say no, for the
-  fields that its undo put back. So two mistaken jobs can both be reversed, newest first.
-- **Is saving a field with the value that it already has an edit?** We say yes. Whoever named that
-  field chose its value, so an undo leaves it alone.
-- **Is a record that the job created also kept if someone edited it, but nothing links to it?** We
-  say yes, since deleting it would lose that edit.
-- **May a second undo pick up conflicts that have since gone away?** We say no, since "undoing again
-  does nothing". So if two jobs wrote one field and the older is undone first, undoing the newer
-  brings back the older job's value, with no warning, and neither undo can then restore the original.
-- **If one job deletes a record and creates another with the same key, did it create that record?** We
-  say no, since a key is a record's identity. So an undo brings the old fields back, beside any that
-  were edited since. The alternative is to keep the new record whole once someone has used it.
-- **May other programs write to the catalog's tables?** We assume not, but the database doesn't stop
-  them. Triggers could, and would slow large jobs down.
-- **Should names that only look alike count as the same?** We say no, so an admin can add `bo`, `Bo`
-  and `bo `, or a name that's just a space. A conflict shows only the name.
-- **Should a record's size have a limit?** We set none. A page of about 150 MB of fields gets 507, and
-  needs a smaller `limit`. A single record of that size can be edited and undone, but not shown.
+None.
 
 ## Rules that must always hold
 1. An undo never overwrites a field or a link that someone edited after the job.
@@ -35,9 +18,15 @@
 - Only a job can be undone, however old it is. A single edit or an undo can't.
 - An undo puts back all that it safely can, and conflicts don't stop it. It's worked out afresh, so
   it can differ from an earlier preview.
-- If a change that was made in the database by hand is in an undo's way, the undo and its preview get
-  409, and name one such field. Saving that field through the API lets the undo go ahead. If the field
-  is `exists`, create its record if that's missing, and otherwise delete it.
+- A later job that has been undone no longer protects the fields that its undo put back. So two
+  mistaken jobs can both be reversed, newest first.
+- Saving a field with the value that it already has is an edit, so an undo leaves that field alone.
+- A record that the job created is also kept if someone edited it, even if nothing links to it.
+- A second undo does nothing, even if one of the first one's conflicts has since gone away.
+- Other programs aren't to write the tables, and no trigger is to be added to stop them. If a change
+  that was made by hand is in an undo's way, the undo and its preview get 409 `unrecorded_edit`, and
+  name one such field. Saving that field through the API lets the undo go ahead. If the field is
+  `exists`, create its record if that's missing, and otherwise delete it.
 - Each attribute and each link to a category is a field of its own. Adding a product to a third
   category doesn't keep it out of the one that the job took it from.
 - A new record that's kept is kept whole, with its links and any new records that those need. The
@@ -47,11 +36,15 @@
 - Deleting a brand or a category counts as an edit of each product that linked to it.
 - A key is a record's identity, and keys are case-sensitive. If a deleted brand or category is
   created again, an undo restores links to it, which is how to clear a `target_deleted` conflict.
+- A job that deletes a record and creates another with the same key hasn't created that record. So
+  its undo brings the old fields back, beside any that were edited since.
 - A record that the job deleted comes back without the links whose targets have since been deleted.
 - A report lists every field that the job wrote, even one that already had that value.
 - If one update both removes and adds a category, the product ends up in it.
 - A key or an attribute's name has 1 to 64 ASCII letters, digits, hyphens or underscores. A name, an
   attribute's value or a note has up to 1,000 bytes.
+- A record's size has no limit. A page of about 150 MB of fields gets 507, and needs a smaller
+  `limit`. A single record of that size can be edited and undone, but not shown.
 - A job's request can be 32 MiB, and any other 64 KiB. An edit of over 200,000 writes gets 413, so a
   category that's larger than that has to be emptied in parts before it's deleted.
 - A page of a list shows the catalog at one moment, so a job is either all in it or not in it at all.
