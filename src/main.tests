@@ -34,6 +34,21 @@ test "two people can't have one name" {
   })
 }
 
+fn status_of_adding(name: Str) -> Int {
+  admin()
+    .post("/accounts", json.object().text("name", name).text("role", "editor").finish())
+    .status()
+}
+
+test "a new name can't be a colleague's in another case, or have a space at either end" {
+  with_server(() => {
+    _ = hire("bo")
+    expect status_of_adding("Bo") == 409
+    for name in ["bo ", " bo", " "] { expect status_of_adding(name) == 400 }
+    expect status_of_adding("Bo Li") == 201
+  })
+}
+
 // ## Editing
 
 // Makes a boot, its brand and its category, as edits 1 to 3.
