@@ -50,4 +50,6 @@ None.
 - A page of a list shows the catalog at one moment, so a job is either all in it or not in it at all.
 - ADMIN_TOKEN is separate from a token that's handed out for the `admin` account. Replacing either one
   doesn't end the other.
-- No two people have the same name, since a conflict names the person responsible.
+- No two people have the same name, since a conflict names the person responsible. Accounts from
+  before README.md's rules on new names keep their names and tokens, even if they clash.
+- In a name, whitespace is what Unicode calls White_Space, such as a tab or a no-break space.

@@ -61,6 +61,10 @@ that the one before may. A `:kind` is `product`, `brand` or `category`.
 | `GET /jobs/:id/undo` | manager | Previews an undo, or shows the one that was done |
 | `POST /jobs/:id/undo` | manager | Undoes the job |
 
+A new account's name gets 400 if it begins or ends with whitespace, and 409 if it's someone else's,
+even with its ASCII letters in another case. Other look-alikes aren't caught, such as `É` for `é`, a
+Cyrillic `о` for an `o`, or a character of no width.
+
 A list takes a `limit`, and the last page's `next` as `after`. An undo's report has the full counts,
 and shows up to `limit` (1,000, and at most 10,000) of each list from `offset`. An edit that's sent
 again within a day, with the same `idempotency-key` header, is only made once.
@@ -130,8 +134,9 @@ can write the catalog or its history is `store.save`.
 
 ### Checked at run time
 
-The database refuses a link to a missing record, a field of one, a second undo of a job, and an
-update or a deletion of a row of the history.
+The database refuses a link to a missing record, a field of one, a second undo of a job, an
+update or a deletion of a row of the history, and a new name that differs from another only in ASCII
+case.
 
 Each undo and preview checks that the fields to go back hold the job's values, that the records they
 need are there, and that a record to be deleted has gained no field or link. Otherwise it gets 409
@@ -154,4 +159,4 @@ No proof sees what a SQL statement does. So these are only tested:
   against edits, inject crashes and lost replies, and undo the largest job on the built program.
 - **That a read during a job shows one moment,** and that a wide record or a long history of other
   records doesn't make an undo slow.
-- **Roles, paging and the limits on sizes.**
+- **Roles, the rules on names, paging and the limits on sizes.**

@@ -1,6 +1,7 @@
 // An admin adds accounts, and hands out their tokens.
 import json { Json }
 import sql { Row }
+import unicode
 import server/auth
 import server/db { Tx }
 import server/http { Created }
@@ -15,7 +16,10 @@ pub fn add_routes(edit router: http.Router<Text>) {
   router.change("POST /accounts/:id/token", replace_token, key: :ignored)
 }
 
-type Name = Text where 1 <= it.char_count() <= 100
+// The database refuses one that's taken, in any ASCII case, and that's a 409.
+type Name = Text
+  where 1 <= it.char_count() <= 100 and it == unicode.trim(it),
+    "must be 1 to 100 characters, with no whitespace at either end"
 
 data NewAccount is Json { name: Name, role: Role }
 data Added is Json, Row { id: Int }

@@ -110,5 +110,17 @@ pub Migrations is db.Schema {
         on change (target_kind, target_key, edit_id) where target_key is not null
         """,
     ),
+    // Names that already clashed are kept, and the oldest stands for them all in the index. With
+    // the collation "C", `lower` only changes ASCII letters.
+    db.step(
+      "refuse_names_in_another_case",
+      """
+        alter table account add column is_namesake boolean not null default false;
+        update account set is_namesake = true
+          where id not in (select min(id) from account group by lower(name collate "C"));
+        create unique index one_name_in_any_case on account (lower(name collate "C"))
+          where not is_namesake
+        """,
+    ).ignorable(),
   ]
 }
