@@ -508,6 +508,46 @@ test "only a manager can undo, and only a job" {
   })
 }
 
+// ## Warnings
+
+// The boot costs 100, as edit 1.
+fn stock_boot(editor: TestClient) {
+  expect editor.post("/catalog/product/boot", `{"name":"Boot","price_cents":100}`).status() == 201
+}
+
+// Runs a job, and returns its id.
+fn set_price(author: TestClient, cents: Int) -> Int {
+  step: Str = `{"op":"update","kind":"product","key":"boot","fields":{"price_cents":CENTS}}`
+  author.post("/jobs", job_of([step.replace("CENTS", "{cents}")])).int_at("edit_id")
+}
+
+fn price() -> Int { admin().get("/catalog/product/boot").int_at("price_cents") }
+
+test "each report warns when an undo brings back the value of a job that has been undone" {
+  with_server(() => {
+    (ann, bo, meg) = (hire("ann"), hire("bo"), hire("meg", :manager))
+    stock_boot(meg)
+    (a, b) = (set_price(ann, 1), set_price(bo, 2))
+    first = meg.post("/jobs/{a}/undo", "")
+    expect first.int_at("conflict_count") == 1 and first.text_at("job.author") == "ann"
+
+    for (method, status) in [("GET", "preview"), ("POST", "undone"), ("POST", "already_undone")] {
+      report = meg.call(method, "/jobs/{b}/undo", "")
+      expect report.text_at("status") == status and report.int_at("conflict_count") == 0
+      expect report.json_at("restores")
+        == `[{"kind":"product","key":"boot","field":"price_cents","from":2,"to":1}]`
+      expect report.int_at("revived_count") == 1
+      expect report.json_at("revived")
+        == `[{"kind":"product","key":"boot","field":"price_cents","to":1,"undone_job":`
+          + first.json_at("job")
+          + `,"before_undone_job":100}]`
+    }
+
+    expect first.int_at("revived_count") == 0 and first.json_at("revived") == "[]"
+    expect price() == 1
+  })
+}
+
 // ## Races and failures
 
 test "when two managers undo while colleagues edit, it's undone once and no edit is lost" {
