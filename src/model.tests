@@ -25,6 +25,7 @@ pub data Model {
   // For each job that hasn't been undone, what its fields held before it, and just after it.
   originals: Map<Int, Map<Spot, Text?>> = Map(),
   results: Map<Int, Map<Spot, Text?>> = Map(),
+  undone: Map<Int, Map<Spot, Text?>> = Map(),  // A job's originals move here when it's undone.
   edits: List<Edit> = [],
 }
 
@@ -47,7 +48,7 @@ fn put(edit values: Map<Spot, Text>, spot: Spot, value: Text?) {
 pub fn Model.undo(edit self, job: Int, manager: Str) {
   back = @going_back(job)
   @begin("undo", manager)
-  _ = @originals.swap_remove(job)
+  @undone[job] = @originals.swap_remove(job) else panic("a job is undone once")
   for spot, value in back {
     if @values.get(spot) != value { @reversals.push(Reversal { spot, job, undo: @last_edit() }) }
     put(edit @values, spot, value)
@@ -96,8 +97,10 @@ fn Model.must_give_up(self, back: Map<Spot, Text?>) -> Spot? {
 pub data Report {
   restore_count: Int,
   conflict_count: Int,
+  revived_count: Int,
   restores: List<Restore>,
   conflicts: List<Conflict>,
+  revived: List<Revived>,
 }
 
 pub Report is Json
@@ -116,14 +119,24 @@ pub data Conflict {
   later_edit: Edit,
 }
 
+pub data Revived {
+  kind: Text,
+  key: Text,
+  field: Text,
+  to: RawJson,
+  undone_job: Edit,
+  before_undone_job: RawJson,
+}
+
 pub fn Model.preview(self, job: Int) -> Report {
   (original, back) = (@originals[job], @going_back(job))
-  var restores = List<Restore>(), conflicts = List<Conflict>()
+  var restores = List<Restore>(), conflicts = List<Conflict>(), revived = List<Revived>()
   for spot in original.keys().sorted_by(spot => "{spot.kind} {spot.key} {spot.field}") {
     Spot { kind, key, field } = spot
     (before, now) = (spot.shown(original[spot]), spot.shown(@values.get(spot)))
     if back.has(spot) {
       restores.push(Restore { kind, key, field, from: now, to: before })
+      if @revival(job, spot) is some(warning) { revived.push(warning) }
       continue
     }
 
@@ -140,7 +153,33 @@ pub fn Model.preview(self, job: Int) -> Report {
     })
   }
 
-  Report { restore_count: restores.size, conflict_count: conflicts.size, restores, conflicts }
+  Report {
+    restore_count: restores.size,
+    conflict_count: conflicts.size,
+    revived_count: revived.size,
+    restores,
+    conflicts,
+    revived,
+  }
+}
+
+// A field's stack has no undos, nor the writes that they reversed.
+fn Model.revival(self, job: Int, spot: Spot) -> Revived? {
+  for _, writer in reverse @writers[spot] {
+    if writer >= job { continue }
+    (before, written) = ((try @undone.get(writer))[spot], @results[writer][spot])
+    if before == written { continue }
+    return Revived {
+      kind: spot.kind,
+      key: spot.key,
+      field: spot.field,
+      to: spot.shown(written),
+      undone_job: @edits[writer - 1],
+      before_undone_job: spot.shown(before),
+    }
+  }
+
+  none
 }
 
 fn Spot.shown(self, value: Text?) -> RawJson {
@@ -388,4 +427,17 @@ test "the steps reach each reason for a conflict, with each kind of edit to blam
   }
 
   expect seen.has("target_deleted by undo") and seen.has("record_in_use by undo")
+}
+
+test "the steps revive each kind of field" {
+  var seen = Set<Text>()
+  for seed in 0..seed_count {
+    var rng = random.new(u64(seed)), model = Model {}
+    for _ in 0..step_count {
+      (:preview(_, report) | :undo(_, _, report)) = model.random_step(edit rng) else continue
+      seen.extend(report.revived.map(each => copy each.field.cut('.').0))
+    }
+  }
+
+  expect seen == Set.of(["exists", "name", "price_cents", "brand", "attributes", "categories"])
 }
