@@ -13,6 +13,7 @@ None.
 6. A preview changes nothing, and shows just what an undo at that moment would do.
 7. No product is ever left with a brand or a category that doesn't exist.
 8. Every write that the service makes to the catalog is in the history, which is only ever added to.
+9. No undo brings back an undone job's value without saying so, in its preview and in its report.
 
 ## Other rules that a user would notice
 - Only a job can be undone, however old it is. A single edit or an undo can't.
@@ -22,6 +23,13 @@ None.
   mistaken jobs can both be reversed, newest first.
 - Saving a field with the value that it already has is an edit, so an undo leaves that field alone.
 - A record that the job created is also kept if someone edited it, even if nothing links to it.
+- To tell whether a restore is revived, go back through its field's writes from just before the job.
+  Pass over undos, the writes that they reversed, and any undone job that wrote the value that was
+  already there. It's revived if the first write that's left is an undone job's, even if the field
+  holds that value now. This covers links and `exists` too, and never a conflict.
+- A warning changes nothing that an undo writes, so jobs may be undone in any order.
+- Once a job is undone, its report has the warnings as they stood at that undo, whatever is undone
+  later. That includes undos that were made before there were warnings.
 - A second undo does nothing, even if one of the first one's conflicts has since gone away.
 - Other programs aren't to write the tables, and no trigger is to be added to stop them. If a change
   that was made by hand is in an undo's way, the undo and its preview get 409 `unrecorded_edit`, and

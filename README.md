@@ -89,6 +89,13 @@ a brand or an attribute.
 | `target_deleted` | It used to link to a brand or a category that was deleted afterward |
 | `record_in_use` | The job created its record, and later work edited that or needs a link to it |
 
+**A report warns** of each restore whose value was written by another job that has been undone, as
+when two jobs on one field are undone oldest first. The field still goes back. `revived_count` counts
+these, and `revived` lists them in the order of `restores`:
+
+    {"kind": "product", "key": "boot", "field": "price_cents", "to": 1,
+     "undone_job": {"id": 2, "kind": "job", "author": "ann", …}, "before_undone_job": 100}
+
 One edit can write 200,000 fields and links, as in ten on each of 20,000 products. On four cores,
 such a job or its undo took about 5 s. With 1,000-byte attributes they took about 10 s and 1.2 GB of
 memory. Other edits wait meanwhile, and reads go on. A preview waits too, if 14 edits are under way.
@@ -154,7 +161,8 @@ No proof sees what a SQL statement does. So these are only tested:
 - **That the check for edits by hand finds them.** Only its comparison of values is proved.
 - **What a job or a single edit writes, and what a report shows,** including the author of the edit
   that it names. Four people's random edits, previews and undos are compared with a plain model, on
-  the whole catalog and on each conflict's field, values, reason, later edit and author.
+  the whole catalog and on each conflict's field, values, reason, later edit and author, and on each
+  warning.
 - **That writers take turns, and that an undo is saved whole or not at all.** The tests race undos
   against edits, inject crashes and lost replies, and undo the largest job on the built program.
 - **That a read during a job shows one moment,** and that a wide record or a long history of other

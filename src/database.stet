@@ -122,5 +122,13 @@ pub Migrations is db.Schema {
           where not is_namesake
         """,
     ).ignorable(),
+    // Each cell's writes, newest first. revivals.stet says why it's on expressions.
+    db.step(
+      "index_change_by_cell",
+      """
+        create index concurrently if not exists change_by_cell
+        on change ((kind || '/' || key || '/' || field), (-edit_id))
+        """,
+    ),
   ]
 }

@@ -548,6 +548,94 @@ test "each report warns when an undo brings back the value of a job that has bee
   })
 }
 
+fn revived_in(report: Reply) -> List<Text> {
+  expect report.int_at("revived_count") == report.int_at("revived.size")
+  List.filled_by(report.int_at("revived.size"), at => {
+    parts: List<Str> = ["key", "field", "to", "undone_job.id", "before_undone_job"]
+    parts.map(part => report.text_at("revived.{at}.{part}")).join(" ")
+  })
+}
+
+fn undo_job(id: Int) -> Reply { admin().post("/jobs/{id}/undo", "") }
+fn preview_job(id: Int) -> Reply { admin().get("/jobs/{id}/undo") }
+
+test "undoing newest first revives nothing, and a later undo doesn't change a report" {
+  with_server(() => {
+    ann = hire("ann")
+    stock_boot(ann)
+    (a, b) = (set_price(ann, 1), set_price(ann, 2))
+    for id in [b, a, b] { expect revived_in(undo_job(id)) == [] }
+    expect revived_in(preview_job(b)) == [] and price() == 100
+  })
+}
+
+test "a value isn't revived if someone chose it again, or if the undone job didn't change it" {
+  with_server(() => {
+    (ann, cy) = (hire("ann"), hire("cy"))
+    stock_boot(ann)
+    (cents, is_saved_again) = each((1, true), (100, false))
+    a = set_price(ann, cents)
+    if is_saved_again { _ = cy.patch("/catalog/product/boot", `{"price_cents":1}`) }
+    b = set_price(ann, 2)
+    for id in [a, b] { expect revived_in(undo_job(id)) == [] }
+    expect price() == cents
+  })
+}
+
+test "a warning looks past a job that was reversed" {
+  with_server(() => {
+    ann = hire("ann")
+    stock_boot(ann)
+    a = set_price(ann, 1)
+    _ = undo_job(set_price(ann, 2))
+    c = set_price(ann, 3)
+    _ = undo_job(a)
+    expect revived_in(preview_job(c)) == ["boot price_cents 1 {a} 100"]
+  })
+}
+
+test "of several undone jobs, a warning names the last that changed the value" {
+  with_server(() => {
+    ann = hire("ann")
+    stock_boot(ann)
+    second_price = each(2, 1)
+    (a, b, c) = (set_price(ann, 1), set_price(ann, second_price), set_price(ann, 3))
+    for id in [a, b] { _ = undo_job(id) }
+    expect revived_in(preview_job(c))
+      == [if second_price == 2 { "boot price_cents 2 {b} 1" } else { "boot price_cents 1 {a} 100" }]
+  })
+}
+
+test "a link is revived, but not the brand that comes back with it" {
+  with_server(() => {
+    ann = hire("ann")
+    stock_shop(ann)
+    _ = ann.post("/catalog/brand/zed", `{"name":"Zed"}`)
+    a = ann.post("/jobs", job_of([to_zed])).int_at("edit_id")
+    b = ann.post("/jobs", job_of([`{"op":"delete","kind":"brand","key":"zed"}`])).int_at("edit_id")
+    _ = undo_job(a)
+    report = preview_job(b)
+    expect report.int_at("restore_count") == 3 and report.int_at("conflict_count") == 0
+    expect revived_in(report) == ["boot brand zed {a} acme"]
+  })
+}
+
+test "warnings are paged by their own positions, and not by those of their restores" {
+  with_server(() => {
+    ann = hire("ann")
+    stock_boot(ann)
+    step: Str = `{"op":"update","kind":"product","key":"boot","fields":{"attributes":{LIST}}}`
+    _ = ann.post("/jobs", job_of([step.replace("LIST", `"d":"1","b":"1","e":"1"`)]))
+    _ = ann.post("/jobs", job_of([step.replace("LIST", `"e":"2","d":"2","c":"2","b":"2","a":"2"`)]))
+    _ = undo_job(2)
+
+    page = admin().get("/jobs/3/undo?offset=1&limit=1")
+    expect page.int_at("revived_count") == 3 and page.int_at("revived.size") == 1
+    expect page.text_at("revived.0.field") == "attributes.d" and page.int_at("next_offset") == 2
+    expect admin().get("/jobs/3/undo?offset=3").json_at("revived") == "[]"
+  })
+}
+
 // ## Races and failures
 
 test "when two managers undo while colleagues edit, it's undone once and no edit is lost" {
@@ -573,6 +661,18 @@ test "when two managers undo while colleagues edit, it's undone once and no edit
     hat = replies[(6 - first) % 4].status()
     expect (hat, ann.get("/catalog/category/sale").status()) is (201, 200) | (422, 404)
     expect_sound_history()
+  })
+}
+
+test "when two jobs on one field are undone at once, the older one's value is gone or warned of" {
+  set_time_limit(5m)
+  first = each(0..2)
+  with_server(() => {
+    ann = hire("ann")
+    stock_boot(ann)
+    ids = [set_price(ann, 1), set_price(ann, 2)]
+    replies = tasks.map_index(2, at => undo_job(ids[(first + at) % 2]))
+    expect (price(), replies.sum(reply => reply.int_at("revived_count"))) is (100, 0) | (1, 1)
   })
 }
 

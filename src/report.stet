@@ -7,6 +7,7 @@ import ./access { Member }
 import ./cells { Cell, Field, Kind }
 import ./history { Edit, shown }
 import ./reversal { Job, Later, Plan, Reason }
+import ./revivals
 
 // Which part of each list to show. A large job has too many cells for one reply.
 pub data Window { offset: Size = 0, limit: Limit = 1000 }
@@ -24,8 +25,10 @@ pub data Report {
   job: Edit,
   restore_count: Int,
   conflict_count: Int,
+  revived_count: Int,
   restores: List<Restore>,
   conflicts: List<Conflict>,
+  revived: List<Revived>,
   next_offset: Int?,
 }
 
@@ -36,6 +39,7 @@ pub Report is row_ids.Searchable {
   skip job
   skip restores
   skip conflicts
+  skip revived
 }
 
 data Restore { kind: Kind, key: Text, field: Field, from: RawJson, to: RawJson }
@@ -51,6 +55,16 @@ data Conflict {
   later_edit: Edit,
 }
 
+// A warning that one of the restores brings back the value of a job that has been undone.
+data Revived {
+  kind: Kind,
+  key: Text,
+  field: Field,
+  to: RawJson,
+  undone_job: Edit,
+  before_undone_job: RawJson,
+}
+
 pub fn describe(
   member: Member,
   edit tx: Tx,
@@ -61,8 +75,18 @@ pub fn describe(
   plan: Plan,
   window: Window,
 ) -> Report {
-  in_conflict = window.cells_of(plan.conflicts)
-  ids = in_conflict.map(cell => plan.conflicts[cell].edit_id) + [job_id]
+  warnings = revivals.find(
+    edit tx,
+    access.edits(member),
+    access.changes(member),
+    job_id,
+    plan.restores.keys(),
+  )
+
+  (in_conflict, warned_of) = (window.cells_of(plan.conflicts), window.cells_of(warnings))
+  ids = in_conflict.map(cell => plan.conflicts[cell].edit_id)
+    + warned_of.map(cell => warnings[cell].job_id)
+    + [job_id]
   named = tx.all<Edit>("select * from {history.edits(member)} edit where id = any({ids})")
   edits = Map.of(named, each => (each.id, copy each))
 
@@ -88,14 +112,25 @@ pub fn describe(
     later_edit: edits[plan.conflicts[cell].edit_id],
   })
 
+  revived = warned_of.map(cell => Revived {
+    kind: cell.record.kind,
+    key: cell.record.key,
+    field: cell.field,
+    to: shown(cell.field, plan.restores[cell]),
+    undone_job: edits[warnings[cell].job_id],
+    before_undone_job: shown(cell.field, warnings[cell].before),
+  })
+
   end = window.offset + window.limit
   Report {
     status,
     job: edits[job_id],
     restore_count: plan.restores.size,
     conflict_count: plan.conflicts.size,
+    revived_count: warnings.size,
     restores,
     conflicts,
+    revived,
     next_offset: if end < max(plan.restores.size, plan.conflicts.size) { end } else { none },
   }
 }
