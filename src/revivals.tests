@@ -1,0 +1,62 @@
+import fake_net
+import server/db { Schema }
+import server/test_db
+import ./cells { RecordId }
+import ./database
+import ./effort
+
+with fake_net.Network = test_db.network(),
+  Net = fake_net.FakeNet {},
+  test_db.TestDb = test_db.new(database.Migrations.steps)
+
+// ## What the statement costs
+
+data Shape { products: Int, attributes: Int }
+
+fn Shape.cells(self) -> List<Cell> {
+  List.filled_by(@products * @attributes, at => {
+    RecordId { kind: :product, key: "p{at / @attributes}" }.cell(:attribute("a{at % @attributes}"))
+  })
+}
+
+// Each of these edits writes every cell.
+fn Shape.write(self, edit tx: Tx, first_id: Int, last_id: Int) {
+  tx.execute("""
+    insert into change (edit_id, kind, key, field, before, after)
+    select id, 'product', 'p' || product, 'attributes.a' || attribute, 'old', 'new'
+    from generate_series({first_id}::bigint, {last_id}) id,
+      generate_series(0, {@products - 1}::bigint) product,
+      generate_series(0, {@attributes - 1}::bigint) attribute
+    """)
+}
+
+test "a warning takes a few rows, whatever the records' shape and past, and the statistics" {
+  set_time_limit(2m)
+  shape = each(Shape { products: 1, attributes: 1000 }, Shape { products: 200, attributes: 5 })
+  analyzed_after = each(0..3)
+
+  counts = test_db.connect(connection => with db.Pool = db.new_pool(), db.Db = connection {
+    // Job 43 is reversed by 44, and job 42 is undone by 46, but job 45 is in its way.
+    _ = db.execute("""
+      insert into edit (id, kind, undoes, author_id, made_at, note)
+      select id, case when undoes is null then 'job' else 'undo' end, undoes, 1, now(), ''
+      from generate_series(1, 2000) id
+      left join (values (44, 43), (46, 42)) undo (id, undoes) using (id)
+      """)
+    for stage in 0..3 {
+      if stage == 1 {
+        db.transaction(tx => Shape { products: 5000, attributes: 1 }.write(edit tx, 1, 1))
+      }
+
+      if stage == 2 { db.transaction(tx => shape.write(edit tx, 2, 45)) }
+      if stage == analyzed_after { _ = db.execute(db.unchecked("analyze")) }
+    }
+
+    db.snapshot(tx => [42, 45].map(job_id => effort.rows_read(edit tx, same => {
+      found = find(edit same, access.all_edits(), access.all_changes(), job_id, shape.cells())
+      expect found.size == if job_id == 45 { shape.cells().size } else { 0 }
+    })))
+  })
+
+  for count in counts { expect count <= 20 * shape.cells().size }
+}
