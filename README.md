@@ -167,4 +167,6 @@ No proof sees what a SQL statement does. So these are only tested:
   against edits, inject crashes and lost replies, and undo the largest job on the built program.
 - **That a read during a job shows one moment,** and that a wide record or a long history of other
   records doesn't make an undo slow.
+- **That a list or a warning isn't slow while Postgres's statistics are stale.** A script lists
+  20,000 products just after their import. It needs `psql`.
 - **Roles, the rules on names, paging and the limits on sizes.**
