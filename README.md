@@ -129,6 +129,15 @@ SQL statements have to return. If they do return them, the plan:
   that the history ends with. Both take for granted that each write in the history starts from the
   value that the one before left, and that earlier undos followed these rules.
 
+src/revivals.stet defines which restores are revived. Taking the same for granted of the history:
+
+- a restore that isn't revived gives its field the last value, before the job, from a single edit or
+  a job that hasn't been undone, or leaves it empty if there's none;
+- one that's revived names an undone job that changed the field to that very value, and the value
+  that it changed it from.
+
+That a report's warnings follow this definition is only tested.
+
 The undo's route reads nothing until it has the writers' turn. It saves at most once, and only if
 the job that it read hadn't been undone. What it saves is the plan that it hands to the report, and
 a preview makes its plan in the same way. Neither reports a new plan until the check for edits by
@@ -154,8 +163,8 @@ it can't notice one that left the job's value there, or one that's made while th
 
 No proof sees what a SQL statement does. So these are only tested:
 
-- **That the statements find the later work.** They're compared with the definition on random
-  histories.
+- **That the statements find the later work, and the revived restores.** They're compared with the
+  definitions on random histories.
 - **Reading the job's changes, and saving,** and that the history which that leaves is as the proofs
   assume.
 - **That the check for edits by hand finds them.** Only its comparison of values is proved.

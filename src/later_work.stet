@@ -203,7 +203,7 @@ pub proof fn undoes_fairly(
 }
 
 // What the cell held once it had been written `count` times.
-spec fn value_after(entries: [Entry], count: Int) -> Text? {
+pub spec fn value_after(entries: [Entry], count: Int) -> Text? {
   if 1 <= count <= entries.size { entries[count - 1].after } else { none }
 }
 

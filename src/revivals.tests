@@ -1,13 +1,46 @@
 import fake_net
+import random
 import server/db { Schema }
 import server/test_db
 import ./cells { RecordId }
 import ./database
 import ./effort
+import ./random_past { Past }
 
 with fake_net.Network = test_db.network(),
   Net = fake_net.FakeNet {},
   test_db.TestDb = test_db.new(database.Migrations.steps)
+
+// ## The statement against its definition
+
+fn due_for(past: Past, job_id: Int) -> List<(Cell, Revival)> {
+  until = past.edits.first_where(row => row.undoes == job_id)?.id else Int.max_value()
+  undone = Set.of(past.edits.filter(row => row.id < until).filter_map(row => row.undoes))
+  past.job(job_id).keys().filter_map(cell => {
+    earlier = past.history[cell].filter(entry => entry.edit_id < job_id)
+    (copy cell, try revival_in(earlier, undone))
+  })
+}
+
+test "the statement finds just the revivals of its definition, in order" {
+  set_time_limit(2m)
+  var rng = random.new(u64(each(0..16))), past = Past {}
+  for _ in 0..60 { past.add_random_edit(edit rng) }
+
+  ids = past.edits.filter(row => row.kind == "job").map(row => row.id)
+  answers = test_db.connect(connection => with db.Pool = db.new_pool(), db.Db = connection {
+    db.transaction(tx => past.insert(edit tx))
+    db.snapshot(tx => ids.map(id => {
+      find(edit tx, access.all_edits(), access.all_changes(), id, past.job(id).keys())
+    }))
+  })
+
+  for at, found in answers {
+    expect found.map((cell, revival) => (copy cell, copy revival)) == due_for(past, ids[at])
+  }
+
+  expect answers.any(found => not found.is_empty())
+}
 
 // ## What the statement costs
 
