@@ -97,9 +97,10 @@ these, and `revived` lists them in the order of `restores`:
      "undone_job": {"id": 2, "kind": "job", "author": "ann", …}, "before_undone_job": 100}
 
 One edit can write 200,000 fields and links, as in ten on each of 20,000 products. On four cores,
-such a job or its undo took about 5 s. With 1,000-byte attributes they took about 10 s and 1.2 GB of
-memory. Other edits wait meanwhile, and reads go on. A preview waits too, if 14 edits are under way.
-An undo takes longer the more its job's records have been edited since.
+such a job took 4 to 7 s, its preview 1 to 3 s, and its undo about 7 s with every field revived. With
+1,000-byte attributes they took up to 15 s and 1.6 GB of memory. Other edits wait meanwhile, and reads
+go on. A preview waits too, if 14 edits are under way. A job takes longer the more its fields have
+been written before, and an undo the more its job's records have been edited since.
 
 ## What's proved, and what's tested
 
@@ -150,9 +151,8 @@ can write the catalog or its history is `store.save`.
 
 ### Checked at run time
 
-The database refuses a link to a missing record, a field of one, a second undo of a job, an
-update or a deletion of a row of the history, and a new name that differs from another only in ASCII
-case.
+The database refuses a link to a missing record, a field of one, a second undo of a job, an update
+or a deletion of a row of the history, and a new name that differs from another only in ASCII case.
 
 Each undo and preview checks that the fields to go back hold the job's values, that the records they
 need are there, and that a record to be deleted has gained no field or link. Otherwise it gets 409
@@ -176,6 +176,6 @@ No proof sees what a SQL statement does. So these are only tested:
   against edits, inject crashes and lost replies, and undo the largest job on the built program.
 - **That a read during a job shows one moment,** and that a wide record or a long history of other
   records doesn't make an undo slow.
-- **That a list or a warning isn't slow while Postgres's statistics are stale.** A script lists
-  20,000 products just after their import. It needs `psql`.
+- **That a list or a warning isn't slow while Postgres's statistics are stale.** A script reads lists
+  just after an import of 20,000 products. It needs `psql`.
 - **Roles, the rules on names, paging and the limits on sizes.**
