@@ -1,7 +1,8 @@
 # Notes
 
 ## Open questions about the spec
-None.
+- Is a leftover's `revives` the undone job's id, or the job itself? The ticket says "that job", where
+  it says "id" of `settles`. For now it's the whole edit, as a warning's `undone_job` is.
 
 ## Rules that must always hold
 1. An undo never overwrites a field or a link that someone edited after the job.
@@ -14,6 +15,10 @@ None.
 7. No product is ever left with a brand or a category that doesn't exist.
 8. Every write that the service makes to the catalog is in the history, which is only ever added to.
 9. No undo brings back an undone job's value without saying so, in its preview and in its report.
+10. Settling writes only fields that were chosen from the list at `as_of`, and never overwrites work
+    that's been done since.
+11. Settling never creates or deletes a record, or leaves a link to a missing one.
+12. Listing leftovers changes nothing.
 
 ## Other rules that a user would notice
 - Only a job can be undone, however old it is. A single edit or an undo can't.
@@ -32,9 +37,9 @@ None.
   later. That includes undos that were made before there were warnings.
 - A second undo does nothing, even if one of the first one's conflicts has since gone away.
 - Other programs aren't to write the tables, and no trigger is to be added to stop them. If a change
-  that was made by hand is in an undo's way, the undo and its preview get 409 `unrecorded_edit`, and
-  name one such field. Saving that field through the API lets the undo go ahead. If the field is
-  `exists`, create its record if that's missing, and otherwise delete it.
+  that was made by hand is in the way of an undo, its preview or a settling, that gets 409
+  `unrecorded_edit`, and names one such field. Saving that field through the API lets it go ahead. If
+  the field is `exists`, create its record if that's missing, and otherwise delete it.
 - Each attribute and each link to a category is a field of its own. Adding a product to a third
   category doesn't keep it out of the one that the job took it from.
 - A new record that's kept is kept whole, with its links and any new records that those need. The
@@ -48,13 +53,23 @@ None.
   its undo brings the old fields back, beside any that were edited since.
 - A record that the job deleted comes back without the links whose targets have since been deleted.
 - A report lists every field that the job wrote, even one that already had that value.
+- A list of leftovers at one `as_of` never changes. So an edit in it has no `undone_by` if that undo
+  came later, and `revives` only counts the undos up to `as_of`. It's read from the history, and
+  doesn't show a change that was made by hand.
+- Work since `as_of` is counted as it is since a job. A job that was run and undone since then isn't
+  in settling's way, but the undo of a job from `as_of` or before is, if it changed the field.
+- Settling is an ordinary job to the rule for `revived` too. So a value that it wrote isn't warned of
+  again, unless the settling is undone.
+- A record in `except` isn't chosen, so its fields aren't in `skipped`.
+- The routes for leftovers refuse with 403, 404, 409 `not_undone` and 400, in that order. A `field`
+  that no record could have just matches nothing. A filter that's null, or empty in a query, is left out.
 - If one update both removes and adds a category, the product ends up in it.
 - A key or an attribute's name has 1 to 64 ASCII letters, digits, hyphens or underscores. A name, an
   attribute's value or a note has up to 1,000 bytes.
 - A record's size has no limit. A page of about 150 MB of fields gets 507, and needs a smaller
   `limit`. A single record of that size can be edited and undone, but not shown.
-- A job's request can be 32 MiB, and any other 64 KiB. An edit of over 200,000 writes gets 413, so a
-  category that's larger than that has to be emptied in parts before it's deleted.
+- A job's request can be 32 MiB, including a settling's, and any other 64 KiB. An edit of over 200,000
+  writes gets 413, so a category that's larger than that has to be emptied in parts before it's deleted.
 - A page of a list shows the catalog at one moment, so a job is either all in it or not in it at all.
 - A list answers promptly, even while Postgres's statistics are stale, as just after an import.
 - ADMIN_TOKEN is separate from a token that's handed out for the `admin` account. Replacing either one
