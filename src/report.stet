@@ -75,12 +75,15 @@ pub fn describe(
   plan: Plan,
   window: Window,
 ) -> Report {
+  // Once the job has been undone, later undos don't count.
+  undo_id = tx.one<Int>("select id from {access.edits(member)} where undoes = {job_id}")
   warnings = revivals.find(
     edit tx,
     access.edits(member),
     access.changes(member),
     job_id,
     plan.restores.keys(),
+    undo_id else Int.max_value(),
   )
 
   (in_conflict, warned_of) = (window.cells_of(plan.conflicts), window.cells_of(warnings))

@@ -12,7 +12,7 @@ pub data Revival is Row { job_id: Int, before: Text? }
 data RevivalRow is Row { place: Int, revival: Revival }
 
 // Returns those of the job's `restored` cells whose old values are an undone job's, in the same
-// order. Once the job has been undone, later undos don't count.
+// order. Only the undos before the edit `until` count.
 //
 // This goes back through each cell's writes, and stops at the first that `is_passed_over` isn't
 // true of. It spells a cell and an edit as the index `change_by_cell` does, so that no other index
@@ -24,8 +24,8 @@ pub fn find(
   changes: sql.Rows<Changes>,
   job_id: Int,
   restored: [Cell],
+  until: Int,
 ) -> Map<Cell, Revival> {
-  until = tx.one<Int>("select id from {edits} where undoes = {job_id}") else Int.max_value()
   undos = edits.where("undoes between 1 and {job_id} and id < {until}")
   paths = restored.map(cell => "{cell.record.kind}/{cell.record.key}/{cell.field}")
   rows = planning.afresh(edit tx, same => same.all<RevivalRow>("""

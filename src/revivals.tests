@@ -13,8 +13,7 @@ with fake_net.Network = test_db.network(),
 
 // ## The statement against its definition
 
-fn due_for(past: Past, job_id: Int) -> List<(Cell, Revival)> {
-  until = past.edits.first_where(row => row.undoes == job_id)?.id else Int.max_value()
+fn due_for(past: Past, job_id: Int, until: Int) -> List<(Cell, Revival)> {
   undone = Set.of(past.edits.filter(row => row.id < until).filter_map(row => row.undoes))
   past.job(job_id).keys().filter_map(cell => {
     earlier = past.history[cell].filter(entry => entry.edit_id < job_id)
@@ -27,16 +26,24 @@ test "the statement finds just the revivals of its definition, in order" {
   var rng = random.new(u64(each(0..16))), past = Past {}
   for _ in 0..60 { past.add_random_edit(edit rng) }
 
-  ids = past.edits.filter(row => row.kind == "job").map(row => row.id)
+  // Each job is asked about as of its undo, and as of any moment since the job.
+  var questions = List<(Int, Int)>()
+  for job in past.edits.filter(row => row.kind == "job") {
+    undo = past.edits.first_where(row => row.undoes == job.id)
+    questions.push((job.id, undo?.id else Int.max_value()))
+    questions.push((job.id, job.id + 1 + rng.below(past.edits.size + 1 - job.id)))
+  }
+
   answers = test_db.connect(connection => with db.Pool = db.new_pool(), db.Db = connection {
     db.transaction(tx => past.insert(edit tx))
-    db.snapshot(tx => ids.map(id => {
-      find(edit tx, access.all_edits(), access.all_changes(), id, past.job(id).keys())
+    db.snapshot(tx => questions.map(((id, until)) => {
+      find(edit tx, access.all_edits(), access.all_changes(), id, past.job(id).keys(), until)
     }))
   })
 
   for at, found in answers {
-    expect found.map((cell, revival) => (copy cell, copy revival)) == due_for(past, ids[at])
+    (id, until) = questions[at]
+    expect found.map((cell, revival) => (copy cell, copy revival)) == due_for(past, id, until)
   }
 
   expect answers.any(found => not found.is_empty())
@@ -86,7 +93,7 @@ test "a warning takes a few rows, whatever the records' shape and past, and the 
     }
 
     db.snapshot(tx => [42, 45].map(job_id => effort.rows_read(edit tx, same => {
-      found = find(edit same, access.all_edits(), access.all_changes(), job_id, shape.cells())
+      found = find(edit same, access.all_edits(), access.all_changes(), job_id, shape.cells(), 2001)
       expect found.size == if job_id == 45 { shape.cells().size } else { 0 }
     })))
   })
