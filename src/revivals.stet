@@ -27,7 +27,7 @@ pub fn find(
   until: Int,
 ) -> Map<Cell, Revival> {
   undos = edits.where("undoes between 1 and {job_id} and id < {until}")
-  paths = restored.map(cell => "{cell.record.kind}/{cell.record.key}/{cell.field}")
+  paths = restored.map(cell => cell.path())
   rows = planning.afresh(edit tx, same => same.all<RevivalRow>("""
     select place, job_id, before
     from unnest({paths}::text[]) with ordinality as wanted (path, place),

@@ -2,9 +2,8 @@ import fake_net
 import random
 import server/db { Schema }
 import server/test_db
-import ./cells { RecordId }
 import ./database
-import ./effort
+import ./effort { Shape }
 import ./random_past { Past }
 
 with fake_net.Network = test_db.network(),
@@ -50,25 +49,6 @@ test "the statement finds just the revivals of its definition, in order" {
 }
 
 // ## What the statement costs
-
-data Shape { products: Int, attributes: Int }
-
-fn Shape.cells(self) -> List<Cell> {
-  List.filled_by(@products * @attributes, at => {
-    RecordId { kind: :product, key: "p{at / @attributes}" }.cell(:attribute("a{at % @attributes}"))
-  })
-}
-
-// Each of these edits writes every cell.
-fn Shape.write(self, edit tx: Tx, first_id: Int, last_id: Int) {
-  tx.execute("""
-    insert into change (edit_id, kind, key, field, before, after)
-    select id, 'product', 'p' || product, 'attributes.a' || attribute, 'old', 'new'
-    from generate_series({first_id}::bigint, {last_id}) id,
-      generate_series(0, {@products - 1}::bigint) product,
-      generate_series(0, {@attributes - 1}::bigint) attribute
-    """)
-}
 
 test "a warning takes a few rows, whatever the records' shape and past, and the statistics" {
   set_time_limit(2m)

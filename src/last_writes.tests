@@ -1,0 +1,62 @@
+import fake_net
+import random
+import server/db { Schema }
+import server/test_db
+import ./database
+import ./effort { Shape }
+import ./random_past { Past }
+
+with fake_net.Network = test_db.network(),
+  Net = fake_net.FakeNet {},
+  test_db.TestDb = test_db.new(database.Migrations.steps)
+
+test "the statement finds each cell's last write between two edits" {
+  set_time_limit(2m)
+  var rng = random.new(u64(each(0..8))), past = Past {}
+  for _ in 0..30 { past.add_random_edit(edit rng) }
+
+  spans = List.filled_by(30, at => (1 + rng.below(at + 1), at + 1))
+  answers = test_db.connect(connection => with db.Pool = db.new_pool(), db.Db = connection {
+    db.transaction(tx => past.insert(edit tx))
+    db.snapshot(tx => spans.map(((from, as_of)) => {
+      find(edit tx, access.all_changes(), past.history.keys(), from, as_of)
+    }))
+  })
+
+  for at, (from, as_of) in spans {
+    due = past.history.filter_map((cell, entries) => {
+      last = try entries.last_where(entry => from <= entry.edit_id <= as_of)
+      (copy cell, Write { edit_id: last.edit_id, value: last.after })
+    })
+
+    expect answers[at] == Map.of_pairs(due)
+  }
+}
+
+test "a last write takes a few rows, whatever the records' shape and past, and the statistics" {
+  set_time_limit(2m)
+  shape = each(Shape { products: 1, attributes: 1000 }, Shape { products: 200, attributes: 5 })
+  analyzed_after = each(0..3)
+
+  counts = test_db.connect(connection => with db.Pool = db.new_pool(), db.Db = connection {
+    _ = db.execute("""
+      insert into edit (id, kind, author_id, made_at, note)
+      select id, 'job', 1, now(), '' from generate_series(1, 45) id
+      """)
+    for stage in 0..3 {
+      if stage == 1 {
+        db.transaction(tx => Shape { products: 5000, attributes: 1 }.write(edit tx, 1, 1))
+      }
+
+      if stage == 2 { db.transaction(tx => shape.write(edit tx, 2, 45)) }
+      if stage == analyzed_after { _ = db.execute(db.unchecked("analyze")) }
+    }
+
+    db.snapshot(tx => [2, 20, 45].map(as_of => effort.rows_read(edit tx, same => {
+      found = find(edit same, access.all_changes(), shape.cells(), 2, as_of)
+      expect found.count((_, write) => write.edit_id == as_of) == shape.cells().size
+    })))
+  })
+
+  for count in counts { expect count <= 5 * shape.cells().size }
+}
