@@ -2,7 +2,7 @@
 import error
 import json { Json, RawJson }
 import sql { Row }
-import server/db { Page }
+import server/db { Page, Tx }
 import server/http
 import server/owned
 import server/verbs { Verbs }
@@ -40,6 +40,11 @@ pub fn edits(member: Member) -> sql.Rows<Edit> {
     join {access.names(member)} author on author.id = edit.author_id
     left join {access.edits(member)} undo on undo.undoes = edit.id
     """
+}
+
+pub fn find_all(member: Member, edit tx: Tx, ids: [Int]) -> Map<Int, Edit> {
+  found = tx.all<Edit>("select * from {edits(member)} edit where id = any({ids})")
+  Map.of(found, each => (each.id, copy each))
 }
 
 data Filter is http.Query { kind: EditKind? = none, author: Text? = none }

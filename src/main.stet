@@ -3,7 +3,8 @@
 //
 // cells.stet has the data model. draft.stet works out what an edit writes, and reversal.stet what
 // an undo writes, from what later_work.stet finds. store.stet saves both, revivals.stet finds what
-// a report warns of, and access.stet says who may do what.
+// a report warns of, leftovers.stet what an undo had to leave, and access.stet says who may do
+// what.
 
 import cores
 import error
@@ -20,6 +21,7 @@ import ./database
 import ./editing
 import ./history
 import ./records
+import ./settling
 import ./store
 import ./undoing
 
@@ -39,6 +41,7 @@ fn add_routes(edit router: http.Router<Text>) {
   accounts.add_routes(edit router)
   router.with(bulk_limits, editing.add_routes)
   router.with(bulk_limits, undoing.add_routes)
+  router.with(bulk_limits, settling.add_routes)
   records.add_routes(edit router)
   history.add_routes(edit router)
   router.health("/healthz", () => true)

@@ -636,6 +636,132 @@ test "warnings are paged by their own positions, and not by those of their resto
   })
 }
 
+// ## Leftovers
+
+// Edit 1 makes six products, 2 is ann's job, 3 to 7 are bo's and cy's edits, and 8 undoes the job.
+data Shop { ann: TestClient, bo: TestClient, cy: TestClient, meg: TestClient }
+
+fn Shop.after_undo() -> Shop {
+  (ann, bo, cy, meg) = (hire("ann"), hire("bo"), hire("cy"), hire("meg", :manager))
+  create: Str = `
+    {"op":"create","kind":"product","key":"KEY","fields":{"name":"P","attributes":{"color":"HUE"}}}
+    `
+  keys = List.filled_by(6, at => "p{at + 1}")
+  products = keys.map(key => {
+    create.replace("KEY", key).replace("HUE", if key == "p6" { "red" } else { "brown" })
+  })
+
+  _ = ann.post("/jobs", job_of([products.join(",")]))
+  _ = paint_all(ann, keys, "red")
+  for key in ["p1", "p2"] { _ = paint(bo, key, "red") }
+  _ = paint(cy, "p3", "brown")
+  for key in ["p4", "p6"] { _ = paint(cy, key, "tan") }
+  expect meg.post("/jobs/2/undo", "").int_at("job.undone_by") == 8
+  Shop { ann, bo, cy, meg }
+}
+
+// Makes a single edit, and returns its id.
+fn paint(author: TestClient, key: Str, color: Str) -> Int {
+  fields = `{"attributes":{"color":"HUE"}}`.replace("HUE", color)
+  author.patch("/catalog/product/{key}", fields).int_at("edit_id")
+}
+
+// Runs a job, and returns its id.
+fn paint_all(author: TestClient, keys: [Text], color: Str) -> Int {
+  step: Str = `
+    {"op":"update_products","select":{"keys":KEYS},"fields":{"attributes":{"color":"HUE"}}}
+    `
+  job = job_of([step.replace("KEYS", json.encode(keys)).replace("HUE", color)])
+  author.post("/jobs", job).int_at("edit_id")
+}
+
+fn leftovers_of(job: Int, query: Str = "") -> Reply { admin().get("/jobs/{job}/leftovers?{query}") }
+
+fn items_in(list: Reply, parts: [Str] = ["key", "state"]) -> List<Text> {
+  List.filled_by(list.int_at("items.size"), at => {
+    parts.map(part => list.text_at("items.{at}.{part}")).join(" ")
+  })
+}
+
+test "the leftovers are the fields that a job changed and its undo left, as they stand now" {
+  with_server(() => {
+    shop = Shop.after_undo()
+    before = all_cells()
+    list = shop.meg.get("/jobs/2/leftovers")
+    expect list.int_at("as_of") == 8 and not list.contains("next_offset")
+    expect items_in(list) == ["p1 still_wrong", "p2 still_wrong", "p3 right", "p4 changed"]
+    expect list.json_at("items.3")
+      == `{"kind":"product","key":"p4","field":"attributes.color","before_job":"brown",`
+        + `"after_job":"red","value":"tan","last_edit":`
+        + preview_job(2).json_at("conflicts.3.later_edit")
+        + `,"state":"changed"}`
+    expect all_cells() == before and shop.meg.get("/edits").int_at("items.size") == 8
+  })
+}
+
+test "a list's pages agree while people work, down to the edits that they name" {
+  with_server(() => {
+    shop = Shop.after_undo()
+    job = paint_all(shop.ann, ["p2", "p4"], "blue")
+    (whole, first) = (leftovers_of(2), leftovers_of(2, "limit=3"))
+    expect first.int_at("as_of") == job and first.int_at("next_offset") == 3
+
+    _ = undo_job(job)
+    _ = shop.bo.delete("/catalog/product/p1")
+    second = leftovers_of(2, "limit=3&offset=3&as_of={job}")
+    expect items_in(first) + items_in(second) == items_in(whole)
+    expect not second.contains("next_offset") and leftovers_of(2, "as_of={job}").body == whole.body
+    expect items_in(leftovers_of(2), ["key", "state", "last_edit.id"])
+      == ["p1 blocked 11", "p2 still_wrong 10", "p3 right 5", "p4 changed 10"]
+  })
+}
+
+test "a leftover revives a job from the moment that the job is undone" {
+  with_server(() => {
+    ann = hire("ann")
+    stock_boot(ann)
+    (a, b, _) = (set_price(ann, 1), set_price(ann, 2), set_price(ann, 3))
+    earlier = undo_job(b).int_at("job.undone_by")
+    undone = undo_job(a)
+    expect leftovers_of(b).json_at("items.0.revives") == undone.json_at("job")
+    expect not leftovers_of(b, "as_of={earlier}").contains("revives")
+  })
+}
+
+test "a record that's older than the history isn't taken for a missing one" {
+  with_server(() => {
+    ann = hire("ann")
+    by_hand("insert into cell values ('product', 'boot', 'exists', 'true')")
+    job = paint_all(ann, ["boot"], "red")
+    _ = paint(ann, "boot", "red")
+    _ = undo_job(job)
+    expect items_in(leftovers_of(job)) == ["boot still_wrong"]
+  })
+}
+
+test "only a manager lists leftovers, of an undone job, as of an edit from its undo on" {
+  with_server(() => {
+    shop = Shop.after_undo()
+    expect shop.bo.get("/jobs/2/leftovers").status() == 403
+    for query in ["", "as_of=x"] {
+      standing = leftovers_of(1, query)
+      expect standing.status() == 409 and standing.text_at("code") == "not_undone"
+      for id in [3, 8, 9] { expect leftovers_of(id, query).status() == 404 }
+    }
+
+    for query in [
+      "as_of=2",
+      "as_of=7",
+      "as_of=9",
+      "as_of=x",
+      "as_of={Int.max_value()}",
+      "limit=0",
+    ] {
+      expect leftovers_of(2, query).status() == 400
+    }
+  })
+}
+
 // ## Races and failures
 
 test "when two managers undo while colleagues edit, it's undone once and no edit is lost" {
@@ -898,9 +1024,12 @@ fn set_up_colleagues(name: Str) -> Customer {
   _ = editor.patch("/catalog/brand/{name}", fields)
   job = editor.post("/jobs", job_of([new_brand.replace("zed", "{name}-zed")])).int_at("edit_id")
   _ = manager.get("/jobs/{job}/undo")
+  undone = editor.post("/jobs", job_of([new_brand.replace("zed", "{name}-nova")])).int_at("edit_id")
+  _ = manager.post("/jobs/{undone}/undo", "")
+  _ = manager.get("/jobs/{undone}/leftovers")
   Customer {
     people: [manager, editor],
-    refused: [(editor, "/jobs/:id/undo")],
+    refused: [(editor, "/jobs/:id/undo"), (editor, "/jobs/:id/leftovers")],
     staff: [admin()],
     staff_only: ["/accounts/*"],
   }

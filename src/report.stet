@@ -14,8 +14,13 @@ pub data Window { offset: Size = 0, limit: Limit = 1000 }
 pub Window is http.Query
 type Limit = Int where 1 <= it <= 10_000
 
-fn Window.cells_of<V: Owned>(self, all: Map<Cell, V>) -> List<Cell> {
+pub fn Window.cells_of<V: Owned>(self, all: Map<Cell, V>) -> List<Cell> {
   copy all.keys()[min(@offset, all.size)..].first_items(@limit)
+}
+
+pub fn Window.next_offset(self, size: Int) -> Int? {
+  end = @offset + @limit
+  if end < size { end } else { none }
 }
 
 pub type Status = preview | undone | already_undone
@@ -90,8 +95,7 @@ pub fn describe(
   ids = in_conflict.map(cell => plan.conflicts[cell].edit_id)
     + warned_of.map(cell => warnings[cell].job_id)
     + [job_id]
-  named = tx.all<Edit>("select * from {history.edits(member)} edit where id = any({ids})")
-  edits = Map.of(named, each => (each.id, copy each))
+  edits = history.find_all(member, edit tx, ids)
 
   restores = window.cells_of(plan.restores).map(cell => Restore {
     kind: cell.record.kind,
@@ -124,7 +128,6 @@ pub fn describe(
     before_undone_job: shown(cell.field, warnings[cell].before),
   })
 
-  end = window.offset + window.limit
   Report {
     status,
     job: edits[job_id],
@@ -134,6 +137,6 @@ pub fn describe(
     restores,
     conflicts,
     revived,
-    next_offset: if end < max(plan.restores.size, plan.conflicts.size) { end } else { none },
+    next_offset: window.next_offset(max(plan.restores.size, plan.conflicts.size)),
   }
 }

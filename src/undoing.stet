@@ -93,13 +93,13 @@ spec fn was_checked(job: Job, plan: reversal.Plan) -> Bool {
   }
 }
 
-fn find_job(member: Member, edit tx: Tx, id: Int) -> Edit {
+pub fn find_job(member: Member, edit tx: Tx, id: Int) -> Edit {
   error.found(tx.find<Edit>(history.edits(member).where("kind = 'job'"), id))
 }
 
 data ChangeRow is Row { cell: Cell, before: Text?, after: Text? }
 
-fn changes_of(member: Member, edit tx: Tx, job_id: Int) -> Job {
+pub fn changes_of(member: Member, edit tx: Tx, job_id: Int) -> Job {
   rows = tx.all<ChangeRow>(
     "select * from {access.changes(member)} where edit_id = {job_id} order by kind, key, field"
   )

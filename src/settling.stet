@@ -1,0 +1,114 @@
+// The routes with which a manager lists what an undo had to leave, and puts it back.
+import error
+import json { Json, RawJson }
+import server/db { Tx }
+import server/http
+import server/row
+import server/verbs { Verbs }
+import ./access { Manager, Member }
+import ./cells { Cell, Field, Kind }
+import ./history { Edit, shown }
+import ./last_writes
+import ./leftovers { Leftovers, State }
+import ./report { Window }
+import ./revivals { Revival }
+import ./undoing { changes_of }
+
+pub fn add_routes(edit router: http.Router<Text>) {
+  router.query("GET /jobs/:id/leftovers", list_leftovers)
+}
+
+// ## What both routes read
+
+data UndoneJob { id: Int, undo_id: Int }
+
+fn find_undone_job(member: Member, edit tx: Tx, id: Int) -> UndoneJob {
+  undo_id = undoing.find_job(member, edit tx, id).undone_by
+    else fail error.with_sentence(
+      error.conflict(code: "not_undone"),
+      "That job hasn't been undone.",
+      [("code", "not_undone")],
+    )
+  UndoneJob { id, undo_id }
+}
+
+fn newest_edit(member: Member, edit tx: Tx) -> Int {
+  row.required(tx.one<Int>("select id from {access.edits(member)} order by id desc limit 1"))
+}
+
+fn read_leftovers(member: Member, edit tx: Tx, found: UndoneJob, as_of: Int) -> Leftovers {
+  if not (found.undo_id <= as_of <= newest_edit(member, edit tx)) {
+    fail error.bad_request("as_of has to be an edit's id, from the job's undo on")
+  }
+
+  (job, undo) = (changes_of(member, edit tx, found.id), changes_of(member, edit tx, found.undo_id))
+  wanted = leftovers.cells_to_read(job, undo).keys()
+  written = last_writes.find(edit tx, access.changes(member), wanted, found.id, as_of)
+  leftovers.list(job, undo, written)
+}
+
+// Returns those of the job's cells whose old values were an undone job's, just after `as_of`.
+fn revived_among(
+  member: Member,
+  edit tx: Tx,
+  job_id: Int,
+  wanted: [Cell],
+  as_of: Int,
+) -> Map<Cell, Revival> {
+  revivals.find(edit tx, access.edits(member), access.changes(member), job_id, wanted, as_of + 1)
+}
+
+// ## Listing
+
+data When is http.Query { as_of: Int? = none }
+
+data Listing is Json { as_of: Int, items: List<Item>, next_offset: Int? }
+
+data Item {
+  kind: Kind,
+  key: Text,
+  field: Field,
+  before_job: RawJson,
+  after_job: RawJson,
+  value: RawJson,
+  last_edit: Edit,
+  state: State,
+  revives: Edit?,
+}
+
+// A fault in the job's id is reported before one in the query.
+fn list_leftovers(
+  manager: Manager,
+  edit tx: Tx,
+  id: Int,
+  when: http.Later<When>,
+  paging: http.Later<Window>,
+) -> Listing {
+  member = manager.caller
+  found = find_undone_job(member, edit tx, id)
+  window = paging.read()
+  as_of = when.read().as_of else newest_edit(member, edit tx)
+  listed = read_leftovers(member, edit tx, found, as_of)
+
+  page = window.cells_of(listed)
+  revived = revived_among(member, edit tx, id, page, as_of)
+  ids = page.map(cell => listed[cell].last_write.edit_id) + revived.map((_, each) => each.job_id)
+  var edits = history.find_all(member, edit tx, ids)
+  for _, edit named in edits {
+    if named.undone_by is some(undo_id) and undo_id > as_of { named.undone_by = none }
+  }
+
+  items = page.map(cell => Item {
+    kind: cell.record.kind,
+    key: cell.record.key,
+    field: cell.field,
+    before_job: shown(cell.field, listed[cell].before_job),
+    after_job: shown(cell.field, listed[cell].after_job),
+    value: shown(cell.field, listed[cell].last_write.value),
+    last_edit: edits[listed[cell].last_write.edit_id],
+    state: listed[cell].state,
+    revives: revived.get(cell).map(revival => copy edits[revival.job_id]),
+  })
+
+  Listing { as_of, items, next_offset: window.next_offset(listed.size) }
+}
