@@ -2,20 +2,29 @@
 // This says how each stood just after some edit, which is called `as_of`.
 
 import json { Json }
-import ./cells { Cell, RecordId }
+import server/http
+import ./cells { Cell, Kind, RecordId, Slug }
 import ./reversal { Change, Job, Write }
 
 pub type State = right | blocked | still_wrong | changed
 pub State is Json
 
-pub data Leftover { before_job: Text?, after_job: Text?, last_write: Write, state: State }
+// `author` made the last write.
+pub data Leftover {
+  before_job: Text?,
+  after_job: Text?,
+  last_write: Write,
+  author: Text,
+  state: State,
+}
+
 pub type Leftovers = Map<Cell, Leftover>
 
 // The last write to each of `cells_to_read`, from the job itself up to `as_of`.
 pub type Written = Map<Cell, Write>
 
-// `undo` is what the job's undo wrote.
-pub fn list(job: Job, undo: Job, written: Written) -> Leftovers {
+// `undo` is what the job's undo wrote, and `authors` has the author of each edit in `written`.
+pub fn list(job: Job, undo: Job, written: Written, authors: Map<Int, Text>) -> Leftovers {
   var all = Leftovers()
   for cell, change in job {
     if not is_left(undo, cell, change) { continue }
@@ -23,6 +32,7 @@ pub fn list(job: Job, undo: Job, written: Written) -> Leftovers {
       before_job: change.before,
       after_job: change.after,
       last_write: written[cell],
+      author: authors[written[cell].edit_id],
       state: state_of(job, written, cell, change),
     }
   }
@@ -61,4 +71,36 @@ fn state_of(job: Job, written: Written, cell: Cell, change: Change) -> State {
 // the job or a later edit says otherwise.
 fn is_missing(written: Written, record: RecordId) -> Bool {
   written.get(record.cell(:exists)) is some(write) and write.value is none
+}
+
+// ## Filters
+
+// A record as a request names it, such as `product/boot`.
+pub data RecordPath { record: RecordId }
+
+pub RecordPath is Shown, FromText {
+  misfit = "must be a kind and a key, as in product/boot"
+  fn text(self) -> Text { "{@record.kind}/{@record.key}" }
+
+  fn read(text: Str) -> RecordPath? {
+    (kind, key) = text.cut('/')
+    RecordPath { record: RecordId { kind: try Kind.from_name(kind), key: try Slug.of(try key) } }
+  }
+}
+
+// `field` is any text, since a filter that matches nothing is no error.
+pub data Filter {
+  state: State? = none,
+  author: Text? = none,
+  field: Text? = none,
+  record: RecordPath? = none,
+}
+
+pub Filter is http.Query
+
+pub fn Filter.matches(self, cell: Cell, leftover: Leftover) -> Bool {
+  (@state is none or @state == leftover.state)
+    and (@author is none or @author == leftover.author)
+    and (@field is none or @field == "{cell.field}")
+    and (@record is none or @record?.record == cell.record)
 }

@@ -699,6 +699,50 @@ test "the leftovers are the fields that a job changed and its undo left, as they
   })
 }
 
+test "leftovers are counted by state and by author, over all that the filters match" {
+  with_server(() => {
+    _ = Shop.after_undo()
+    list = leftovers_of(2, "limit=1")
+    expect list.json_at("counts") == `{"right":1,"blocked":0,"still_wrong":2,"changed":1}`
+    expect list.json_at("by_author")
+      == `{"bo":{"right":0,"blocked":0,"still_wrong":2,"changed":0},`
+        + `"cy":{"right":1,"blocked":0,"still_wrong":0,"changed":1}}`
+
+    narrow = leftovers_of(2, "author=cy&state=changed")
+    one_changed: Str = `{"right":0,"blocked":0,"still_wrong":0,"changed":1}`
+    expect items_in(narrow) == ["p4 changed"] and narrow.json_at("counts") == one_changed
+    expect narrow.json_at("by_author") == `{"cy":` + one_changed + "}"
+    expect items_in(leftovers_of(2, "record=product/p2&field=attributes.color"))
+      == ["p2 still_wrong"]
+    expect items_in(leftovers_of(2, "author=cy&offset=1")) == ["p4 changed"]
+  })
+}
+
+test "a filter matches exactly, and one that matches nothing is no error" {
+  with_server(() => {
+    _ = Shop.after_undo()
+    for query in [
+      "author=nobody",
+      "author=Bo",
+      "author=bo&state=changed",
+      "state=blocked",
+      "field=attributes",
+      "field=attributes.Color",
+      "record=product/p",
+      "record=brand/p1",
+    ] {
+      expect leftovers_of(2, query).body
+        == `{"as_of":8,"counts":{"right":0,"blocked":0,"still_wrong":0,"changed":0},`
+          + `"by_author":{},"items":[]}`
+    }
+
+    expect leftovers_of(2, "state=wrong").status() == 400
+    for record in ["p2", "product/", "/p2", "shelf/p2", "product/p2/name", "product/p%202"] {
+      expect leftovers_of(2, "record={record}").status() == 400
+    }
+  })
+}
+
 test "a list's pages agree while people work, down to the edits that they name" {
   with_server(() => {
     shop = Shop.after_undo()
@@ -1026,7 +1070,7 @@ fn set_up_colleagues(name: Str) -> Customer {
   _ = manager.get("/jobs/{job}/undo")
   undone = editor.post("/jobs", job_of([new_brand.replace("zed", "{name}-nova")])).int_at("edit_id")
   _ = manager.post("/jobs/{undone}/undo", "")
-  _ = manager.get("/jobs/{undone}/leftovers")
+  _ = manager.get("/jobs/{undone}/leftovers?record=brand/{name}-nova")
   Customer {
     people: [manager, editor],
     refused: [(editor, "/jobs/:id/undo"), (editor, "/jobs/:id/leftovers")],

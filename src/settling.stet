@@ -1,6 +1,7 @@
 // The routes with which a manager lists what an undo had to leave, and puts it back.
 import error
 import json { Json, RawJson }
+import sql { Row }
 import server/db { Tx }
 import server/http
 import server/row
@@ -9,7 +10,8 @@ import ./access { Manager, Member }
 import ./cells { Cell, Field, Kind }
 import ./history { Edit, shown }
 import ./last_writes
-import ./leftovers { Leftovers, State }
+import ./leftovers { Filter, Leftovers, State, Written }
+import ./planning
 import ./report { Window }
 import ./revivals { Revival }
 import ./undoing { changes_of }
@@ -44,7 +46,21 @@ fn read_leftovers(member: Member, edit tx: Tx, found: UndoneJob, as_of: Int) -> 
   (job, undo) = (changes_of(member, edit tx, found.id), changes_of(member, edit tx, found.undo_id))
   wanted = leftovers.cells_to_read(job, undo).keys()
   written = last_writes.find(edit tx, access.changes(member), wanted, found.id, as_of)
-  leftovers.list(job, undo, written)
+  leftovers.list(job, undo, written, authors_of(member, edit tx, written))
+}
+
+data Authorship is Row { id: Int, author: Text }
+
+// Each cell may have an edit of its own, so this leaves their notes out.
+fn authors_of(member: Member, edit tx: Tx, written: Written) -> Map<Int, Text> {
+  ids = Set.of(written.map((_, write) => write.edit_id))
+  rows = planning.afresh(
+    edit tx,
+    same => same.all<Authorship>(
+      "select id, author from {history.edits(member)} edit where id = any({ids})"
+    ),
+  )
+  Map.of(rows, each => (each.id, copy each.author))
 }
 
 // Returns those of the job's cells whose old values were an undone job's, just after `as_of`.
@@ -62,7 +78,24 @@ fn revived_among(
 
 data When is http.Query { as_of: Int? = none }
 
-data Listing is Json { as_of: Int, items: List<Item>, next_offset: Int? }
+data Listing is Json {
+  as_of: Int,
+  counts: Counts,
+  by_author: Map<Text, Counts>,
+  items: List<Item>,
+  next_offset: Int?,
+}
+
+data Counts { right: Int = 0, blocked: Int = 0, still_wrong: Int = 0, changed: Int = 0 }
+
+fn Counts.add(edit self, state: State) {
+  match state {
+    :right => @right += 1
+    :blocked => @blocked += 1
+    :still_wrong => @still_wrong += 1
+    :changed => @changed += 1
+  }
+}
 
 data Item {
   kind: Kind,
@@ -82,13 +115,21 @@ fn list_leftovers(
   edit tx: Tx,
   id: Int,
   when: http.Later<When>,
+  filters: http.Later<Filter>,
   paging: http.Later<Window>,
 ) -> Listing {
   member = manager.caller
   found = find_undone_job(member, edit tx, id)
-  window = paging.read()
+  (filter, window) = (filters.read(), paging.read())
   as_of = when.read().as_of else newest_edit(member, edit tx)
-  listed = read_leftovers(member, edit tx, found, as_of)
+  var listed = read_leftovers(member, edit tx, found, as_of)
+  listed.retain((cell, leftover) => filter.matches(cell, leftover))
+
+  var counts = Counts {}, by_author = Map<Text, Counts>()
+  for _, leftover in listed {
+    counts.add(leftover.state)
+    by_author.get_or_insert(leftover.author, Counts {}).add(leftover.state)
+  }
 
   page = window.cells_of(listed)
   revived = revived_among(member, edit tx, id, page, as_of)
@@ -110,5 +151,5 @@ fn list_leftovers(
     revives: revived.get(cell).map(revival => copy edits[revival.job_id]),
   })
 
-  Listing { as_of, items, next_offset: window.next_offset(listed.size) }
+  Listing { as_of, counts, by_author, items, next_offset: window.next_offset(listed.size) }
 }
