@@ -1,4 +1,5 @@
-// Finds the work that has been done since a job.
+// Finds the work that has been done since a job. Settling asks the same of its `as_of`, so `job_id`
+// may be any edit's, and `job` any cells that are to go back.
 //
 // `find` has Postgres do it, since the history can be far too large to load. A proof can't see into
 // a statement, so `all_in` says plainly what counts as later work, and `find` owes enough of that.
@@ -97,10 +98,11 @@ pub type History = Map<Cell, List<Entry>>
 
 // A later job's write and the write that undid it cancel out. But what an earlier job's undo
 // changed is later work, since it may have deleted a record that this job's cells used to link to.
+// So is the undo of `job_id` itself, which only settling can meet.
 fn is_later_work(entry: Entry, entries: [Entry], job_id: Int) -> Bool {
   entry.edit_id > job_id and match entry.undoes {
     none => not entries.any(other => other.undoes == entry.edit_id)
-    some(undone) => undone < job_id and entry.before != entry.after
+    some(undone) => undone <= job_id and entry.before != entry.after
   }
 }
 

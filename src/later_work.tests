@@ -50,6 +50,26 @@ test "the statement finds enough of the later work, and nothing that isn't later
   }
 }
 
+test "the statement finds the work since any edit, even a job that has been undone since" {
+  set_time_limit(2m)
+  var rng = random.new(u64(each(0..8))), past = Past {}
+  for _ in 0..30 { past.add_random_edit(edit rng) }
+
+  // Each edit comes with the cells of one that's no later, as a settling's `as_of` does.
+  questions = past.edits.map(row => (row.id, past.job(1 + rng.below(row.id))))
+  answers = test_db.connect(connection => with db.Pool = db.new_pool(), db.Db = connection {
+    db.transaction(tx => past.insert(edit tx))
+    db.snapshot(tx => questions.map(((as_of, job)) => {
+      find(edit tx, access.all_edits(), access.all_changes(), as_of, job, Int.max_value())
+    }))
+  })
+
+  for at, (as_of, job) in questions {
+    (all, found) = (all_in(past.history, as_of), answers[at])
+    claim reversal.is_enough(job, all, found)
+  }
+}
+
 // ## What the statement costs
 
 // Later jobs that create records which a random history never has, and link them to others.
