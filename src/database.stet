@@ -130,5 +130,8 @@ pub Migrations is db.Schema {
         on change ((kind || '/' || key || '/' || field), (-edit_id))
         """,
     ),
+    // To an older build, a job that settles another's leftovers is just a job.
+    db.step("add_edit_settles", "alter table edit add column settles bigint references edit")
+      .ignorable(),
   ]
 }

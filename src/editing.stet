@@ -10,11 +10,13 @@ import ./draft { Fault, Refusal }
 import ./operations { Fields, Operation, RecordFields }
 import ./store { Purpose }
 
+pub const job_limits = http.Options { max_body: 32 << 20 }
+
 pub fn add_routes(edit router: http.Router<Text>) {
   router.change("POST /catalog/:kind/:key", create_record)
   router.change("PATCH /catalog/:kind/:key", update_record)
   router.change("DELETE /catalog/:kind/:key", delete_record)
-  router.with(http.Options { max_body: 32 << 20 }, large => large.change("POST /jobs", run_job))
+  router.with(job_limits, large => large.change("POST /jobs", run_job))
 }
 
 data Receipt is Json { edit_id: Int, writes: Int }
@@ -39,7 +41,7 @@ fn delete_record(author: Member, edit tx: Tx, kind: Kind, key: Slug) -> Receipt 
   perform(edit tx, author, single, [:delete(RecordId { kind, key })])
 }
 
-type Note = Text where it.size <= 1000
+pub type Note = Text where it.size <= 1000
 type Steps = List<Operation> where not it.is_empty(), "can't be empty"
 data NewJob is Json { note: Note = "", operations: Steps }
 

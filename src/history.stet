@@ -27,6 +27,7 @@ pub data Edit {
   note: Text,
   undoes: Int?,
   undone_by: Int?,
+  settles: Int?,
 }
 
 pub Edit is Json
@@ -35,7 +36,7 @@ pub Edit is Row
 pub fn edits(member: Member) -> sql.Rows<Edit> {
   """
     select edit.id, edit.kind, author.name as author, edit.made_at, edit.note, edit.undoes,
-      undo.id as undone_by
+      undo.id as undone_by, edit.settles
     from {access.edits(member)}
     join {access.names(member)} author on author.id = edit.author_id
     left join {access.edits(member)} undo on undo.undoes = edit.id

@@ -104,3 +104,18 @@ pub fn Filter.matches(self, cell: Cell, leftover: Leftover) -> Bool {
     and (@field is none or @field == "{cell.field}")
     and (@record is none or @record?.record == cell.record)
 }
+
+// ## Settling
+
+// Returns the chosen leftovers as the job that settling has to undo. That's one which was run at
+// `as_of`, and changed each cell from `before_job` to what it then held.
+pub fn choose(all: Leftovers, filter: Filter, spared: Set<RecordId>) -> Job {
+  var chosen = Job()
+  for cell, leftover in all {
+    if filter.matches(cell, leftover) and not spared.has(cell.record) {
+      chosen[cell] = Change { before: leftover.before_job, after: leftover.last_write.value }
+    }
+  }
+
+  chosen
+}

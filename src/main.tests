@@ -806,6 +806,150 @@ test "only a manager lists leftovers, of an undone job, as of an edit from its u
   })
 }
 
+// ## Settling
+
+// `more` has the body's other members, as JSON.
+fn choice(as_of: Int, state: Str, more: Str = "") -> Text {
+  "\{\"as_of\":{as_of},\"state\":\"{state}\"{if more.is_empty() { "" } else { "," }}{more}}"
+}
+
+fn Shop.settle(self, state: Str, more: Str = "") -> Reply {
+  @meg.post("/jobs/2/leftovers", choice(8, state, more))
+}
+
+// Lists a job's leftovers, and settles those that are still wrong.
+fn settle_now(job: Int) -> Reply {
+  admin().post("/jobs/{job}/leftovers", choice(leftovers_of(job).int_at("as_of"), "still_wrong"))
+}
+
+fn colors() -> Text {
+  items_in(admin().get("/catalog/product"), ["attributes.color"]).join(" ")
+}
+
+fn skipped_in(reply: Reply) -> List<Text> {
+  expect reply.int_at("skipped_count") == reply.int_at("skipped.size")
+  List.filled_by(reply.int_at("skipped.size"), at => {
+    parts: List<Str> = ["key", "field", "reason", "later_edit.id", "later_edit.author"]
+    parts.map(part => reply.text_at("skipped.{at}.{part}")).join(" ")
+  })
+}
+
+test "settling puts the chosen fields back as one job, and a repeat writes nothing" {
+  with_server(() => {
+    shop = Shop.after_undo()
+    (list, report) = (leftovers_of(2), preview_job(2))
+    settled = shop.settle("still_wrong", `"note":"Form repeats"`)
+    expect settled.status() == 201
+    expect settled.body
+      == `{"edit_id":9,"writes":2,"revived_count":0,"skipped_count":0,"skipped":[]}`
+    expect colors() == "brown brown brown tan brown tan"
+
+    job = shop.bo.get("/edits/9")
+    expect job.text_at("kind") == "job" and job.text_at("author") == "meg"
+    expect job.int_at("settles") == 2 and job.text_at("note") == "Form repeats"
+    expect shop.bo.get("/edits").json_at("items.0") == job.body
+    expect leftovers_of(2).json_at("items.0.last_edit") == job.body
+    expect leftovers_of(2).int_at("counts.right") == 3
+    expect leftovers_of(2, "as_of=8").body == list.body and preview_job(2).body == report.body
+
+    again = shop.settle("still_wrong")
+    expect again.status() == 200 and again.int_at("writes") == 0 and not again.contains("edit_id")
+    expect skipped_in(again)
+      == ["p1 attributes.color edited 9 meg", "p2 attributes.color edited 9 meg"]
+    expect again.json_at("skipped.0.later_edit") == job.body
+    expect shop.bo.get("/edits/10").status() == 404
+  })
+}
+
+test "settling skips what was saved since the list, and leaves what only matches since" {
+  with_server(() => {
+    shop = Shop.after_undo()
+    newest = paint(shop.bo, "p1", "red")
+    _ = paint(shop.cy, "p4", "red")
+    settled = shop.settle("still_wrong")
+    expect settled.int_at("writes") == 1 and colors() == "red brown brown red brown tan"
+    expect skipped_in(settled) == ["p1 attributes.color edited {newest} bo"]
+  })
+}
+
+test "a job that was run and undone since the list isn't in the way" {
+  with_server(() => {
+    shop = Shop.after_undo()
+    _ = undo_job(paint_all(shop.ann, ["p1"], "blue"))
+    expect skipped_in(shop.settle("still_wrong")) == []
+    expect colors() == "brown brown brown tan brown tan"
+  })
+}
+
+test "the undo of a job that the list showed is in the way, even if that job is its as_of" {
+  with_server(() => {
+    shop = Shop.after_undo()
+    job = paint_all(shop.ann, ["p1"], "blue")
+    as_of = if each(true, false) { job } else { paint(shop.bo, "p6", "tan") }
+    _ = undo_job(job)
+    expect skipped_in(shop.meg.post("/jobs/2/leftovers", choice(as_of, "changed")))
+      == ["p1 attributes.color edited {as_of + 1} admin"]
+    expect colors() == "red red brown brown brown tan"
+  })
+}
+
+test "settling can spare records or pick one, and can itself be undone" {
+  with_server(() => {
+    shop = Shop.after_undo()
+    expect skipped_in(shop.settle("still_wrong", `"except":["product/p2"]`)) == []
+    expect colors() == "brown red brown tan brown tan"
+    for filter in [`"author":"bo"`, `"field":"name"`, `"record":"product/p1"`] {
+      expect shop.settle("changed", filter).body
+        == `{"writes":0,"revived_count":0,"skipped_count":0,"skipped":[]}`
+    }
+
+    second = shop.settle("changed", `"record":"product/p4"`).int_at("edit_id")
+    expect colors() == "brown red brown brown brown tan"
+
+    undone = undo_job(second)
+    expect undone.int_at("job.settles") == 2 and colors() == "brown red brown tan brown tan"
+    expect items_in(leftovers_of(2, "state=changed"), ["key", "last_edit.id"])
+      == ["p4 {undone.int_at("job.undone_by")}"]
+  })
+}
+
+test "settling is only for a manager, an undone job, and fields that are wrong or changed" {
+  with_server(() => {
+    shop = Shop.after_undo()
+    before = all_cells()
+    expect shop.bo.post("/jobs/2/leftovers", choice(8, "still_wrong")).status() == 403
+    for body in [choice(8, "still_wrong"), "\{}"] {
+      standing = shop.meg.post("/jobs/1/leftovers", body)
+      expect standing.status() == 409 and standing.text_at("code") == "not_undone"
+      for id in [3, 8, 9] {
+        expect shop.meg.post("/jobs/{id}/leftovers", body).status() == 404
+      }
+    }
+
+    bad_bodies: List<Text> = [
+      `{"state":"still_wrong"}`,
+      `{"as_of":8}`,
+      choice(2, "still_wrong"),
+      choice(7, "still_wrong"),
+      choice(9, "still_wrong"),
+      choice(8, "blocked"),
+      choice(8, "right"),
+      choice(8, "wrong"),
+      choice(8, "still_wrong", `"except":["p2"]`),
+      choice(8, "still_wrong", `"record":"p2"`),
+      choice(8, "still_wrong", `"record":""`),
+      choice(8, "still_wrong", `"exept":["product/p2"]`),
+      choice(8, "still_wrong", "\"note\":\"{"x".repeat(1001)}\""),
+    ]
+
+    for body in bad_bodies {
+      expect shop.meg.post("/jobs/2/leftovers", body).status() == 400
+    }
+
+    expect all_cells() == before and shop.meg.get("/edits/9").status() == 404
+  })
+}
+
 // ## Races and failures
 
 test "when two managers undo while colleagues edit, it's undone once and no edit is lost" {
@@ -1071,6 +1215,15 @@ fn set_up_colleagues(name: Str) -> Customer {
   undone = editor.post("/jobs", job_of([new_brand.replace("zed", "{name}-nova")])).int_at("edit_id")
   _ = manager.post("/jobs/{undone}/undo", "")
   _ = manager.get("/jobs/{undone}/leftovers?record=brand/{name}-nova")
+  as_of = manager.get("/jobs/{undone}/leftovers").int_at("as_of")
+  filters: Str = `
+    "author":"NAME","field":"name","record":"brand/NAME-nova","note":"NAME",
+    "except":["brand/NAME","brand/NAME-zed"]
+    `
+  _ = manager.post(
+    "/jobs/{undone}/leftovers",
+    choice(as_of, "changed", filters.replace("NAME", name)),
+  )
   Customer {
     people: [manager, editor],
     refused: [(editor, "/jobs/:id/undo"), (editor, "/jobs/:id/leftovers")],

@@ -3,21 +3,28 @@ import error
 import json { Json, RawJson }
 import sql { Row }
 import server/db { Tx }
-import server/http
+import server/http { Created, Reply }
 import server/row
+import server/row_ids
 import server/verbs { Verbs }
 import ./access { Manager, Member }
-import ./cells { Cell, Field, Kind }
+import ./cells { Cell, Field, Kind, RecordId }
+import ./editing { Note }
+import ./hand_edits
 import ./history { Edit, shown }
 import ./last_writes
-import ./leftovers { Filter, Leftovers, State, Written }
+import ./later_work
+import ./leftovers { Filter, Leftovers, RecordPath, State, Written }
 import ./planning
 import ./report { Window }
+import ./reversal { Plan, Reason }
 import ./revivals { Revival }
+import ./store { Purpose }
 import ./undoing { changes_of }
 
 pub fn add_routes(edit router: http.Router<Text>) {
   router.query("GET /jobs/:id/leftovers", list_leftovers)
+  router.with(editing.job_limits, large => large.change("POST /jobs/:id/leftovers", settle))
 }
 
 // ## What both routes read
@@ -152,4 +159,104 @@ fn list_leftovers(
   })
 
   Listing { as_of, counts, by_author, items, next_offset: window.next_offset(listed.size) }
+}
+
+// ## Settling
+
+// The states that can be settled.
+table Unsettled | listed_as: State {
+  still_wrong   | :still_wrong
+  changed       | :changed
+}
+
+data Choice is Json {
+  as_of: Int,
+  state: Unsettled,
+  author: Text? = none,
+  field: Text? = none,
+  record: RecordPath? = none,
+  except: List<RecordPath> = [],
+  note: Note = "",
+}
+
+fn Choice.filter(self) -> Filter {
+  Filter { state: @state.listed_as, author: @author, field: @field, record: @record }
+}
+
+fn Choice.spared(self) -> Set<RecordId> { Set.of(@except.map(path => copy path.record)) }
+
+// It's planned and checked as an undo is, but from `as_of`.
+fn settle(manager: Manager, edit tx: Tx, id: Int, body: http.Later<Choice>) -> Settled {
+  member = manager.caller
+  turn = access.take_turn(edit tx, member)
+  found = find_undone_job(member, edit tx, id)
+  choice = body.read()
+  chosen = leftovers.choose(
+    read_leftovers(member, edit tx, found, choice.as_of),
+    choice.filter(),
+    choice.spared(),
+  )
+  later = later_work.find(
+    edit tx,
+    access.edits(member),
+    access.changes(member),
+    choice.as_of,
+    chosen,
+    Int.max_value(),
+  )
+  plan = reversal.plan(chosen, later)
+  if plan.restores.is_empty() { return describe(member, edit tx, id, none, plan) }
+
+  hand_edits.check(member, edit tx, chosen, plan)
+  saved =
+    store.save(edit tx, turn, Purpose { kind: :job, note: choice.note, settles: id }, plan.restores)
+  hand_edits.check_values(chosen, plan, saved.replaced)  // psql doesn't wait for the turn.
+  describe(member, edit tx, id, saved.edit_id, plan)
+}
+
+data Receipt is Json {
+  edit_id: Int?,
+  writes: Int,
+  revived_count: Int,
+  skipped_count: Int,
+  skipped: List<Skip>,
+}
+
+data Skip { kind: Kind, key: Text, field: Field, reason: Reason, later_edit: Edit }
+
+data Settled { receipt: Receipt }
+
+Settled is Reply {
+  fn respond(take self) -> http.Response {
+    if @receipt.edit_id is none { Reply.respond(@receipt) } else { Created(@receipt).respond() }
+  }
+}
+
+// A repeat under an idempotency key may show all of it, since the history is never deleted.
+Settled is row_ids.Searchable { skip receipt }
+
+const max_skips_shown = 1000
+
+fn describe(member: Member, edit tx: Tx, job_id: Int, edit_id: Int?, plan: Plan) -> Settled {
+  now = newest_edit(member, edit tx)
+  revived = revived_among(member, edit tx, job_id, plan.restores.keys(), now)
+  page = Window { limit: max_skips_shown }.cells_of(plan.conflicts)
+  edits = history.find_all(member, edit tx, page.map(cell => plan.conflicts[cell].edit_id))
+  skipped = page.map(cell => Skip {
+    kind: cell.record.kind,
+    key: cell.record.key,
+    field: cell.field,
+    reason: plan.conflicts[cell].reason,
+    later_edit: edits[plan.conflicts[cell].edit_id],
+  })
+
+  Settled {
+    receipt: Receipt {
+      edit_id,
+      writes: plan.restores.size,
+      revived_count: revived.size,
+      skipped_count: plan.conflicts.size,
+      skipped,
+    },
+  }
 }

@@ -39,7 +39,7 @@ pub type EditKind = single | job | undo
 pub EditKind is Json
 pub EditKind is Row
 
-pub data Purpose { kind: EditKind, note: Text = "", undoes: Int? = none }
+pub data Purpose { kind: EditKind, note: Text = "", undoes: Int? = none, settles: Int? = none }
 
 // What a cell links to. It has columns of its own, so that links can be indexed and enforced.
 data Target is Row { target_kind: Kind?, target_key: Text? }
@@ -60,8 +60,9 @@ pub data Saved { edit_id: Int, replaced: Map<Cell, Text> }
 pub fn save(edit tx: Tx, turn: Turn, purpose: Purpose, writes: Map<Cell, Text?>) -> Saved {
   edit_id = turn.next_edit_id(edit tx)
   tx.execute("""
-    insert into {turn.edits()} (id, kind, author_id, made_at, note, undoes)
-    values ({edit_id}, {purpose.kind}, {turn.author_id}, {Clock.now()}, {purpose.note}, {purpose.undoes})
+    insert into {turn.edits()} (id, kind, author_id, made_at, note, undoes, settles)
+    values ({edit_id}, {purpose.kind}, {turn.author_id}, {Clock.now()}, {purpose.note},
+      {purpose.undoes}, {purpose.settles})
     """)
 
   before = current_values(edit tx, turn.cells().read_only(), writes.keys())
