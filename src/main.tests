@@ -913,6 +913,107 @@ test "settling can spare records or pick one, and can itself be undone" {
   })
 }
 
+test "jobs that were undone oldest first are settled newest first, with a warning on the way" {
+  with_server(() => {
+    ann = hire("ann")
+    stock_boot(ann)
+    (a, b, c) = (set_price(ann, 1), set_price(ann, 2), set_price(ann, 3))
+    for id in [a, b, c] { _ = undo_job(id) }
+    expect price() == 2 and items_in(leftovers_of(a)) == ["boot changed"]
+    expect items_in(leftovers_of(b), ["field", "state", "revives.id"])
+      == ["price_cents still_wrong {a}"]
+    expect items_in(leftovers_of(c)) == []
+
+    expect settle_now(b).int_at("revived_count") == 1 and price() == 1
+    list = leftovers_of(a)
+    expect items_in(list) == ["boot still_wrong"] and not list.contains("revives")
+    expect settle_now(a).int_at("revived_count") == 0 and price() == 100
+  })
+}
+
+test "a settling counts its revived writes as things stand, and not as they were listed" {
+  with_server(() => {
+    ann = hire("ann")
+    stock_boot(ann)
+    (a, b, _) = (set_price(ann, 1), set_price(ann, 2), set_price(ann, 2))
+    as_of = undo_job(b).int_at("job.undone_by")
+    _ = undo_job(a)
+    settled = admin().post("/jobs/{b}/leftovers", choice(as_of, "still_wrong"))
+    expect settled.int_at("revived_count") == 1 and price() == 1
+  })
+}
+
+test "a link is blocked while its old target is missing, and skipped if that goes again" {
+  with_server(() => {
+    (ann, bo, cy) = (hire("ann"), hire("bo"), hire("cy"))
+    stock_shop(ann)
+    _ = ann.post("/catalog/brand/zed", `{"name":"Zed"}`)
+    job = ann.post("/jobs", job_of([to_zed])).int_at("edit_id")
+    _ = bo.delete("/catalog/brand/acme")
+    _ = undo_job(job)
+    parts: List<Str> = ["key", "field", "state", "last_edit.id"]
+    expect items_in(leftovers_of(job), parts) == ["boot brand blocked {job}"]
+
+    as_of = bo.post("/catalog/brand/acme", `{"name":"Acme"}`).int_at("edit_id")
+    expect items_in(leftovers_of(job), parts) == ["boot brand still_wrong {job}"]
+    is_deleted_again = each(false, true)
+    if is_deleted_again { _ = cy.delete("/catalog/brand/acme") }
+
+    settled = admin().post("/jobs/{job}/leftovers", choice(as_of, "still_wrong"))
+    if is_deleted_again {
+      expect settled.status() == 200
+      expect skipped_in(settled) == ["boot brand target_deleted {as_of + 1} cy"]
+      expect ann.get("/catalog/product/boot").body == boot.replace("acme", "zed")
+    } else {
+      expect settled.status() == 201 and ann.get("/catalog/product/boot").body == boot
+    }
+  })
+}
+
+test "a new record's fields are blocked, and those of a record that was made again aren't" {
+  with_server(() => {
+    (ann, bo) = (hire("ann"), hire("bo"))
+    stock_boot(ann)
+    delete: Str = `{"op":"delete","kind":"product","key":"boot"}`
+    job = ann.post("/jobs", job_of([new_brand.replace("zed", "nova"), delete])).int_at("edit_id")
+    _ = bo.post("/catalog/product/boot", `{"name":"Clog","brand":"nova"}`)
+    _ = undo_job(job)
+    expect items_in(leftovers_of(job), ["key", "field", "state"]) == [
+      "nova exists blocked",
+      "nova name blocked",
+      "boot exists right",
+      "boot name changed",
+      "boot price_cents still_wrong",
+    ]
+
+    expect settle_now(job).int_at("writes") == 1
+    expect ann.get("/catalog/product/boot").body
+      == `{"key":"boot","name":"Clog","price_cents":100,"brand":"nova",`
+        + `"categories":[],"attributes":{}}`
+  })
+}
+
+test "settling lists its first 1,000 skips, and takes an except of any length that a job could" {
+  set_time_limit(2m)
+  with_server(() => {
+    ann = hire("ann")
+    stock_boot(ann)
+    attributes = json.encode(Map.of_pairs(List.filled_by(1001, at => ("a{at.zero_pad(4)}", "x"))))
+    fields = `{"attributes":` + attributes + "}"
+    step = `{"op":"update","kind":"product","key":"boot","fields":` + fields + "}"
+    job = ann.post("/jobs", job_of([step])).int_at("edit_id")
+    _ = ann.patch("/catalog/product/boot", fields)
+    as_of = undo_job(job).int_at("job.undone_by")
+    _ = ann.patch("/catalog/product/boot", fields)
+
+    others = json.encode(List.filled_by(10_000, at => "product/p{at}"))
+    settled =
+      admin().post("/jobs/{job}/leftovers", choice(as_of, "still_wrong", `"except":` + others))
+    expect settled.int_at("skipped_count") == 1001 and settled.int_at("skipped.size") == 1000
+    expect settled.text_at("skipped.999.field") == "attributes.a0999"
+  })
+}
+
 test "settling is only for a manager, an undone job, and fields that are wrong or changed" {
   with_server(() => {
     shop = Shop.after_undo()
