@@ -1150,6 +1150,47 @@ test "whatever fails, an undo is saved whole or not at all, and can be asked for
   })
 }
 
+test "when two managers settle while a colleague edits, it's done once and no edit is lost" {
+  set_time_limit(5m)
+  first = each(0..3)
+  with_server(() => {
+    shop = Shop.after_undo()
+    replies = tasks.map_index(3, at => match (first + at) % 3 {
+      0 => shop.settle("still_wrong")
+      1 => shop.bo.patch("/catalog/product/p1", `{"attributes":{"color":"tan"}}`)
+      else => admin().post("/jobs/2/leftovers", choice(8, "still_wrong"))
+    })
+
+    expect replies.map(reply => reply.status()).sorted() == [200, 200, 201]
+    expect colors() == "tan brown brown tan brown tan"
+    expect_sound_history()
+  })
+}
+
+test "whatever fails, a settling is saved whole or not at all, and can be asked for again" {
+  set_time_limit(5m)
+  with_server(() => {
+    shop = Shop.after_undo()
+    (left, settled) = (colors(), "brown brown brown tan brown tan")
+    reply = simulate(() => shop.settle("still_wrong"))
+    now = colors()
+    expect now == settled or (now == left and reply.end is not :status(200 | 201))
+    expect shop.settle("still_wrong").int_at("writes") == if now == left { 2 } else { 0 }
+    expect colors() == settled and test_db.rows("select id from edit").size == 9
+  })
+}
+
+test "a settling that's sent again with its idempotency key isn't made again, even once it's undone" {
+  with_server(() => {
+    retrying = Shop.after_undo().meg.with_header("idempotency-key", "k")
+    first = retrying.post("/jobs/2/leftovers", choice(8, "still_wrong"))
+    _ = undo_job(first.int_at("edit_id"))
+    again = retrying.post("/jobs/2/leftovers", choice(8, "still_wrong"))
+    expect again.status() == 201 and again.body == first.body
+    expect colors() == "red red brown tan brown tan"
+  })
+}
+
 test "the database itself refuses a dangling link, a field with no record and a second undo" {
   with_server(() => {
     meg = hire("meg", :manager)
@@ -1301,6 +1342,40 @@ test "whatever was changed by hand, a preview and an undo agree, and name what's
       expect undo.int_at("restore_count") == 10
       expect preview.json_at("restores") == undo.json_at("restores")
     }
+  })
+}
+
+test "settling doesn't overwrite an edit by hand, or write to a record that was deleted by hand" {
+  with_server(() => {
+    shop = Shop.after_undo()
+    list = leftovers_of(2)
+    (statement, field): (Sql, Str) = each(
+      ("update cell set value = 'tan' where key = 'p2' and value = 'red'", "attributes.color"),
+      ("delete from cell where key = 'p2' and value = 'red'", "attributes.color"),
+      ("delete from cell where key = 'p2'", "exists"),
+    )
+
+    by_hand(statement)
+    edited = all_cells()
+    refused = shop.settle("still_wrong")
+    expect refused.status() == 409 and refused.text_at("code") == "unrecorded_edit"
+    expect refused.text_at("record") == "product/p2" and refused.text_at("field") == field
+    expect all_cells() == edited and leftovers_of(2).body == list.body
+    expect shop.settle("still_wrong", `"except":["product/p2"]`).int_at("writes") == 1
+  })
+}
+
+test "settling doesn't link to a record that was deleted by hand" {
+  with_server(() => {
+    ann = hire("ann")
+    stock_shop(ann)
+    job = ann.post("/jobs", job_of([unlink_boot])).int_at("edit_id")
+    _ = ann.patch("/catalog/product/boot", `{"brand":null}`)
+    _ = undo_job(job)
+    by_hand("delete from cell where key = 'acme'")
+    refused = settle_now(job)
+    expect refused.status() == 409 and refused.text_at("code") == "unrecorded_edit"
+    expect refused.text_at("record") == "brand/acme"
   })
 }
 
