@@ -7,7 +7,7 @@ import server/db { Schema }
 import server/scenarios { Reply, TestClient, anonymous, day, kill, start, wait }
 import server/test_db
 import ./later_work
-import ./model { Model }
+import ./model { Timeline }
 import ./team { admin, hire }
 
 with scenarios
@@ -1430,6 +1430,12 @@ fn expect_report(reply: Reply, due: model.Report) {
   expect json.encode(shown) == json.encode(due)
 }
 
+fn expect_listing(reply: Reply, due: model.Listing) {
+  shown = json.decode<model.Listing>(reply.body)
+  expect json.encode(shown.items) == json.encode(due.items)
+  expect (shown.as_of, shown.counts, shown.by_author) == (due.as_of, due.counts, due.by_author)
+}
+
 // The proofs in later_work.stet take this for granted of the history that the server saves.
 fn expect_sound_history() {
   var history = Map<List<Text?>, List<later_work.Entry>>()
@@ -1452,16 +1458,23 @@ fn expect_sound(cells_entries: [List<later_work.Entry>]) {
   claim every entries in cells_entries { later_work.is_sound(entries) }
 }
 
-test "random edits and undos give the same catalog and reports as a plain model" {
+test "random edits, undos and settlings give the same catalog and replies as a plain model" {
   set_time_limit(5m)
-  var rng = random.new(u64(each(0..model.seed_count))), expected = Model {}
+  var rng = random.new(u64(each(0..model.seed_count))), expected = Timeline {}
+  does_settle = each(false, true)
   with_server(() => {
     var people = Map<Text, TestClient>(), undone = Map<Int, model.Report>()
     for name in model.editors { people[name] = hire(name) }
     for name in model.managers { people[name] = hire(name, :manager) }
 
-    for _ in 0..model.step_count {
-      match expected.random_step(edit rng) {
+    for _ in 0..if does_settle { model.settling_step_count } else { model.step_count } {
+      step = if does_settle {
+        expected.random_step(edit rng)
+      } else {
+        expected.now.random_step(edit rng)
+      }
+
+      match step {
         :send(author, request, receipt) => {
           expect people[author].call(request.method, request.path, request.body).body == receipt
         }
@@ -1477,9 +1490,15 @@ test "random edits and undos give the same catalog and reports as a plain model"
 
           undone[job] = report
         }
+        :list(path, listing) => expect_listing(people["meg"].get(path), listing)
+        :settle(manager, request, receipt) => {
+          reply = people[manager].post(request.path, request.body)
+          expect reply.status() == if receipt.writes == 0 { 200 } else { 201 }
+          expect json.decode<model.Receipt>(reply.body) == receipt
+        }
       }
 
-      expect catalog_rows() == expected.rows()
+      expect catalog_rows() == expected.now.rows()
     }
 
     // Whatever has happened since, undoing a job again only shows what its undo did.
@@ -1487,7 +1506,7 @@ test "random edits and undos give the same catalog and reports as a plain model"
       expect_report(people["max"].post("/jobs/{job}/undo", ""), report)
     }
 
-    expect catalog_rows() == expected.rows()
+    expect catalog_rows() == expected.now.rows()
     expect_sound_history()
   })
 }

@@ -13,7 +13,7 @@ fn Spot.link(self, value: Str) -> Spot? {
   Spot { kind: "category", key: try @field.strip_prefix("categories."), field: "exists" }
 }
 
-pub data Edit { id: Int, kind: Text, author: Text }
+pub data Edit { id: Int, kind: Text, author: Text, settles: Int? = none }
 
 // A field that an undo changed.
 pub data Reversal { spot: Spot, job: Int, undo: Int }
@@ -27,6 +27,8 @@ pub data Model {
   results: Map<Int, Map<Spot, Text?>> = Map(),
   undone: Map<Int, Map<Spot, Text?>> = Map(),  // A job's originals move here when it's undone.
   edits: List<Edit> = [],
+  last_edits: Map<Spot, Int> = Map(),  // Unlike `writers`, this forgets nothing for an undo.
+  left: Map<Int, List<Spot>> = Map(),  // For each undone job, its conflicts that it had changed.
 }
 
 pub fn Model.rows(self) -> List<Text> {
@@ -35,8 +37,8 @@ pub fn Model.rows(self) -> List<Text> {
 
 fn Model.last_edit(self) -> Int { @edits.size }
 
-fn Model.begin(edit self, kind: Str, author: Str) {
-  @edits.push(Edit { id: @last_edit() + 1, kind, author })
+fn Model.begin(edit self, kind: Str, author: Str, settles: Int? = none) {
+  @edits.push(Edit { id: @last_edit() + 1, kind, author, settles })
 }
 
 fn put(edit values: Map<Spot, Text>, spot: Spot, value: Text?) {
@@ -49,7 +51,11 @@ pub fn Model.undo(edit self, job: Int, manager: Str) {
   back = @going_back(job)
   @begin("undo", manager)
   @undone[job] = @originals.swap_remove(job) else panic("a job is undone once")
+  @left[job] = @undone[job].keys()
+    .filter(spot => not back.has(spot) and @undone[job][spot] != @results[job][spot])
+    .sorted_by(spot => "{spot.kind} {spot.key} {spot.field}")
   for spot, value in back {
+    @last_edits[spot] = @last_edit()
     if @values.get(spot) != value { @reversals.push(Reversal { spot, job, undo: @last_edit() }) }
     put(edit @values, spot, value)
     _ = @writers[spot].pop()
@@ -210,10 +216,133 @@ fn Model.explain(self, job: Int, back: Map<Spot, Text?>, spot: Spot) -> (Text, I
   ("record_in_use", responsible.max() else panic("nothing keeps the record"))
 }
 
-// Returns the latest edit of the field since the job, which may be an older job's undo.
+// Returns the latest edit of the field since the job, which may be an older job's undo. Settling
+// asks this of its `as_of`, whose own undo counts too.
 fn Model.last_writer(self, job: Int, spot: Spot) -> Int? {
-  undos = @reversals.filter(each => each.spot == spot and each.job < job).map(each => each.undo)
+  undos = @reversals.filter(each => each.spot == spot and each.job <= job).map(each => each.undo)
   (undos + (@writers.get(spot) else [])).filter(id => id > job).max()
+}
+
+// ## Leftovers
+
+pub data Listing { as_of: Int, counts: Counts, by_author: Map<Text, Counts>, items: List<Item> }
+pub Listing is Json
+pub Item is Json
+pub data Counts { right: Int, blocked: Int, still_wrong: Int, changed: Int }
+
+pub data Item {
+  kind: Text,
+  key: Text,
+  field: Text,
+  before_job: RawJson,
+  after_job: RawJson,
+  value: RawJson,
+  last_edit: Edit,
+  state: Text,
+  revives: Edit?,
+}
+
+fn Model.leftovers(self, job: Int) -> List<Item> {
+  @left[job].map(spot => {
+    (before, after, now) = (@undone[job][spot], @results[job][spot], @values.get(spot))
+    is_blocked = not @values.has(spot.existence())
+      or @undone[job].get(spot.existence()) is some(none)
+      or @would_dangle(spot, before) is not none
+    fitting: List<(Text, Bool)> = [
+      ("right", now == before),
+      ("blocked", is_blocked),
+      ("still_wrong", now == after),
+    ]
+
+    Item {
+      kind: spot.kind,
+      key: spot.key,
+      field: spot.field,
+      before_job: spot.shown(before),
+      after_job: spot.shown(after),
+      value: spot.shown(now),
+      last_edit: @edits[@last_edits[spot] - 1],
+      state: fitting.first_where(each => each.1)?.0 else "changed",
+      revives: @revival(job, spot)?.undone_job,
+    }
+  })
+}
+
+// Returns the missing record that the field would link to.
+fn Model.would_dangle(self, spot: Spot, value: Text?) -> Spot? {
+  target = try spot.link(try value)
+  if @values.has(target) { none } else { target }
+}
+
+// What each filter is compared with, by its name.
+fn Item.facets(self) -> List<(Text, Text)> {
+  [("state", @state), ("author", @last_edit.author), ("field", @field), ("record", @record())]
+}
+
+fn Item.record(self) -> Text { "{@kind}/{@key}" }
+
+fn Counts.of(items: [Item]) -> Counts {
+  Counts {
+    right: items.count(item => item.state == "right"),
+    blocked: items.count(item => item.state == "blocked"),
+    still_wrong: items.count(item => item.state == "still_wrong"),
+    changed: items.count(item => item.state == "changed"),
+  }
+}
+
+fn Listing.of(as_of: Int, items: [Item]) -> Listing {
+  by_author = Map.of(items, item => {
+    author = item.last_edit.author
+    (copy author, Counts.of(items.filter(other => other.last_edit.author == author)))
+  })
+
+  Listing { as_of, counts: Counts.of(items), by_author, items }
+}
+
+pub data Receipt {
+  edit_id: Int? = none,
+  writes: Int = 0,
+  revived_count: Int = 0,
+  skipped_count: Int = 0,
+  skipped: List<Skip> = [],
+}
+
+pub Receipt is Json
+pub data Skip { kind: Text, key: Text, field: Text, reason: Text, later_edit: Edit }
+
+fn Model.settle(edit self, job: Int, as_of: Int, chosen: [Item], manager: Str) -> Receipt {
+  var free = List<Spot>(), skipped = List<Skip>()
+  for Item { kind, key, field, .. } in chosen {
+    spot = Spot { kind, key, field }
+    match @obstacle(as_of, spot, @undone[job][spot]) {
+      some((reason, id)) =>
+        skipped.push(Skip { kind, key, field, reason, later_edit: @edits[id - 1] })
+      none => free.push(spot)
+    }
+  }
+
+  receipt = Receipt { skipped_count: skipped.size, skipped }
+  if free.is_empty() { return receipt }
+
+  revived_count = free.count(spot => @revival(job, spot) is not none)
+  @begin("job", manager, settles: job)
+  edit_id = @last_edit()
+  @originals[edit_id] = Map()
+  @results[edit_id] = Map()
+  for spot in free { @write(spot, spot.field, @undone[job][spot]) }
+  Receipt { ..receipt, edit_id, writes: free.size, revived_count }
+}
+
+fn Model.obstacle(self, as_of: Int, spot: Spot, wanted: Text?) -> (Text, Int)? {
+  record = spot.existence()
+  if not @values.has(record) {
+    return ("record_deleted", @last_writer(as_of, record) else panic("nobody deleted the record"))
+  }
+
+  if @last_writer(as_of, spot) is some(id) { return ("edited", id) }
+  if @last_writer(as_of, record) is some(id) { return ("record_replaced", id) }
+  target = try @would_dangle(spot, wanted)
+  ("target_deleted", @last_writer(as_of, target) else panic("nobody deleted the target"))
 }
 
 // ## Random steps
@@ -222,6 +351,8 @@ pub type Step =
   | send(author: Text, request: Request, receipt: Text)
   | preview(job: Int, report: Report)
   | undo(manager: Text, job: Int, report: Report)
+  | list(path: Text, listing: Listing)
+  | settle(manager: Text, request: Request, receipt: Receipt)
 
 pub const editors: List<Text> = ["ann", "bo"]
 pub const managers: List<Text> = ["meg", "max"]
@@ -243,6 +374,63 @@ pub fn Model.random_step(edit self, edit rng: random.Rng) -> Step {
 
   people = editors + managers
   @random_edit(edit rng, people[rng.below(people.size)])
+}
+
+// A model, with a copy of itself from just after each edit.
+pub data Timeline { now: Model = Model {}, then: Map<Int, Model> = Map() }
+
+// Takes one of the steps above, or else lists or settles some leftovers.
+pub fn Timeline.random_step(edit self, edit rng: random.Rng) -> Step {
+  step = if rng.below(3) == 0 and @random_list(edit rng) is some((job, as_of)) {
+    @random_leftover_step(edit rng, job, as_of)
+  } else {
+    @now.random_step(edit rng)
+  }
+
+  @then[@now.last_edit()] = copy @now
+  step
+}
+
+// Looks for a list that has something to settle, and returns its job and its `as_of`. It may be an
+// old one, since it takes a while for a record to be deleted and made again.
+fn Timeline.random_list(self, edit rng: random.Rng) -> (Int, Int)? {
+  for _ in 0..5 {
+    as_of = try rng.choice(@then.keys().last_items([3, 15, 60][rng.below(3)]))
+    job = rng.choice(@then[as_of].left.keys().last_items(6)) else continue
+    if @then[as_of].leftovers(job).any(item => item.can_be_settled()) { return (job, as_of) }
+  }
+
+  none
+}
+
+fn Item.can_be_settled(self) -> Bool { @state == "still_wrong" or @state == "changed" }
+
+fn Timeline.random_leftover_step(edit self, edit rng: random.Rng, job: Int, as_of: Int) -> Step {
+  all = @then[as_of].leftovers(job)
+
+  // The filters are some of one item's own facets, so that they often match.
+  open = all.filter(item => item.can_be_settled())
+  sample = open[rng.below(open.size)]
+  var filters = Map.of_pairs(sample.facets().filter(_ => rng.below(6) == 0))
+  path = "/jobs/{job}/leftovers"
+  if rng.below(3) == 0 {
+    query = filters.map((name, value) => "&{name}={value}").join("")
+    return :list("{path}?as_of={as_of}{query}", Listing.of(as_of, matching(all, filters)))
+  }
+
+  filters["state"] = sample.state
+  spared = all.filter(_ => rng.below(8) == 0).map(item => item.record())
+  chosen = matching(all, filters).filter(item => not spared.has(item.record()))
+  var body = json.object().put("as_of", as_of).put("except", spared)
+  for name, value in filters { body = body.put(name, value) }
+
+  manager = managers[rng.below(managers.size)]
+  request = Request { method: "POST", path, body: body.finish() }
+  :settle(manager, request, @now.settle(job, as_of, chosen, manager))
+}
+
+fn matching(items: [Item], filters: Map<Text, Text>) -> List<Item> {
+  items.filter(item => filters.all((name, value) => item.facets().has((name, value))))
 }
 
 // ## Random edits
@@ -405,12 +593,14 @@ fn Model.write(edit self, record: Spot, field: Str, value: Text?) {
   }
 
   @results[id][spot] = value
+  @last_edits[spot] = id
   put(edit @values, spot, value)
 }
 
 // The server's test runs this many steps on each seed.
 pub const seed_count = 12
 pub const step_count = 160
+pub const settling_step_count = 240
 
 test "the steps reach each reason for a conflict, with each kind of edit to blame" {
   var seen = Set<Text>()
@@ -440,4 +630,32 @@ test "the steps revive each kind of field" {
   }
 
   expect seen == Set.of(["exists", "name", "price_cents", "brand", "attributes", "categories"])
+}
+
+test "the steps with settling reach each state, each reason to skip, and a settling's own undo" {
+  var seen = Set<Text>()
+  for seed in 0..seed_count {
+    var rng = random.new(u64(seed)), timeline = Timeline {}
+    for _ in 0..settling_step_count {
+      match timeline.random_step(edit rng) {
+        :list(_, listing) => for item in listing.items {
+          seen.add(item.state)
+          if item.revives is not none { seen.add("revives") }
+        }
+        :settle(_, _, receipt) => {
+          seen.extend(receipt.skipped.map(each => copy each.reason))
+          seen.extend(receipt.skipped.map(each => "by {each.later_edit.kind}"))
+          if receipt.revived_count > 0 { seen.add("revived") }
+        }
+        :undo(_, job, _) => if timeline.now.edits[job - 1].settles is not none {
+          seen.add("undone")
+        }
+        :send(_, _, _) | :preview(_, _) => {}
+      }
+    }
+  }
+
+  expect seen.has_all(Set.of(["right", "blocked", "still_wrong", "changed", "revives", "revived"]))
+  expect seen.has_all(Set.of(["edited", "record_deleted", "record_replaced", "target_deleted"]))
+  expect seen.has_all(Set.of(["by single", "by job", "by undo", "undone"]))
 }
