@@ -204,6 +204,32 @@ pub proof fn undoes_fairly(
   canceling_keeps_the_value(history[cell], job_id)
 }
 
+// Settling only overwrites the value that was listed, whatever was run and undone since `as_of`.
+// And the catalog that leftovers.stet's proofs put together has the value that was really written
+// last.
+pub proof fn settles_only_listed_values(
+  history: History,
+  as_of: Int,
+  chosen: Job,
+  found: Later,
+  cell: Cell,
+) {
+  require history.has(cell), is_sound(history[cell])
+  require reversal.is_enough(chosen, all_in(history, as_of), found)
+  claim if reversal.plan(chosen, found).restores.has(cell) {
+    value_after(history[cell], history[cell].size) == value_as_of(history[cell], as_of)
+  }
+
+  claim value_after(history[cell], history[cell].size)
+    == if all_in(history, as_of).get(cell) is some(write) {
+      write.value
+    } else {
+      value_as_of(history[cell], as_of)
+    }
+
+  canceling_keeps_the_value(history[cell], as_of)
+}
+
 // What the cell held once it had been written `count` times.
 pub spec fn value_after(entries: [Entry], count: Int) -> Text? {
   if 1 <= count <= entries.size { entries[count - 1].after } else { none }
@@ -241,7 +267,7 @@ spec fn is_fair_undo(entries: [Entry], origin: Int, at: Int) -> Bool {
 }
 
 proof fn canceling_keeps_the_value(entries: [Entry], job_id: Int) {
-  require is_sound(entries), every entry in entries { entry.undoes != job_id }
+  require is_sound(entries)
   claim value_after(entries, entries.size)
     == if latest_write(entries, job_id) is some(write) {
       write.value
@@ -259,14 +285,12 @@ proof fn canceling_keeps_the_value(entries: [Entry], job_id: Int) {
 proof fn cancels_out(entries: [Entry], job_id: Int, from: Size) {
   require is_sound(entries), from <= entries.size
   require every at in from..entries.size {
-    entries[at].edit_id > job_id
-      and entries[at].undoes != job_id
-      and not is_later_work(entries[at], entries, job_id)
+    entries[at].edit_id > job_id and not is_later_work(entries[at], entries, job_id)
   }
 
   require every at in from..entries.size {
     every origin in 0..from {
-      if entries[at].undoes == entries[origin].edit_id { entries[origin].edit_id < job_id }
+      if entries[at].undoes == entries[origin].edit_id { entries[origin].edit_id <= job_id }
     }
   }
 

@@ -4,7 +4,7 @@
 import json { Json }
 import server/http
 import ./cells { Cell, Kind, RecordId, Slug }
-import ./reversal { Change, Job, Write }
+import ./reversal { Catalog, Change, Job, Later, Write }
 
 pub type State = right | blocked | still_wrong | changed
 pub State is Json
@@ -25,6 +25,19 @@ pub type Written = Map<Cell, Write>
 
 // `undo` is what the job's undo wrote, and `authors` has the author of each edit in `written`.
 pub fn list(job: Job, undo: Job, written: Written, authors: Map<Int, Text>) -> Leftovers {
+  // It has just the cells that the job changed and its undo didn't write, each as it stood.
+  claim every cell, change in job {
+    result.has(cell) == (change.before != change.after and not undo.has(cell))
+  }
+
+  claim every cell, leftover in result {
+    job.get(cell) is some(change)
+      and leftover.before_job == change.before
+      and leftover.after_job == change.after
+      and written.get(cell) == leftover.last_write
+      and leftover.state == state_of(job, written, cell, change)
+  }
+
   var all = Leftovers()
   for cell, change in job {
     if not is_left(undo, cell, change) { continue }
@@ -46,6 +59,14 @@ fn is_left(undo: Job, cell: Cell, change: Change) -> Bool {
 }
 
 pub fn cells_to_read(job: Job, undo: Job) -> Set<Cell> {
+  claim every cell, change in job {
+    if is_left(undo, cell, change) {
+      result.has(cell)
+        and result.has(cell.record.cell(:exists))
+        and if cell.target(change.before) is some(target) { result.has(target.cell(:exists)) }
+    }
+  }
+
   var wanted = Set<Cell>()
   for cell, change in job {
     if not is_left(undo, cell, change) { continue }
@@ -110,6 +131,16 @@ pub fn Filter.matches(self, cell: Cell, leftover: Leftover) -> Bool {
 // Returns the chosen leftovers as the job that settling has to undo. That's one which was run at
 // `as_of`, and changed each cell from `before_job` to what it then held.
 pub fn choose(all: Leftovers, filter: Filter, spared: Set<RecordId>) -> Job {
+  claim every cell, leftover in all {
+    result.has(cell) == (filter.matches(cell, leftover) and not spared.has(cell.record))
+  }
+
+  claim every cell, change in result {
+    all.get(cell) is some(leftover)
+      and change.before == leftover.before_job
+      and change.after == leftover.last_write.value
+  }
+
   var chosen = Job()
   for cell, leftover in all {
     if filter.matches(cell, leftover) and not spared.has(cell.record) {
@@ -118,4 +149,71 @@ pub fn choose(all: Leftovers, filter: Filter, spared: Set<RecordId>) -> Job {
   }
 
   chosen
+}
+
+// Settling writes only chosen cells that haven't been written since, and with no later work, them
+// all.
+pub proof fn writes_only_what_was_chosen(
+  all: Leftovers,
+  filter: Filter,
+  spared: Set<RecordId>,
+  later: Later,
+) {
+  claim every cell, value in reversal.plan(choose(all, filter, spared), later).restores {
+    all.get(cell) is some(leftover)
+      and filter.matches(cell, leftover)
+      and not spared.has(cell.record)
+      and value == leftover.before_job
+      and not later.has(cell)
+  }
+
+  claim if later.is_empty() {
+    every cell, _ in choose(all, filter, spared) {
+      reversal.plan(choose(all, filter, spared), later).restores.has(cell)
+    }
+  }
+}
+
+// `listed` is the catalog at `as_of`, and `later` the work since. Each cell that settling writes is
+// on a record that's there, and leaves it there. If it's a link, then its target is there too.
+pub proof fn keeps_records_and_links_whole(
+  job: Job,
+  undo: Job,
+  written: Written,
+  authors: Map<Int, Text>,
+  filter: Filter,
+  spared: Set<RecordId>,
+  listed: Catalog,
+  later: Later,
+) {
+  require filter.state is some(:still_wrong | :changed)
+  require every cell, change in job {
+    if is_left(undo, cell, change) {
+      is_told_by(written, listed, cell.record)
+        and if cell.target(change.before) is some(target) { is_told_by(written, listed, target) }
+    }
+  }
+
+  claim if list(job, undo, written, authors) returns all {
+    every cell, value in reversal.plan(choose(all, filter, spared), later).restores {
+      is_there(listed, later, cell.record)
+        and (if cell.field == :exists { value is not none })
+        and if cell.target(value) is some(target) { is_there(listed, later, target) }
+    }
+  }
+}
+
+// The record is as its last write left it. With none, it's there, as it was before the job.
+spec fn is_told_by(written: Written, listed: Catalog, record: RecordId) -> Bool {
+  existence = record.cell(:exists)
+  if written.get(existence) is some(write) {
+    listed.get(existence) == write.value
+  } else {
+    listed.has(existence)
+  }
+}
+
+spec fn is_there(listed: Catalog, later: Later, record: RecordId) -> Bool {
+  existence = record.cell(:exists)
+  if later.get(existence) is some(write) { write.value is not none } else { listed.has(existence) }
 }

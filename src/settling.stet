@@ -17,7 +17,7 @@ import ./later_work
 import ./leftovers { Filter, Leftovers, RecordPath, State, Written }
 import ./planning
 import ./report { Window }
-import ./reversal { Plan, Reason }
+import ./reversal { Job, Later, Plan, Reason }
 import ./revivals { Revival }
 import ./store { Purpose }
 import ./undoing { changes_of }
@@ -187,23 +187,28 @@ fn Choice.spared(self) -> Set<RecordId> { Set.of(@except.map(path => copy path.r
 
 // It's planned and checked as an undo is, but from `as_of`.
 fn settle(manager: Manager, edit tx: Tx, id: Int, body: http.Later<Choice>) -> Settled {
+  // It reads nothing until it has the turn, so no edit can come between its plan and its save.
+  claim before find_undone_job(_, _, _) { access.take_turn returned _ }
+  claim before read_leftovers(_, _, _, _) { access.take_turn returned _ }
+  claim before work_since(_, _, _, _) { access.take_turn returned _ }
+
+  // It saves once, as a job, and only a plan that has been checked for edits by hand.
+  claim before store.save(_, _, purpose, writes) {
+    purpose.kind == :job
+      and purpose.settles == id
+      and not store.save called
+      and any hand_edits.check(_, _, chosen, plan) returned _ {
+        identical(writes, plan.restores) and is_plan_for(id, chosen, plan)
+      }
+  }
+
   member = manager.caller
   turn = access.take_turn(edit tx, member)
   found = find_undone_job(member, edit tx, id)
   choice = body.read()
-  chosen = leftovers.choose(
-    read_leftovers(member, edit tx, found, choice.as_of),
-    choice.filter(),
-    choice.spared(),
-  )
-  later = later_work.find(
-    edit tx,
-    access.edits(member),
-    access.changes(member),
-    choice.as_of,
-    chosen,
-    Int.max_value(),
-  )
+  listed = read_leftovers(member, edit tx, found, choice.as_of)
+  chosen = leftovers.choose(listed, choice.filter(), choice.spared())
+  later = work_since(member, edit tx, choice.as_of, chosen)
   plan = reversal.plan(chosen, later)
   if plan.restores.is_empty() { return describe(member, edit tx, id, none, plan) }
 
@@ -212,6 +217,27 @@ fn settle(manager: Manager, edit tx: Tx, id: Int, body: http.Later<Choice>) -> S
     store.save(edit tx, turn, Purpose { kind: :job, note: choice.note, settles: id }, plan.restores)
   hand_edits.check_values(chosen, plan, saved.replaced)  // psql doesn't wait for the turn.
   describe(member, edit tx, id, saved.edit_id, plan)
+}
+
+// The plan is the one for the request's choice from the job's list at `as_of`, and the work since.
+spec fn is_plan_for(id: Int, chosen: Job, plan: Plan) -> Bool {
+  any http.Later<Choice>.read(_) returned choice {
+    (any read_leftovers(_, _, found, as_of) returned listed {
+      found.id == id
+        and as_of == choice.as_of
+        and identical(chosen, leftovers.choose(listed, choice.filter(), choice.spared()))
+    })
+      and any work_since(_, _, as_of, asked) returned later {
+        as_of == choice.as_of
+          and identical(asked, chosen)
+          and identical(plan, reversal.plan(chosen, later))
+      }
+  }
+}
+
+fn work_since(member: Member, edit tx: Tx, as_of: Int, chosen: Job) -> Later {
+  (edits, changes) = (access.edits(member), access.changes(member))
+  later_work.find(edit tx, edits, changes, as_of, chosen, Int.max_value())
 }
 
 data Receipt is Json {
