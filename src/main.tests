@@ -803,6 +803,8 @@ test "only a manager lists leftovers, of an undone job, as of an edit from its u
     ] {
       expect leftovers_of(2, query).status() == 400
     }
+
+    expect leftovers_of(2, "as_of=7").text_at("field") == "as_of"
   })
 }
 

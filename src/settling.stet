@@ -47,7 +47,10 @@ fn newest_edit(member: Member, edit tx: Tx) -> Int {
 
 fn read_leftovers(member: Member, edit tx: Tx, found: UndoneJob, as_of: Int) -> Leftovers {
   if not (found.undo_id <= as_of <= newest_edit(member, edit tx)) {
-    fail error.bad_request("as_of has to be an edit's id, from the job's undo on")
+    fail error.with_field(
+      error.bad_request("must be an edit's id, from the job's undo on"),
+      "as_of",
+    )
   }
 
   (job, undo) = (changes_of(member, edit tx, found.id), changes_of(member, edit tx, found.undo_id))
