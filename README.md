@@ -5,7 +5,7 @@ that other people have done since.
 
 It holds products, brands and categories, and remembers who wrote each field and link. A manager
 previews the undo of one job, sees what would go back and what conflicts with whose later edit, and
-then carries it out.
+then carries it out. Afterward they can list what the undo had to leave, and put that back too.
 
 ## Running it
 
@@ -60,6 +60,8 @@ that the one before may. A `:kind` is `product`, `brand` or `category`.
 | `GET /edits/:id/changes`, `GET /catalog/:kind/:key/changes` | editor | Shows values before and after |
 | `GET /jobs/:id/undo` | manager | Previews an undo, or shows the one that was done |
 | `POST /jobs/:id/undo` | manager | Undoes the job |
+| `GET /jobs/:id/leftovers` | manager | Lists the fields that an undone job changed, and its undo had to leave |
+| `POST /jobs/:id/leftovers` | manager | Settles some of those, by giving them their values from before the job |
 
 A new account's name gets 400 if it begins or ends with whitespace, and 409 if it's someone else's,
 even with its ASCII letters in another case. Other look-alikes aren't caught, such as `É` for `é`, a
@@ -101,6 +103,50 @@ such a job took 4 to 7 s, its preview 1 to 3 s, and its undo about 7 s with ever
 1,000-byte attributes they took up to 15 s and 1.6 GB of memory. Other edits wait meanwhile, and reads
 go on. A preview waits too, if 14 edits are under way. A job takes longer the more its fields have
 been written before, and an undo the more its job's records have been edited since.
+
+## Leftovers
+
+A job's leftovers are the fields that it changed to a different value, and that its undo left as
+conflicts. To go on with the example, whose undo was edit 5:
+
+    api $meg GET /jobs/3/leftovers
+    api $meg POST /jobs/3/leftovers '{"as_of": 5, "state": "changed", "note": "It really is brown"}'
+
+**The list** shows them as they stood just after the edit `as_of`. That's the newest edit unless you
+give one, so pass the first page's to the others. It's paged as a report is, and each of `items` is
+like this:
+
+    {"kind": "product", "key": "boot", "field": "attributes.color",
+     "before_job": "brown", "after_job": "red", "value": "tan", "state": "changed",
+     "last_edit": {"id": 4, "kind": "single", "author": "bo", "made_at": "…", "note": ""}}
+
+| `state`, the first that fits | What it means |
+|-|-|
+| `right` | It holds `before_job` |
+| `blocked` | Its record is missing, the job created its record, or `before_job` links to a missing record |
+| `still_wrong` | It holds `after_job` |
+| `changed` | It holds something else |
+
+`still_wrong` can't tell a form's repeat from someone's real choice, which is why a manager decides.
+If `before_job` is an undone job's value, the item also has `revives`, which shows that job.
+
+The filters `state`, `author` (of `last_edit`), `field` and `record` (such as `product/boot`) match
+exactly, and combine. `counts` has the number in each state of all that match, and `by_author` has
+such counts for each author.
+
+**Settling** needs `as_of`, and a `state` of `still_wrong` or `changed`. It also takes the other
+filters, a `note`, and `except`, a list of records to leave alone. It chooses from the list at `as_of`,
+and gives each chosen field its `before_job`. It skips one if work since then is in the way, for any
+of a conflict's reasons but `record_in_use`.
+
+The writes are one ordinary job, which can be undone, and whose `settles` is the undone job's id. The
+reply is 201, with `edit_id`, `writes`, `revived_count`, `skipped_count` and the first 1,000 `skipped`,
+each with its `reason` and `later_edit`. With nothing to write, no job is made, and the reply is 200.
+
+Both routes give 409 `not_undone` for a job that still stands, and 400 for an `as_of` before the job's
+undo or after the newest edit. On four cores, a page of 200,000 leftovers took 2 to 3 s, and settling
+them all 12 s. With 1,000-byte attributes that was 4 s and 26 s, and 1.6 GB of memory. Other edits wait
+for a settling, and a list waits as a preview does.
 
 ## What's proved, and what's tested
 
@@ -144,9 +190,24 @@ the job that it read hadn't been undone. What it saves is the plan that it hands
 a preview makes its plan in the same way. Neither reports a new plan until the check for edits by
 hand, below, has passed.
 
+src/leftovers.stet decides what's listed and chosen, from the job's changes, its undo's, and each
+field's last write up to `as_of`. Settling hands its choice to the plan above. For any of those:
+
+- the list has just the fields that the job changed to a different value, and its undo didn't write;
+- settling writes only listed fields that the filters match and `except` doesn't name, and gives each
+  its `before_job`. If there's no work since `as_of`, it writes all of those;
+- it leaves alone each field that has been written since `as_of`, unless that write has been undone.
+  With the same taken for granted as above, a field that it writes still held its value from `as_of`;
+- it never creates or deletes a record, or writes a field of a missing one or a link to one. That
+  takes for granted that the history is right about which records there were at `as_of`.
+
+Its route reads nothing until it has the writers' turn. It saves at most once, as a job with `settles`,
+and only the plan for the request's own choice and `as_of`, once that's been checked for edits by hand.
+What a filter matches, and which state a field is shown in, are only tested.
+
 ### Checked by the compiler
 
-A preview can't write. Outside src/access.stet, which declares the tables, the only function that
+A preview or a list of leftovers can't write. Outside src/access.stet, which declares the tables, the only function that
 can write the catalog or its history is `store.save`.
 
 ### Checked at run time
@@ -155,16 +216,17 @@ The database refuses a link to a missing record, a field of one, a second undo o
 or a deletion of a row of the history, and a new name that differs from another only in ASCII case.
 
 Each undo and preview checks that the fields to go back hold the job's values, that the records they
-need are there, and that a record to be deleted has gained no field or link. Otherwise it gets 409
-`unrecorded_edit`. That's the only defense against another program's writes to the `cell` table, and
-it can't notice one that left the job's value there, or one that's made while the undo is saving.
+need are there, and that a record to be deleted has gained no field or link. Settling checks the same,
+with the values at `as_of`. Otherwise it gets 409 `unrecorded_edit`. That's the only defense against
+another program's writes to the `cell` table, and it can't notice one that left the same value there,
+or one that's made while the undo or the settling is saving.
 
 ### Only tested
 
 No proof sees what a SQL statement does. So these are only tested:
 
-- **That the statements find the later work, and the revived restores.** They're compared with the
-  definitions on random histories.
+- **That the statements find the later work, the revived restores, and a field's last write up to
+  `as_of`.** They're compared with the definitions on random histories.
 - **Reading the job's changes, and saving,** and that the history which that leaves is as the proofs
   assume.
 - **That the check for edits by hand finds them.** Only its comparison of values is proved.
@@ -172,8 +234,10 @@ No proof sees what a SQL statement does. So these are only tested:
   that it names. Four people's random edits, previews and undos are compared with a plain model, on
   the whole catalog and on each conflict's field, values, reason, later edit and author, and on each
   warning.
-- **That writers take turns, and that an undo is saved whole or not at all.** The tests race undos
-  against edits, inject crashes and lost replies, and undo the largest job on the built program.
+- **What a list of leftovers and a settling's reply show.** The same model gives each item, count and
+  skip, for random filters and a random `as_of`.
+- **That writers take turns, and that an undo or a settling is saved whole or not at all.** The tests
+  race them against edits, inject crashes and lost replies, and run the largest on the built program.
 - **That a read during a job shows one moment,** and that a wide record or a long history of other
   records doesn't make an undo slow.
 - **That a list or a warning isn't slow while Postgres's statistics are stale.** A script reads lists
