@@ -196,8 +196,9 @@ field's last write up to `as_of`. Settling hands its choice to the plan above. F
 - the list has just the fields that the job changed to a different value, and its undo didn't write;
 - settling writes only listed fields that the filters match and `except` doesn't name, and gives each
   its `before_job`. If there's no work since `as_of`, it writes all of those;
-- it leaves alone each field that has been written since `as_of`, unless that write has been undone.
-  With the same taken for granted as above, a field that it writes still held its value from `as_of`;
+- it leaves alone each field that a job or a single edit has written since `as_of`, unless that write
+  has been undone, and only overwrites a field's value from `as_of`. Both take for granted what the
+  proofs in src/later_work.stet do;
 - it never creates or deletes a record, or writes a field of a missing one or a link to one. That
   takes for granted that the history is right about which records there were at `as_of`.
 

@@ -183,6 +183,9 @@ data Choice is Json {
 }
 
 fn Choice.filter(self) -> Filter {
+  // `leftovers.keeps_records_and_links_whole` requires this.
+  claim result.state is some(:still_wrong | :changed)
+
   Filter { state: @state.listed_as, author: @author, field: @field, record: @record }
 }
 
