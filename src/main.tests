@@ -1177,7 +1177,10 @@ test "whatever fails, a settling is saved whole or not at all, and can be asked 
     reply = simulate(() => shop.settle("still_wrong"))
     now = colors()
     expect now == settled or (now == left and reply.end is not :status(200 | 201))
-    expect shop.settle("still_wrong").int_at("writes") == if now == left { 2 } else { 0 }
+
+    wait(10s)  // A write whose client was cut off still runs to its end.
+    due = if colors() == left { 2 } else { 0 }
+    expect shop.settle("still_wrong").int_at("writes") == due
     expect colors() == settled and test_db.rows("select id from edit").size == 9
   })
 }
