@@ -1,16 +1,19 @@
 # Notes
 
 ## Open questions about the spec
-- Is a leftover's `revives` the undone job's id, or the job itself? The ticket says "that job", where
-  it says "id" of `settles`. For now it's the whole edit, as a warning's `undone_job` is.
+- What if the rest of a job can't go back without leaving a link to a missing record, because of a
+  record in `except`? The ticket says that the rest is undone as usual, but rule 7 comes first. For
+  now just the fields that have to stay do, and they're listed as `spared`. The other choice is 400.
+- If a later job overwrites a spared value, and is then undone, is that value `revived`? For now it
+  is, by rule 9, since its job counts as undone.
 
 ## Rules that must always hold
 1. An undo never overwrites a field or a link that someone edited after the job.
 2. A record that the job created is kept if later work refers to it.
-3. With no later edits, an undo restores every value and link exactly.
+3. With no later edits and no `except`, an undo restores every value and link exactly.
 4. Undoing a job again does nothing.
-5. An undo touches only what its job wrote. All of that either goes back, or is listed as a conflict
-   with the later edit and the person responsible.
+5. An undo touches only what its job wrote. All of that either goes back, or is listed as spared, or
+   as a conflict with the later edit and the person responsible.
 6. A preview changes nothing, and shows just what an undo at that moment would do.
 7. No product is ever left with a brand or a category that doesn't exist.
 8. Every write that the service makes to the catalog is in the history, which is only ever added to.
@@ -19,6 +22,8 @@
     that's been done since.
 11. Settling never creates or deletes a record, or leaves a link to a missing one.
 12. Listing leftovers changes nothing.
+13. An undo writes nothing to a record in its `except`, and settling doesn't take back what it spared.
+14. Without `except`, an undo spares nothing.
 
 ## Other rules that a user would notice
 - Only a job can be undone, however old it is. A single edit or an undo can't.
@@ -52,6 +57,15 @@
 - A job that deletes a record and creates another with the same key hasn't created that record. So
   its undo brings the old fields back, beside any that were edited since.
 - A record that the job deleted comes back without the links whose targets have since been deleted.
+- If `except` names a brand or a category that the job deleted, the links to it can't go back, and
+  are spared too. That's not so if someone has created it again.
+- A brand or a category that the job created is spared whole, if a spared link needs it. The job's
+  other links to it still go back, as they do if it's in `except` itself.
+- A spared field still counts as its job's work, so it's in the way of an older job's undo.
+- If a query has `except` more than once, the lists are joined. The limit of 100 is on different records.
+- An undo's body has `except` if it's a JSON object with a member of that name at any depth, or is
+  anything else with that word in it, such as a form. Any other body is ignored.
+- A malformed or overlong `except`, or one in the body, gets 400 even if the job is undone or missing.
 - A report lists every field that the job wrote, even one that already had that value.
 - A list of leftovers at one `as_of` never changes. So an edit in it has no `undone_by` if that undo
   came later, and `revives` only counts the undos up to `as_of`. It's read from the history, and
@@ -60,7 +74,7 @@
   in settling's way, but the undo of a job from `as_of` or before is, if it changed the field.
 - Settling is an ordinary job to the rule for `revived` too. So a value that it wrote isn't warned of
   again, unless the settling is undone.
-- A record in `except` isn't chosen, so its fields aren't in `skipped`.
+- A record in a settling's `except` isn't chosen, so its fields aren't in `skipped`.
 - The routes for leftovers refuse with 403, 404, 409 `not_undone` and 400, in that order. A `field`
   that no record could have just matches nothing. A filter that's null, or empty in a query, is left out.
 - If one update both removes and adds a category, the product ends up in it.
