@@ -26,7 +26,8 @@ pub Reason is Json
 // Why a cell can't go back, and the later edit that's responsible.
 pub data Conflict { reason: Reason, edit_id: Int }
 
-pub data Plan { restores: Map<Cell, Text?>, conflicts: Map<Cell, Conflict> }
+// `spared` has the changes that could go back, but that a manager has chosen to keep.
+pub data Plan { restores: Map<Cell, Text?>, conflicts: Map<Cell, Conflict>, spared: Job = Map() }
 
 pub fn plan(job: Job, later: Later) -> Plan {
   // Nothing that was edited afterward is overwritten.
