@@ -20,6 +20,19 @@ pub Kind is Row
 
 pub data RecordId is Row { kind: Kind, key: Text }
 
+// A record as a request names it, such as `product/boot`.
+pub data RecordPath { record: RecordId }
+
+pub RecordPath is Shown, FromText {
+  misfit = "must be a kind and a key, as in product/boot"
+  fn text(self) -> Text { "{@record.kind}/{@record.key}" }
+
+  fn read(text: Str) -> RecordPath? {
+    (kind, key) = text.cut('/')
+    RecordPath { record: RecordId { kind: try Kind.from_name(kind), key: try Slug.of(try key) } }
+  }
+}
+
 pub type Field = exists | name | price_cents | brand | attribute(Text) | category(Text)
 
 // The API and the database both spell a field this way.

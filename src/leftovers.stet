@@ -3,7 +3,7 @@
 
 import json { Json }
 import server/http
-import ./cells { Cell, Kind, RecordId, Slug }
+import ./cells { Cell, RecordId, RecordPath }
 import ./reversal { Catalog, Change, Job, Later, Write }
 
 pub type State = right | blocked | still_wrong | changed
@@ -95,19 +95,6 @@ fn is_missing(written: Written, record: RecordId) -> Bool {
 }
 
 // ## Filters
-
-// A record as a request names it, such as `product/boot`.
-pub data RecordPath { record: RecordId }
-
-pub RecordPath is Shown, FromText {
-  misfit = "must be a kind and a key, as in product/boot"
-  fn text(self) -> Text { "{@record.kind}/{@record.key}" }
-
-  fn read(text: Str) -> RecordPath? {
-    (kind, key) = text.cut('/')
-    RecordPath { record: RecordId { kind: try Kind.from_name(kind), key: try Slug.of(try key) } }
-  }
-}
 
 // `field` is any text, since a filter that matches nothing is no error.
 pub data Filter {

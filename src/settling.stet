@@ -8,13 +8,13 @@ import server/row
 import server/row_ids
 import server/verbs { Verbs }
 import ./access { Manager, Member }
-import ./cells { Cell, Field, Kind, RecordId }
+import ./cells { Cell, Field, Kind, RecordId, RecordPath }
 import ./editing { Note }
 import ./hand_edits
 import ./history { Edit, shown }
 import ./last_writes
 import ./later_work
-import ./leftovers { Filter, Leftovers, RecordPath, State, Written }
+import ./leftovers { Filter, Leftovers, State, Written }
 import ./planning
 import ./report { Window }
 import ./reversal { Job, Later, Plan, Reason }
