@@ -1053,6 +1053,131 @@ test "settling is only for a manager, an undone job, and fields that are wrong o
   })
 }
 
+// ## Sparing
+
+// Edit 1 makes four brown products at 100, and 2 is ann's job, which makes three of them red at 50.
+fn Shop.after_sale() -> Shop {
+  (ann, bo, cy, meg) = (hire("ann"), hire("bo"), hire("cy"), hire("meg", :manager))
+  create: Str = `
+    {"op":"create","kind":"product","key":"KEY",
+      "fields":{"name":"P","price_cents":100,"attributes":{"color":"brown"}}}
+    `
+  sale: Str = `
+    {"op":"update_products","select":{"keys":["p1","p2","p3"]},
+      "fields":{"price_cents":50,"attributes":{"color":"red"}}}
+    `
+  products = List.filled_by(4, at => create.replace("KEY", "p{at + 1}"))
+  _ = ann.post("/jobs", job_of([products.join(",")]))
+  expect ann.post("/jobs", job_of([sale])).int_at("edit_id") == 2
+  Shop { ann, bo, cy, meg }
+}
+
+fn preview_except(id: Int, except: Str) -> Reply { admin().get("/jobs/{id}/undo?except={except}") }
+
+fn spared_in(report: Reply) -> List<Text> {
+  expect report.int_at("spared_count") == report.int_at("spared.size")
+  List.filled_by(report.int_at("spared.size"), at => {
+    "{report.text_at("spared.{at}.key")} {report.text_at("spared.{at}.field")}"
+  })
+}
+
+test "a preview shows the fields that its except would spare, and remembers nothing" {
+  with_server(() => {
+    _ = Shop.after_sale()
+    preview = preview_except(2, "product/p2")
+    expect preview.int_at("restore_count") == 4 and preview.int_at("conflict_count") == 0
+    expect not preview.json_at("restores").contains("p2") and preview.int_at("spared_count") == 2
+    expect preview.json_at("spared")
+      == `[{"kind":"product","key":"p2","field":"attributes.color",`
+        + `"before_job":"brown","after_job":"red"},`
+        + `{"kind":"product","key":"p2","field":"price_cents","before_job":100,"after_job":50}]`
+
+    whole = preview_job(2)
+    expect whole.int_at("restore_count") == 6 and spared_in(whole) == []
+    expect preview_except(2, "").body == whole.body
+  })
+}
+
+test "every record in an except counts once, in whatever order and however it's sent" {
+  with_server(() => {
+    _ = Shop.after_sale()
+    for except in [
+      "product/p3,product/p1",
+      "product%2Fp1%2Cproduct%2Fp3",
+      "product/p1&except=product/p3",
+      "&except=product/p1,product/p3&except=",
+      "product/p3,".repeat(100) + "product/p1",
+    ] {
+      expect spared_in(preview_except(2, except))
+        == ["p1 attributes.color", "p1 price_cents", "p3 attributes.color", "p3 price_cents"]
+    }
+  })
+}
+
+test "spared fields are paged, even after the other lists have run out" {
+  with_server(() => {
+    _ = Shop.after_sale()
+    first = preview_except(2, "product/p1,product/p2,product/p3&limit=4")
+    expect first.int_at("restore_count") == 0 and first.int_at("spared_count") == 6
+    expect first.int_at("spared.size") == 4 and first.int_at("next_offset") == 4
+
+    second = preview_except(2, "product/p1,product/p2,product/p3&limit=4&offset=4")
+    expect second.int_at("spared.size") == 2 and second.text_at("spared.0.key") == "p3"
+    expect not second.contains("next_offset")
+  })
+}
+
+const malformed_excepts: List<Text> = [
+  "p2",
+  "product/",
+  "shelf/p2",
+  "product/p2/name",
+  "product/p2,",
+  ",",
+  "product/p1,%20product/p2",
+  "product/p1;product/p2",
+  "product/p1&except=p2",
+  "product/p%FF",
+]
+
+test "an except is refused if a record is malformed, or is one that the job wrote nothing to" {
+  with_server(() => {
+    shop = Shop.after_sale()
+    before = all_cells()
+    for method in ["GET"] {
+      for except in malformed_excepts {
+        expect shop.meg.call(method, "/jobs/2/undo?except={except}", "").status() == 400
+      }
+
+      for record in ["product/p4", "product/P2", "brand/p2"] {
+        for except in [copy record, "product/p1,{record},product/p9"] {
+          refused = shop.meg.call(method, "/jobs/2/undo?except={except}", "")
+          expect refused.status() == 400 and refused.text_at("record") == record
+        }
+      }
+
+      expect shop.ann.call(method, "/jobs/2/undo?except=p2", "").status() == 403
+      expect shop.meg.call(method, "/jobs/9/undo?except=product/p2", "").status() == 404
+    }
+
+    expect all_cells() == before and preview_job(2).text_at("status") == "preview"
+  })
+}
+
+test "an except names up to 100 records, even with the longest keys" {
+  with_server(() => {
+    keys = List.filled_by(101, at => at.zero_pad(64))
+    create: Str = `{"op":"create","kind":"category","key":"KEY","fields":{"name":"C"}}`
+    _ = admin().post("/jobs", job_of([keys.map(key => create.replace("KEY", key)).join(",")]))
+    paths = keys.map(key => "category/{key}")
+    for method in ["GET"] {
+      expect admin().call(method, "/jobs/1/undo?except={paths.join(",")}", "").status() == 400
+      report = admin().call(method, "/jobs/1/undo?except={paths[1..].join(",")}", "")
+      expect report.int_at("restore_count") == 2 and report.int_at("spared_count") == 200
+    }
+  })
+}
+
 // ## Races and failures
 
 test "when two managers undo while colleagues edit, it's undone once and no edit is lost" {

@@ -31,9 +31,11 @@ pub data Report {
   restore_count: Int,
   conflict_count: Int,
   revived_count: Int,
+  spared_count: Int,
   restores: List<Restore>,
   conflicts: List<Conflict>,
   revived: List<Revived>,
+  spared: List<Spared>,
   next_offset: Int?,
 }
 
@@ -45,6 +47,7 @@ pub Report is row_ids.Searchable {
   skip restores
   skip conflicts
   skip revived
+  skip spared
 }
 
 data Restore { kind: Kind, key: Text, field: Field, from: RawJson, to: RawJson }
@@ -69,6 +72,8 @@ data Revived {
   undone_job: Edit,
   before_undone_job: RawJson,
 }
+
+data Spared { kind: Kind, key: Text, field: Field, before_job: RawJson, after_job: RawJson }
 
 pub fn describe(
   member: Member,
@@ -128,15 +133,27 @@ pub fn describe(
     before_undone_job: shown(cell.field, warnings[cell].before),
   })
 
+  spared = window.cells_of(plan.spared).map(cell => Spared {
+    kind: cell.record.kind,
+    key: cell.record.key,
+    field: cell.field,
+    before_job: shown(cell.field, job[cell].before),
+    after_job: shown(cell.field, job[cell].after),
+  })
+
   Report {
     status,
     job: edits[job_id],
     restore_count: plan.restores.size,
     conflict_count: plan.conflicts.size,
     revived_count: warnings.size,
+    spared_count: plan.spared.size,
     restores,
     conflicts,
     revived,
-    next_offset: window.next_offset(max(plan.restores.size, plan.conflicts.size)),
+    spared,
+    next_offset: window.next_offset(
+      max(plan.restores.size, max(plan.conflicts.size, plan.spared.size))
+    ),
   }
 }

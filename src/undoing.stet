@@ -6,11 +6,13 @@ import server/http
 import server/verbs { Verbs }
 import ./access { Manager, Member }
 import ./cells { Cell }
+import ./excepting { Asked }
 import ./hand_edits { held_job_values }
 import ./history { Edit }
 import ./later_work
 import ./report { Report, Window }
 import ./reversal { Change, Job, Later }
+import ./sparing { Except }
 import ./store { Purpose }
 
 pub fn add_routes(edit router: http.Router<Text>) {
@@ -19,24 +21,26 @@ pub fn add_routes(edit router: http.Router<Text>) {
 }
 
 // For a job that has been undone, this shows what that undo did.
-fn preview(manager: Manager, edit tx: Tx, id: Int, window: Window) -> Report {
+fn preview(manager: Manager, edit tx: Tx, id: Int, window: Window, query: Asked) -> Report {
   // It plans and checks just as `undo` does.
   claim before report.describe(_, _, _, status, job, later, plan, _) {
     is_plan_for(id, job, later, plan) and if status == :preview { was_checked(job, plan) }
   }
 
-  member = manager.caller
+  (member, named) = (manager.caller, query.records())
   found = find_job(member, edit tx, id)
   job = changes_of(member, edit tx, id)
+  if found.undone_by is none { excepting.check_written(job, named) }
+  except = if found.undone_by is none { named } else { Except() }
   later = work_since(member, edit tx, found, job)
   status: report.Status = if found.undone_by is none { :preview } else { :already_undone }
-  plan = reversal.plan(job, later)
+  plan = sparing.spare(job, reversal.plan(job, later), except)
   if status == :preview { hand_edits.check(member, edit tx, job, plan) }
   report.describe(member, edit tx, id, status, job, later, plan, window)
 }
 
 // This plans afresh, since someone may have edited the catalog after the preview.
-fn undo(manager: Manager, edit tx: Tx, id: Int, window: Window) -> Report {
+fn undo(manager: Manager, edit tx: Tx, id: Int, window: Window, query: Asked) -> Report {
   // It reads nothing until it has the turn, so no edit can come between its plan and its save.
   claim before find_job(_, _, _) { access.take_turn returned _ }
   claim before changes_of(_, _, _) { access.take_turn returned _ }
@@ -65,7 +69,7 @@ fn undo(manager: Manager, edit tx: Tx, id: Int, window: Window) -> Report {
   member = manager.caller
   turn = access.take_turn(edit tx, member)
   found = find_job(member, edit tx, id)
-  if found.undone_by is not none { return preview(manager, edit tx, id, window) }
+  if found.undone_by is not none { return preview(manager, edit tx, id, window, query) }
 
   job = changes_of(member, edit tx, id)
   later = work_since(member, edit tx, found, job)
