@@ -133,5 +133,11 @@ pub Migrations is db.Schema {
     // To an older build, a job that settles another's leftovers is just a job.
     db.step("add_edit_settles", "alter table edit add column settles bigint references edit")
       .ignorable(),
+    // An undo's `except`. An older build would report the spared fields as restored, and settle
+    // them.
+    db.step(
+      "add_edit_excepted",
+      "alter table edit add column excepted text[] not null default '\{}'",
+    ).block_rollback(),
   ]
 }

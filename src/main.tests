@@ -1144,7 +1144,7 @@ test "an except is refused if a record is malformed, or is one that the job wrot
   with_server(() => {
     shop = Shop.after_sale()
     before = all_cells()
-    for method in ["GET"] {
+    for method in ["GET", "POST"] {
       for except in malformed_excepts {
         expect shop.meg.call(method, "/jobs/2/undo?except={except}", "").status() == 400
       }
@@ -1170,11 +1170,141 @@ test "an except names up to 100 records, even with the longest keys" {
     create: Str = `{"op":"create","kind":"category","key":"KEY","fields":{"name":"C"}}`
     _ = admin().post("/jobs", job_of([keys.map(key => create.replace("KEY", key)).join(",")]))
     paths = keys.map(key => "category/{key}")
-    for method in ["GET"] {
+    for method in ["GET", "POST"] {
       expect admin().call(method, "/jobs/1/undo?except={paths.join(",")}", "").status() == 400
       report = admin().call(method, "/jobs/1/undo?except={paths[1..].join(",")}", "")
       expect report.int_at("restore_count") == 2 and report.int_at("spared_count") == 200
     }
+  })
+}
+
+fn undo_except(id: Int, except: Str) -> Reply {
+  admin().post("/jobs/{id}/undo?except={except}", "")
+}
+
+fn lists_in(report: Reply) -> List<Text> {
+  lists: List<Str> = ["restores", "conflicts", "revived", "spared"]
+  lists.map(list => report.json_at(list))
+}
+
+fn wares() -> List<Text> {
+  items_in(admin().get("/catalog/product"), ["attributes.color", "price_cents"])
+}
+
+test "an undo leaves the records in its except, and from then on its report says so" {
+  with_server(() => {
+    shop = Shop.after_sale()
+    preview = preview_except(2, "product/p2")
+    undone = shop.meg.post("/jobs/2/undo?except=product/p2,product/p2", "")
+    expect undone.text_at("status") == "undone" and lists_in(undone) == lists_in(preview)
+    expect wares() == ["brown 100", "red 50", "brown 100", "brown 100"]
+
+    after = all_cells()
+    for method in ["GET", "POST"] {
+      for query in ["", "?except=product/p4", "?except=product/p1"] {
+        again = shop.meg.call(method, "/jobs/2/undo{query}", "")
+        expect again.text_at("status") == "already_undone" and lists_in(again) == lists_in(preview)
+      }
+
+      expect shop.meg.call(method, "/jobs/2/undo?except=p2", "").status() == 400
+    }
+
+    expect all_cells() == after and shop.meg.get("/edits").int_at("items.size") == 3
+  })
+}
+
+test "a job counts as undone, even if everything was spared" {
+  with_server(() => {
+    _ = Shop.after_sale()
+    before = all_cells()
+    expect undo_except(2, "product/p1,product/p2,product/p3").int_at("job.undone_by") == 3
+    again = undo_job(2)
+    expect again.text_at("status") == "already_undone" and again.int_at("spared_count") == 6
+    expect all_cells() == before
+  })
+}
+
+test "an excepted record stays if the job created it, and stays deleted if the job deleted it" {
+  with_server(() => {
+    ann = hire("ann")
+    for key in ["boot", "shoe"] { _ = ann.post("/catalog/product/{key}", `{"name":"P"}`) }
+    _ = ann.post("/jobs", job_of([
+      `{"op":"create","kind":"category","key":"sale","fields":{"name":"Sale"}}`,
+      `{"op":"create","kind":"category","key":"oops","fields":{"name":"Oops"}}`,
+      `{"op":"delete","kind":"product","key":"boot"}`,
+      `{"op":"delete","kind":"product","key":"shoe"}`,
+    ]))
+
+    expect spared_in(undo_except(3, "category/sale,product/boot"))
+      == ["sale exists", "sale name", "boot exists", "boot name"]
+    expect items_in(ann.get("/catalog/category"), ["key"]) == ["sale"]
+    expect items_in(ann.get("/catalog/product"), ["key"]) == ["shoe"]
+  })
+}
+
+test "a spared product keeps the job's new category, and the other products leave it" {
+  with_server(() => {
+    ann = hire("ann")
+    stock_shop(ann)
+    _ = ann.post("/catalog/product/clog", `{"name":"Clog","add_categories":["shoes"]}`)
+    job = ann.post("/jobs", mistake).int_at("edit_id")
+    mistaken = ann.get("/catalog/product/boot").body
+
+    undone = undo_except(job, "product/boot")
+    expect spared_in(undone)[..3] == ["sale exists", "sale name", "boot attributes.color"]
+    expect undone.int_at("conflict_count") == 0
+      and ann.get("/catalog/product/boot").body == mistaken
+    expect ann.get("/catalog/category/sale").text_at("name") == "Sale"
+    expect ann.get("/catalog/product/clog").json_at("categories") == `["shoes"]`
+    expect ann.get("/catalog/brand/acme").status() == 200
+  })
+}
+
+test "a brand that's excepted stays deleted, so the links to it are spared" {
+  with_server(() => {
+    ann = hire("ann")
+    stock_shop(ann)
+    _ = ann.post("/jobs", mistake)
+    expect spared_in(undo_except(4, "brand/acme"))
+      == ["acme attributes.country", "acme exists", "acme name", "boot brand"]
+    expect ann.get("/catalog/product/boot").body == boot.replace(`"brand":"acme",`, "")
+    expect ann.get("/catalog/brand/acme").status() == 404
+  })
+}
+
+// The boot and the shoe cost 100. Job 3 sets both to 1, and job 4 sets both to 2.
+fn reprice_twice(author: TestClient) {
+  stock_boot(author)
+  _ = author.post("/catalog/product/shoe", `{"name":"Shoe","price_cents":100}`)
+  step: Str = `
+    {"op":"update_products","select":{"keys":["boot","shoe"]},"fields":{"price_cents":CENTS}}
+    `
+  for cents in [1, 2] {
+    _ = author.post("/jobs", job_of([step.replace("CENTS", "{cents}")]))
+  }
+}
+
+fn prices() -> List<Text> {
+  items_in(admin().get("/catalog/product"), ["key", "price_cents"])
+}
+
+test "a spared field is still its job's, so an older job's undo leaves it" {
+  with_server(() => {
+    reprice_twice(hire("ann"))
+    _ = undo_except(4, "product/boot")
+    expect prices() == ["boot 2", "shoe 1"]
+    expect conflicts_in(undo_job(3)) == ["boot price_cents edited 4 ann"]
+    expect prices() == ["boot 2", "shoe 100"]
+  })
+}
+
+test "a spared field isn't revived, until a later job's undo brings its value back" {
+  with_server(() => {
+    ann = hire("ann")
+    reprice_twice(ann)
+    _ = undo_job(3)
+    expect revived_in(undo_except(4, "product/boot")) == ["shoe price_cents 1 3 100"]
+    expect revived_in(undo_job(set_price(ann, 3))) == ["boot price_cents 2 4 1"]
   })
 }
 

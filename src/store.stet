@@ -3,7 +3,7 @@ import json { Json }
 import sql { Row }
 import server/db { Tx }
 import ./access { Cells, Turn }
-import ./cells { Cell, Kind, RecordId }
+import ./cells { Cell, Kind, RecordId, RecordPath }
 import ./draft { Needs }
 
 data StoredCell is Row { cell: Cell, value: Text }
@@ -39,7 +39,13 @@ pub type EditKind = single | job | undo
 pub EditKind is Json
 pub EditKind is Row
 
-pub data Purpose { kind: EditKind, note: Text = "", undoes: Int? = none, settles: Int? = none }
+pub data Purpose {
+  kind: EditKind,
+  note: Text = "",
+  undoes: Int? = none,
+  settles: Int? = none,
+  except: Set<RecordId> = Set(),
+}
 
 // What a cell links to. It has columns of its own, so that links can be indexed and enforced.
 data Target is Row { target_kind: Kind?, target_key: Text? }
@@ -59,10 +65,11 @@ pub data Saved { edit_id: Int, replaced: Map<Cell, Text> }
 // catalog come through here.
 pub fn save(edit tx: Tx, turn: Turn, purpose: Purpose, writes: Map<Cell, Text?>) -> Saved {
   edit_id = turn.next_edit_id(edit tx)
+  excepted = purpose.except.map(record => "{RecordPath { record }}")
   tx.execute("""
-    insert into {turn.edits()} (id, kind, author_id, made_at, note, undoes, settles)
+    insert into {turn.edits()} (id, kind, author_id, made_at, note, undoes, settles, excepted)
     values ({edit_id}, {purpose.kind}, {turn.author_id}, {Clock.now()}, {purpose.note},
-      {purpose.undoes}, {purpose.settles})
+      {purpose.undoes}, {purpose.settles}, {excepted}::text[])
     """)
 
   before = current_values(edit tx, turn.cells().read_only(), writes.keys())

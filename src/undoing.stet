@@ -5,7 +5,7 @@ import server/db { Tx }
 import server/http
 import server/verbs { Verbs }
 import ./access { Manager, Member }
-import ./cells { Cell }
+import ./cells { Cell, RecordPath }
 import ./excepting { Asked }
 import ./hand_edits { held_job_values }
 import ./history { Edit }
@@ -30,8 +30,7 @@ fn preview(manager: Manager, edit tx: Tx, id: Int, window: Window, query: Asked)
   (member, named) = (manager.caller, query.records())
   found = find_job(member, edit tx, id)
   job = changes_of(member, edit tx, id)
-  if found.undone_by is none { excepting.check_written(job, named) }
-  except = if found.undone_by is none { named } else { Except() }
+  except = except_for(member, edit tx, found, job, named)
   later = work_since(member, edit tx, found, job)
   status: report.Status = if found.undone_by is none { :preview } else { :already_undone }
   plan = sparing.spare(job, reversal.plan(job, later), except)
@@ -66,16 +65,17 @@ fn undo(manager: Manager, edit tx: Tx, id: Int, window: Window, query: Asked) ->
 
   claim if succeeds { report.describe returned _ }
 
-  member = manager.caller
+  (member, named) = (manager.caller, query.records())
   turn = access.take_turn(edit tx, member)
   found = find_job(member, edit tx, id)
   if found.undone_by is not none { return preview(manager, edit tx, id, window, query) }
 
   job = changes_of(member, edit tx, id)
+  except = except_for(member, edit tx, found, job, named)
   later = work_since(member, edit tx, found, job)
-  plan = reversal.plan(job, later)
+  plan = sparing.spare(job, reversal.plan(job, later), except)
   hand_edits.check(member, edit tx, job, plan)
-  saved = store.save(edit tx, turn, Purpose { kind: :undo, undoes: id }, plan.restores)
+  saved = store.save(edit tx, turn, Purpose { kind: :undo, undoes: id, except }, plan.restores)
   hand_edits.check_values(job, plan, saved.replaced)  // psql doesn't wait for the turn.
   report.describe(member, edit tx, id, :undone, job, later, plan, window)
 }
@@ -110,6 +110,19 @@ pub fn changes_of(member: Member, edit tx: Tx, job_id: Int) -> Job {
   var job = Job()
   for ChangeRow { cell, before, after } in take rows { job[cell] = Change { before, after } }
   job
+}
+
+// A job that has been undone keeps the `except` of that undo, whatever the request has named.
+fn except_for(member: Member, edit tx: Tx, found: Edit, job: Job, named: Except) -> Except {
+  if found.undone_by is some(undo_id) { return except_of(member, edit tx, undo_id) }
+  excepting.check_written(job, named)
+  named
+}
+
+pub fn except_of(member: Member, edit tx: Tx, undo_id: Int) -> Except {
+  paths =
+    tx.all<RecordPath>("select unnest(excepted) from {access.edits(member)} where id = {undo_id}")
+  Set.of(paths.map(path => copy path.record))
 }
 
 // For a job that has been undone, this stops at that undo.
