@@ -23,11 +23,16 @@ pub type Leftovers = Map<Cell, Leftover>
 // The last write to each of `cells_to_read`, from the job itself up to `as_of`.
 pub type Written = Map<Cell, Write>
 
-// `undo` is what the job's undo wrote, and `authors` has the author of each edit in `written`.
-pub fn list(job: Job, undo: Job, written: Written, authors: Map<Int, Text>) -> Leftovers {
-  // It has just the cells that the job changed and its undo didn't write, each as it stood.
+// The job's cells that its undo wrote, and those that it spared. The rest were conflicts.
+pub data Undo { wrote: Job, spared: Job }
+
+// `authors` has the author of each edit in `written`.
+pub fn list(job: Job, undo: Undo, written: Written, authors: Map<Int, Text>) -> Leftovers {
+  // It has just the cells that the job changed and its undo neither wrote nor spared, each as it
+  // stood.
   claim every cell, change in job {
-    result.has(cell) == (change.before != change.after and not undo.has(cell))
+    result.has(cell)
+      == (change.before != change.after and not undo.wrote.has(cell) and not undo.spared.has(cell))
   }
 
   claim every cell, leftover in result {
@@ -53,12 +58,11 @@ pub fn list(job: Job, undo: Job, written: Written, authors: Map<Int, Text>) -> L
   all
 }
 
-// An undo writes each of its job's cells that isn't a conflict.
-fn is_left(undo: Job, cell: Cell, change: Change) -> Bool {
-  change.before != change.after and not undo.has(cell)
+fn is_left(undo: Undo, cell: Cell, change: Change) -> Bool {
+  change.before != change.after and not (undo.wrote.has(cell) or undo.spared.has(cell))
 }
 
-pub fn cells_to_read(job: Job, undo: Job) -> Set<Cell> {
+pub fn cells_to_read(job: Job, undo: Undo) -> Set<Cell> {
   claim every cell, change in job {
     if is_left(undo, cell, change) {
       result.has(cell)
@@ -165,7 +169,7 @@ pub proof fn writes_only_what_was_chosen(
 // on a record that's there, and leaves it there. If it's a link, then its target is there too.
 pub proof fn keeps_records_and_links_whole(
   job: Job,
-  undo: Job,
+  undo: Undo,
   written: Written,
   authors: Map<Int, Text>,
   filter: Filter,

@@ -1209,6 +1209,7 @@ test "an undo leaves the records in its except, and from then on its report says
       expect shop.meg.call(method, "/jobs/2/undo?except=p2", "").status() == 400
     }
 
+    expect items_in(leftovers_of(2)) == []
     expect all_cells() == after and shop.meg.get("/edits").int_at("items.size") == 3
   })
 }
@@ -1305,6 +1306,35 @@ test "a spared field isn't revived, until a later job's undo brings its value ba
     _ = undo_job(3)
     expect revived_in(undo_except(4, "product/boot")) == ["shoe price_cents 1 3 100"]
     expect revived_in(undo_job(set_price(ann, 3))) == ["boot price_cents 2 4 1"]
+  })
+}
+
+test "an excepted record's conflict is a leftover, and its spared field never is" {
+  with_server(() => {
+    shop = Shop.after_sale()
+    _ = shop.bo.patch("/catalog/product/p2", `{"price_cents":70}`)
+    undone = undo_except(2, "product/p2")
+    expect undone.int_at("restore_count") == 4 and spared_in(undone) == ["p2 attributes.color"]
+    expect conflicts_in(undone) == ["p2 price_cents edited 3 bo"]
+
+    parts: List<Str> = ["key", "field", "state"]
+    expect items_in(leftovers_of(2), parts) == ["p2 price_cents changed"]
+    expect settle_now(2).int_at("writes") == 0 and wares()[1] == "red 70"
+
+    _ = paint(shop.cy, "p2", "tan")
+    expect items_in(leftovers_of(2), parts) == ["p2 price_cents changed"]
+  })
+}
+
+test "a link that was spared for its target's sake isn't a leftover, even once that's back" {
+  with_server(() => {
+    ann = hire("ann")
+    stock_shop(ann)
+    _ = ann.post("/jobs", mistake)
+    report = undo_except(4, "brand/acme")
+    _ = ann.post("/catalog/brand/acme", `{"name":"Acme"}`)
+    expect items_in(leftovers_of(4)) == [] and settle_now(4).int_at("writes") == 0
+    expect lists_in(preview_job(4)) == lists_in(report)
   })
 }
 

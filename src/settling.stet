@@ -14,11 +14,12 @@ import ./hand_edits
 import ./history { Edit, shown }
 import ./last_writes
 import ./later_work
-import ./leftovers { Filter, Leftovers, State, Written }
+import ./leftovers { Filter, Leftovers, State, Undo, Written }
 import ./planning
 import ./report { Window }
 import ./reversal { Job, Later, Plan, Reason }
 import ./revivals { Revival }
+import ./sparing
 import ./store { Purpose }
 import ./undoing { changes_of }
 
@@ -53,10 +54,22 @@ fn read_leftovers(member: Member, edit tx: Tx, found: UndoneJob, as_of: Int) -> 
     )
   }
 
-  (job, undo) = (changes_of(member, edit tx, found.id), changes_of(member, edit tx, found.undo_id))
+  job = changes_of(member, edit tx, found.id)
+  spared = spared_by(member, edit tx, found, job)
+  undo = Undo { wrote: changes_of(member, edit tx, found.undo_id), spared }
   wanted = leftovers.cells_to_read(job, undo).keys()
   written = last_writes.find(edit tx, access.changes(member), wanted, found.id, as_of)
   leftovers.list(job, undo, written, authors_of(member, edit tx, written))
+}
+
+// This makes the undo's plan again, as its report does.
+fn spared_by(member: Member, edit tx: Tx, found: UndoneJob, job: Job) -> Job {
+  except = undoing.except_of(member, edit tx, found.undo_id)
+  if except.is_empty() { return Job() }
+
+  (edits, changes) = (access.edits(member), access.changes(member))
+  later = later_work.find(edit tx, edits, changes, found.id, job, found.undo_id)
+  sparing.spare(job, reversal.plan(job, later), except).spared
 }
 
 data Authorship is Row { id: Int, author: Text }
