@@ -1,5 +1,6 @@
 // Reads an undo's `except` from its request. An undo can't be taken back, so any slip gets 400.
 import error
+import json { Tree }
 import server/http
 import ./cells { RecordId, RecordPath }
 import ./reversal { Job }
@@ -24,6 +25,29 @@ pub fn Asked.records(self) -> Except {
 
   if records.size > max_records { fail refusal("An undo can except up to 100 records.") }
   records
+}
+
+// An undo reads nothing else from its body, so it would undo the records that are named there. A
+// form or broken JSON is the same slip.
+pub fn check_body(body: [u8]) {
+  has_except = match json.try_decode<Tree>(body.utf8_lossy()) {
+    some(tree) if tree is :object(_) => has_except_member(tree)
+    else => body.contains("except")
+  }
+
+  if has_except {
+    fail refusal("An undo takes except in the query, and not in the body.")
+  }
+}
+
+// The decoder limits a tree's depth.
+fn has_except_member(tree: Tree) -> Bool {
+  match tree {
+    :object(fields) =>
+      fields.names.has("except") or fields.values.any(each => has_except_member(each))
+    :list(items) => items.any(each => has_except_member(each))
+    :null | :bool(_) | :number(_) | :text(_) => false
+  }
 }
 
 // Fails, and names the record, if the job wrote nothing to one of them.

@@ -1214,6 +1214,36 @@ test "an undo leaves the records in its except, and from then on its report says
   })
 }
 
+test "an undo is refused if its body has except, in any form, and ignores any other body" {
+  with_server(() => {
+    shop = Shop.after_sale()
+    before = all_cells()
+    slips: List<Text> = [
+      `{"except": ["product/p2"]}`,
+      `{"note":"Oops","except":"product/p2"}`,
+      `{"except":null}`,
+      `{"\u0065xcept":[]}`,
+      `{"params":[{"except":"product/p2"}]}`,
+      `{"except":["product/p2"],"except":[]}`,
+      `{except: ["product/p2"]`,
+      `"except=product/p2"`,
+      "except=product/p2",
+      `{"a":`.repeat(5000) + `{"except":1}` + "}".repeat(5000),
+    ]
+
+    for body in slips {
+      expect shop.meg.post("/jobs/2/undo", body).status() == 400
+      expect shop.meg.post("/jobs/2/undo", body, :form).status() == 400
+      expect shop.meg.post("/jobs/2/undo?except=product/p2", body, :text).status() == 400
+    }
+
+    expect all_cells() == before and preview_job(2).text_at("status") == "preview"
+    other: Str = each(`{}`, `{"note":"except"}`, "yes")
+    expect shop.meg.post("/jobs/2/undo", other).int_at("restore_count") == 6
+    expect shop.meg.post("/jobs/2/undo", slips[0]).status() == 400
+  })
+}
+
 test "a job counts as undone, even if everything was spared" {
   with_server(() => {
     _ = Shop.after_sale()

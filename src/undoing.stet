@@ -39,7 +39,14 @@ fn preview(manager: Manager, edit tx: Tx, id: Int, window: Window, query: Asked)
 }
 
 // This plans afresh, since someone may have edited the catalog after the preview.
-fn undo(manager: Manager, edit tx: Tx, id: Int, window: Window, query: Asked) -> Report {
+fn undo(
+  manager: Manager,
+  edit tx: Tx,
+  id: Int,
+  window: Window,
+  query: Asked,
+  body: http.Body,
+) -> Report {
   // It reads nothing until it has the turn, so no edit can come between its plan and its save.
   claim before find_job(_, _, _) { access.take_turn returned _ }
   claim before changes_of(_, _, _) { access.take_turn returned _ }
@@ -66,6 +73,7 @@ fn undo(manager: Manager, edit tx: Tx, id: Int, window: Window, query: Asked) ->
   claim if succeeds { report.describe returned _ }
 
   (member, named) = (manager.caller, query.records())
+  excepting.check_body(body.bytes)
   turn = access.take_turn(edit tx, member)
   found = find_job(member, edit tx, id)
   if found.undone_by is not none { return preview(manager, edit tx, id, window, query) }
