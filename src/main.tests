@@ -1778,10 +1778,14 @@ fn expect_sound(cells_entries: [List<later_work.Entry>]) {
   claim every entries in cells_entries { later_work.is_sound(entries) }
 }
 
+fn undo_path(job: Int, except: [Text]) -> Text {
+  if except.is_empty() { "/jobs/{job}/undo" } else { "/jobs/{job}/undo?except={except.join(",")}" }
+}
+
 test "random edits, undos and settlings give the same catalog and replies as a plain model" {
   set_time_limit(5m)
   var rng = random.new(u64(each(0..model.seed_count))), expected = Timeline {}
-  does_settle = each(false, true)
+  (does_settle, does_spare) = each((false, false), (true, false), (true, true))
   with_server(() => {
     var people = Map<Text, TestClient>(), undone = Map<Int, model.Report>()
     for name in model.editors { people[name] = hire(name) }
@@ -1789,7 +1793,7 @@ test "random edits, undos and settlings give the same catalog and replies as a p
 
     for _ in 0..if does_settle { model.settling_step_count } else { model.step_count } {
       step = if does_settle {
-        expected.random_step(edit rng)
+        expected.random_step(edit rng, does_spare)
       } else {
         expected.now.random_step(edit rng)
       }
@@ -1798,12 +1802,13 @@ test "random edits, undos and settlings give the same catalog and replies as a p
         :send(author, request, receipt) => {
           expect people[author].call(request.method, request.path, request.body).body == receipt
         }
-        :preview(job, report) => expect_report(people["meg"].get("/jobs/{job}/undo"), report)
-        :undo(manager, job, report) => {
-          preview = people[manager].get("/jobs/{job}/undo")
+        :preview(job, except, report) =>
+          expect_report(people["meg"].get(undo_path(job, except)), report)
+        :undo(manager, job, except, report) => {
+          preview = people[manager].get(undo_path(job, except))
           expect_report(preview, report)
           for _ in 0..2 {
-            reply = people[manager].post("/jobs/{job}/undo", "")
+            reply = people[manager].post(undo_path(job, except), "")
             expect_report(reply, report)
             expect reply.json_at("conflicts") == preview.json_at("conflicts")  // with their times
           }

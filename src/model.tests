@@ -8,6 +8,8 @@ pub data Spot { kind: Text, key: Text, field: Text }
 
 fn Spot.existence(self) -> Spot { Spot { kind: @kind, key: @key, field: "exists" } }
 
+fn Spot.record(self) -> Text { "{@kind}/{@key}" }
+
 fn Spot.link(self, value: Str) -> Spot? {
   if @field == "brand" { return Spot { kind: "brand", key: value, field: "exists" } }
   Spot { kind: "category", key: try @field.strip_prefix("categories."), field: "exists" }
@@ -47,12 +49,13 @@ fn put(edit values: Map<Spot, Text>, spot: Spot, value: Text?) {
 
 // ## Undoing
 
-pub fn Model.undo(edit self, job: Int, manager: Str) {
-  back = @going_back(job)
+// `except` has records, as in `product/p`.
+pub fn Model.undo(edit self, job: Int, except: [Text], manager: Str) {
+  (possible, back) = (@going_back(job, []), @going_back(job, except))
   @begin("undo", manager)
   @undone[job] = @originals.swap_remove(job) else panic("a job is undone once")
   @left[job] = @undone[job].keys()
-    .filter(spot => not back.has(spot) and @undone[job][spot] != @results[job][spot])
+    .filter(spot => not possible.has(spot) and @undone[job][spot] != @results[job][spot])
     .sorted_by(spot => "{spot.kind} {spot.key} {spot.field}")
   for spot, value in back {
     @last_edits[spot] = @last_edit()
@@ -63,10 +66,12 @@ pub fn Model.undo(edit self, job: Int, manager: Str) {
 }
 
 // Returns the fields that an undo would put back, with their old values.
-fn Model.going_back(self, job: Int) -> Map<Spot, Text?> {
+fn Model.going_back(self, job: Int, except: [Text]) -> Map<Spot, Text?> {
   original = @originals[job]
   var back = copy original
-  back.retain((spot, _) => not @is_taken_over(job, original, spot))
+  back.retain(
+    (spot, _) => not @is_taken_over(job, original, spot) and not except.has(spot.record())
+  )
   while @must_give_up(back) is some(given_up) {
     back.retain((spot, _) => spot != given_up and spot.existence() != given_up)
   }
@@ -104,9 +109,11 @@ pub data Report {
   restore_count: Int,
   conflict_count: Int,
   revived_count: Int,
+  spared_count: Int,
   restores: List<Restore>,
   conflicts: List<Conflict>,
   revived: List<Revived>,
+  spared: List<Spared>,
 }
 
 pub Report is Json
@@ -134,9 +141,12 @@ pub data Revived {
   before_undone_job: RawJson,
 }
 
-pub fn Model.preview(self, job: Int) -> Report {
-  (original, back) = (@originals[job], @going_back(job))
+pub data Spared { kind: Text, key: Text, field: Text, before_job: RawJson, after_job: RawJson }
+
+pub fn Model.preview(self, job: Int, except: [Text]) -> Report {
+  (original, possible, back) = (@originals[job], @going_back(job, []), @going_back(job, except))
   var restores = List<Restore>(), conflicts = List<Conflict>(), revived = List<Revived>()
+  var spared = List<Spared>()
   for spot in original.keys().sorted_by(spot => "{spot.kind} {spot.key} {spot.field}") {
     Spot { kind, key, field } = spot
     (before, now) = (spot.shown(original[spot]), spot.shown(@values.get(spot)))
@@ -146,7 +156,12 @@ pub fn Model.preview(self, job: Int) -> Report {
       continue
     }
 
-    (reason, edit_id) = @explain(job, back, spot)
+    if possible.has(spot) {
+      spared.push(Spared { kind, key, field, before_job: before, after_job: now })
+      continue
+    }
+
+    (reason, edit_id) = @explain(job, possible, spot)
     conflicts.push(Conflict {
       kind,
       key,
@@ -163,9 +178,11 @@ pub fn Model.preview(self, job: Int) -> Report {
     restore_count: restores.size,
     conflict_count: conflicts.size,
     revived_count: revived.size,
+    spared_count: spared.size,
     restores,
     conflicts,
     revived,
+    spared,
   }
 }
 
@@ -349,8 +366,8 @@ fn Model.obstacle(self, as_of: Int, spot: Spot, wanted: Text?) -> (Text, Int)? {
 
 pub type Step =
   | send(author: Text, request: Request, receipt: Text)
-  | preview(job: Int, report: Report)
-  | undo(manager: Text, job: Int, report: Report)
+  | preview(job: Int, except: List<Text>, report: Report)
+  | undo(manager: Text, job: Int, except: List<Text>, report: Report)
   | list(path: Text, listing: Listing)
   | settle(manager: Text, request: Request, receipt: Receipt)
 
@@ -358,33 +375,39 @@ pub const editors: List<Text> = ["ann", "bo"]
 pub const managers: List<Text> = ["meg", "max"]
 
 // Takes a step on the model. Returns it, with the reply that the server owes.
-pub fn Model.random_step(edit self, edit rng: random.Rng) -> Step {
+pub fn Model.random_step(edit self, edit rng: random.Rng, does_spare: Bool = false) -> Step {
   jobs = @originals.keys().sorted()
   draw = rng.below(10)
   if draw < 2 and rng.choice(jobs.last_items(12)) is some(job) {
-    return :preview(job, @preview(job))
+    except = if does_spare { @random_except(edit rng, job) } else { [] }
+    return :preview(job, except, @preview(job, except))
   }
 
   // An old job is all conflicts, so this picks among the recent ones.
   if draw < 5 and rng.choice(jobs.last_items(3)) is some(job) {
-    (manager, report) = (managers[rng.below(managers.size)], @preview(job))
-    @undo(job, manager)
-    return :undo(manager, job, report)
+    except = if does_spare { @random_except(edit rng, job) } else { [] }
+    (manager, report) = (managers[rng.below(managers.size)], @preview(job, except))
+    @undo(job, except, manager)
+    return :undo(manager, job, except, report)
   }
 
   people = editors + managers
-  @random_edit(edit rng, people[rng.below(people.size)])
+  @random_edit(edit rng, people[rng.below(people.size)], does_launch: does_spare)
+}
+
+fn Model.random_except(self, edit rng: random.Rng, job: Int) -> List<Text> {
+  Set.of(@originals[job].map((spot, _) => spot.record())).keys().filter(_ => rng.below(3) == 0)
 }
 
 // A model, with a copy of itself from just after each edit.
 pub data Timeline { now: Model = Model {}, then: Map<Int, Model> = Map() }
 
 // Takes one of the steps above, or else lists or settles some leftovers.
-pub fn Timeline.random_step(edit self, edit rng: random.Rng) -> Step {
+pub fn Timeline.random_step(edit self, edit rng: random.Rng, does_spare: Bool = false) -> Step {
   step = if rng.below(3) == 0 and @random_list(edit rng) is some((job, as_of)) {
     @random_leftover_step(edit rng, job, as_of)
   } else {
-    @now.random_step(edit rng)
+    @now.random_step(edit rng, does_spare)
   }
 
   @then[@now.last_edit()] = copy @now
@@ -448,19 +471,24 @@ const records: List<(Text, Text)> = [
 
 pub data Request { method: Text, path: Text, body: Text }
 
-fn Model.random_edit(edit self, edit rng: random.Rng, author: Str) -> Step {
+fn Model.random_edit(edit self, edit rng: random.Rng, author: Str, does_launch: Bool) -> Step {
   is_job = rng.below(3) > 0
   @begin(if is_job { "job" } else { "single" }, author)
   id = @last_edit()
   @originals[id] = Map()
   @results[id] = Map()
-  request = if is_job { @random_job(edit rng) } else { @random_operation(edit rng).as_single() }
+  request = if is_job {
+    @random_job(edit rng, does_launch)
+  } else {
+    @random_operation(edit rng).as_single()
+  }
+
   if not is_job { _ = @originals.swap_remove(id) }
   :send(author, request, json.object().put("edit_id", id).put("writes", @results[id].size).finish())
 }
 
-fn Model.random_job(edit self, edit rng: random.Rng) -> Request {
-  var steps = List<Text>()
+fn Model.random_job(edit self, edit rng: random.Rng, does_launch: Bool) -> Request {
+  var steps = if does_launch { @random_launch(edit rng) } else { List<Text>() }
   for _ in 0..=rng.below(4) {
     steps.push(
       if rng.below(4) == 0 {
@@ -472,6 +500,30 @@ fn Model.random_job(edit self, edit rng: random.Rng) -> Request {
   }
 
   Request { method: "POST", path: "/jobs", body: `{"operations":[` + steps.join(",") + "]}" }
+}
+
+// May create a brand or a category and link every product to it, which other steps seldom do.
+fn Model.random_launch(edit self, edit rng: random.Rng) -> List<Text> {
+  (kind, key) = records[rng.below(records.size)]
+  record = Spot { kind, key, field: "exists" }
+  if kind == "product" or @values.has(record) { return [] }
+
+  @write(record, "exists", "true")
+  @write(record, "name", "new")
+  (field, value, fields): (Text, Text, Text) = if kind == "brand" {
+    ("brand", key, json.object().put("brand", key).finish())
+  } else {
+    ("categories.{key}", "true", "\{\"add_categories\":[\"{key}\"]}")
+  }
+
+  var steps: List<Text> = [Operation { op: "create", record, fields: `{"name":"new"}` }.as_step()]
+  for each in @keys_of("product") {
+    product = Spot { kind: "product", key: each, field: "exists" }
+    @write(product, field, value)
+    steps.push(Operation { op: "update", record: product, fields }.as_step())
+  }
+
+  steps
 }
 
 // An operation on one record. Its `fields` are JSON, and a deletion has none.
@@ -607,7 +659,7 @@ test "the steps reach each reason for a conflict, with each kind of edit to blam
   for seed in 0..seed_count {
     var rng = random.new(u64(seed)), model = Model {}
     for _ in 0..step_count {
-      (:preview(_, report) | :undo(_, _, report)) = model.random_step(edit rng) else continue
+      (:preview(_, _, report) | :undo(_, _, _, report)) = model.random_step(edit rng) else continue
       seen.extend(report.conflicts.map(each => "{each.reason} by {each.later_edit.kind}"))
     }
   }
@@ -624,7 +676,7 @@ test "the steps revive each kind of field" {
   for seed in 0..seed_count {
     var rng = random.new(u64(seed)), model = Model {}
     for _ in 0..step_count {
-      (:preview(_, report) | :undo(_, _, report)) = model.random_step(edit rng) else continue
+      (:preview(_, _, report) | :undo(_, _, _, report)) = model.random_step(edit rng) else continue
       seen.extend(report.revived.map(each => copy each.field.cut('.').0))
     }
   }
@@ -647,10 +699,10 @@ test "the steps with settling reach each state, each reason to skip, and a settl
           seen.extend(receipt.skipped.map(each => "by {each.later_edit.kind}"))
           if receipt.revived_count > 0 { seen.add("revived") }
         }
-        :undo(_, job, _) => if timeline.now.edits[job - 1].settles is not none {
+        :undo(_, job, _, _) => if timeline.now.edits[job - 1].settles is not none {
           seen.add("undone")
         }
-        :send(_, _, _) | :preview(_, _) => {}
+        :send(_, _, _) | :preview(_, _, _) => {}
       }
     }
   }
@@ -658,4 +710,24 @@ test "the steps with settling reach each state, each reason to skip, and a settl
   expect seen.has_all(Set.of(["right", "blocked", "still_wrong", "changed", "revives", "revived"]))
   expect seen.has_all(Set.of(["edited", "record_deleted", "record_replaced", "target_deleted"]))
   expect seen.has_all(Set.of(["by single", "by job", "by undo", "undone"]))
+}
+
+test "the steps with except spare fields of other records, and meet conflicts and warnings" {
+  var seen = Set<Text>()
+  for seed in 0..seed_count {
+    var rng = random.new(u64(seed)), timeline = Timeline {}
+    for _ in 0..settling_step_count {
+      :undo(_, _, except, report) = timeline.random_step(edit rng, does_spare: true) else continue
+      for each in report.spared {
+        if except.has("{each.kind}/{each.key}") { continue }
+        seen.add("{each.kind} {each.field.cut('.').0}")
+      }
+
+      if report.spared_count > 0 and report.revived_count > 0 { seen.add("revived") }
+      if report.conflicts.any(each => except.has("{each.kind}/{each.key}")) { seen.add("conflict") }
+    }
+  }
+
+  expect seen.has_all(Set.of(["product brand", "product categories", "revived", "conflict"]))
+  expect seen.has_all(Set.of(["brand exists", "category exists"]))
 }
