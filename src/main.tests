@@ -1368,6 +1368,22 @@ test "a link that was spared for its target's sake isn't a leftover, even once t
   })
 }
 
+test "an undo from before there was except has spared nothing" {
+  old_history: Sql = """
+    insert into edit (id, kind, author_id, made_at, note, undoes) values
+      (1, 'job', 1, now(), '', null), (2, 'single', 1, now(), '', null), (3, 'undo', 1, now(), '', 1);
+    insert into change (edit_id, kind, key, field, before, after) values
+      (1, 'product', 'boot', 'name', 'Boot', 'X'), (1, 'product', 'hat', 'name', 'Hat', 'X'),
+      (2, 'product', 'boot', 'name', 'X', 'Y'), (3, 'product', 'hat', 'name', 'X', 'Hat')
+    """
+
+  test_db.run(main, database.Migrations.steps[..16], inserts: [old_history], () => {
+    report = preview_except(1, "product/hat")
+    expect report.int_at("restore_count") == 1 and spared_in(report) == []
+    expect items_in(leftovers_of(1)) == ["boot changed"]
+  })
+}
+
 // ## Races and failures
 
 test "when two managers undo while colleagues edit, it's undone once and no edit is lost" {
@@ -1405,6 +1421,25 @@ test "when two jobs on one field are undone at once, the older one's value is go
     ids = [set_price(ann, 1), set_price(ann, 2)]
     replies = tasks.map_index(2, at => undo_job(ids[(first + at) % 2]))
     expect (price(), replies.sum(reply => reply.int_at("revived_count"))) is (100, 0) | (1, 1)
+  })
+}
+
+test "when managers undo with different excepts at once, each is shown the one undo that was made" {
+  set_time_limit(5m)
+  first = each(0..3)
+  with_server(() => {
+    _ = Shop.after_sale()
+    replies = tasks.map_index(3, at => undo_except(2, "product/p{(first + at) % 3 + 1}"))
+    expect replies.count(reply => reply.text_at("status") == "undone") == 1
+    winner = replies.find_where(reply => reply.text_at("status") == "undone") else panic("one did")
+    expect replies.all(reply => lists_in(reply) == lists_in(replies[winner]))
+    expect wares() == List<Text>.filled_by(4, at => if at == (first + winner) % 3 {
+      "red 50"
+    } else {
+      "brown 100"
+    })
+
+    expect_sound_history()
   })
 }
 
@@ -1662,6 +1697,17 @@ test "whatever was changed by hand, a preview and an undo agree, and name what's
       expect undo.int_at("restore_count") == 10
       expect preview.json_at("restores") == undo.json_at("restores")
     }
+  })
+}
+
+test "an edit by hand isn't in an undo's way if its record is excepted" {
+  with_server(() => {
+    _ = Shop.after_sale()
+    by_hand("update cell set value = 'tan' where key = 'p2' and value = 'red'")
+    expect undo_except(2, "product/p1").status() == 409
+    expect preview_except(2, "product/p2").status() == 200
+    expect undo_except(2, "product/p2").int_at("restore_count") == 4
+    expect wares() == ["brown 100", "tan 50", "brown 100", "brown 100"]
   })
 }
 
