@@ -52,14 +52,28 @@ fn has_except_member(tree: Tree) -> Bool {
 
 // Fails, and names the record, if the job wrote nothing to one of them.
 pub fn check_written(job: Job, except: Except) {
-  var unwritten = copy except
-  for cell, _ in job { _ = unwritten.swap_remove(cell.record) }
+  claim succeeds == every record in except { wrote_to(job, record) }
+
+  var written = Except()
+  for cell, _ in job {
+    invariant every record in written { wrote_to(job, record) }
+    invariant every done, _ in job {
+      _rest.has(done) or written.has(done.record) == except.has(done.record)
+    }
+
+    if except.has(cell.record) { written.add(cell.record) }
+  }
+
   for record in except {
-    if unwritten.has(record) {
+    if not written.has(record) {
       path = RecordPath { record }
       fail refusal("The job wrote nothing to that record.", [("record", "{path}")])
     }
   }
+}
+
+pub spec fn wrote_to(job: Job, record: RecordId) -> Bool {
+  any cell, _ in job { cell.record == record }
 }
 
 fn refusal(sentence: Literal, details: [(Text, Text)] = []) -> error.Error {

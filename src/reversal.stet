@@ -40,6 +40,7 @@ pub fn plan(job: Job, later: Later) -> Plan {
 
   // Each of the job's writes either goes back or is a conflict.
   claim every cell, _ in job { result.restores.has(cell) != result.conflicts.has(cell) }
+  claim result.spared.is_empty()
 
   // A record that the job created stays as it is if later work refers to it.
   claim every cell, _ in result.restores {
@@ -88,6 +89,7 @@ pub fn plan(job: Job, later: Later) -> Plan {
 
 fn sort_out(job: Job, later: Later, in_use: InUse) -> Plan {
   claim every cell, _ in job { result.restores.has(cell) or result.conflicts.has(cell) }
+  claim result.spared.is_empty()
   claim every cell, value in result.restores {
     job.get(cell) is some(change)
       and value == change.before
@@ -302,7 +304,7 @@ spec fn agree(job: Job, a: InUse, b: InUse) -> Bool {
 
 pub type Catalog = Map<Cell, Text>
 
-spec fn ran_on(job: Job, original: Catalog) -> Bool {
+pub spec fn ran_on(job: Job, original: Catalog) -> Bool {
   every cell, change in job { change.before == original.get(cell) }
 }
 
@@ -311,7 +313,7 @@ pub spec fn before_undo(original: Catalog, job: Job, later: Later, cell: Cell) -
   if job.get(cell) is some(change) { change.after } else { original.get(cell) }
 }
 
-spec fn after_undo(original: Catalog, job: Job, later: Later, undo: Plan, cell: Cell) -> Text? {
+pub spec fn after_undo(original: Catalog, job: Job, later: Later, undo: Plan, cell: Cell) -> Text? {
   if undo.restores.get(cell) is some(value) {
     value
   } else {

@@ -69,7 +69,7 @@ fn spared_by(member: Member, edit tx: Tx, found: UndoneJob, job: Job) -> Job {
 
   (edits, changes) = (access.edits(member), access.changes(member))
   later = later_work.find(edit tx, edits, changes, found.id, job, found.undo_id)
-  sparing.spare(job, reversal.plan(job, later), except).spared
+  sparing.plan(job, later, except).spared
 }
 
 data Authorship is Row { id: Int, author: Text }

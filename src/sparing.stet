@@ -3,13 +3,64 @@
 // A link can't be left pointing at a missing record, so a few other cells may have to stay too.
 
 import ./cells { Cell, RecordId }
-import ./reversal { Change, Job, Plan }
+import ./reversal { Catalog, Change, Job, Later, Plan, after_undo, before_undo, is_created, ran_on }
 
 pub type Except = Set<RecordId>
 
+pub fn plan(job: Job, later: Later, except: Except) -> Plan {
+  spec whole = reversal.plan(job, later)
+
+  // Nothing is written to an excepted record, and with none, it's the plan for the whole job.
+  claim every cell, _ in result.restores { not except.has(cell.record) }
+  claim if except.is_empty() { identical(result, whole) and result.spared.is_empty() }
+
+  // It only moves cells from the restores to the spared, so reversal.stet's other claims carry
+  // over.
+  claim identical(result.conflicts, whole.conflicts)
+  claim every cell, value in result.restores { whole.restores.get(cell) == some(value) }
+  claim every cell, _ in whole.restores { result.restores.has(cell) != result.spared.has(cell) }
+  claim every cell, _ in result.spared { whole.restores.has(cell) }
+
+  // Another record's cell is spared just if putting it back would leave a link dangling.
+  claim every cell, _ in whole.restores {
+    result.spared.has(cell)
+      == (except.has(cell.record)
+        or has_lost_its_target(job, result.spared, except, cell)
+        or is_still_linked(job, result.spared, cell.record))
+  }
+
+  var undo = reversal.plan(job, later)
+  if except.is_empty() { return undo }
+
+  spared = cells_to_spare(job, undo, except)
+  undo.restores.retain((cell, _) => not spared.has(cell))
+  Plan { ..undo, spared }
+}
+
+// The cell used to link to an excepted record that the job deleted, and that stays deleted.
+spec fn has_lost_its_target(job: Job, spared: Job, except: Except, cell: Cell) -> Bool {
+  job.get(cell) is some(change)
+    and cell.target(change.before) is some(target)
+    and except.has(target)
+    and spared.has(target.cell(:exists))
+    and job.get(target.cell(:exists)) is some(Change { after: none, .. })
+}
+
+// The job created the record, and a spared link points to it.
+spec fn is_still_linked(job: Job, spared: Job, record: RecordId) -> Bool {
+  is_created(job, record)
+    and any link, change in job { spared.has(link) and link.target(change.after) == record }
+}
+
 // `whole` is the plan for all of the job.
-pub fn spare(job: Job, take whole: Plan, except: Except) -> Plan {
-  if except.is_empty() { return whole }
+fn cells_to_spare(job: Job, whole: Plan, except: Except) -> Job {
+  claim every cell, _ in result { job.has(cell) and whole.restores.has(cell) }
+  claim every cell, change in job {
+    result.has(cell)
+      == (whole.restores.has(cell)
+        and (is_held(job, whole, except, cell, change)
+          or is_needed(job, whole, except, cell.record)))
+  }
 
   needed = needed_records(job, whole, except)
   var spared = Job()
@@ -20,8 +71,15 @@ pub fn spare(job: Job, take whole: Plan, except: Except) -> Plan {
     }
   }
 
-  whole.restores.retain((cell, _) => not spared.has(cell))
-  Plan { ..whole, spared }
+  spared
+}
+
+spec fn is_needed(job: Job, whole: Plan, except: Except, record: RecordId) -> Bool {
+  is_created(job, record) and any link, change in job {
+    link.target(change.after) == record
+      and whole.restores.has(link)
+      and is_held(job, whole, except, link, change)
+  }
 }
 
 // The cell is on an excepted record, or used to link to one that now stays deleted.
@@ -36,6 +94,16 @@ fn is_held(job: Job, whole: Plan, except: Except, cell: Cell, change: Change) ->
 // Returns the job's new records that a held link points to. One pass is enough, since a brand or a
 // category has no links of its own.
 fn needed_records(job: Job, whole: Plan, except: Except) -> Set<RecordId> {
+  claim every record in result { is_needed(job, whole, except, record) }
+  claim every link, change in job {
+    if link.target(change.after) is some(target)
+        and is_created(job, target)
+        and whole.restores.has(link)
+        and is_held(job, whole, except, link, change) {
+      result.has(target)
+    }
+  }
+
   var needed = Set<RecordId>()
   for cell, change in job {
     target = cell.target(change.after) else continue
@@ -47,4 +115,51 @@ fn needed_records(job: Job, whole: Plan, except: Except) -> Set<RecordId> {
   }
 
   needed
+}
+
+// ## What this means for a whole catalog
+// `original` is the catalog just before the job.
+
+// If a link didn't dangle before the job or before the undo, it doesn't afterward.
+pub proof fn leaves_no_dangling_link(
+  original: Catalog,
+  job: Job,
+  later: Later,
+  except: Except,
+  link: Cell,
+  target: RecordId,
+) {
+  require ran_on(job, original)
+  require if link.target(original.get(link)) == target { original.has(target.cell(:exists)) }
+  require if link.target(before_undo(original, job, later, link)) == target {
+    before_undo(original, job, later, target.cell(:exists)) is not none
+  }
+
+  claim if link.target(after_undo(original, job, later, plan(job, later, except), link)) == target {
+    after_undo(original, job, later, plan(job, later, except), target.cell(:exists)) is not none
+  }
+
+  reversal.leaves_no_dangling_link(original, job, later, link, target)
+}
+
+// If a field had its record before the job and before the undo, it has it afterward.
+pub proof fn leaves_no_stray_field(
+  original: Catalog,
+  job: Job,
+  later: Later,
+  except: Except,
+  cell: Cell,
+) {
+  require ran_on(job, original)
+  require every other, _ in original { original.has(other.record.cell(:exists)) }
+  require if before_undo(original, job, later, cell) is not none {
+    before_undo(original, job, later, cell.record.cell(:exists)) is not none
+  }
+
+  claim if after_undo(original, job, later, plan(job, later, except), cell) is not none {
+    after_undo(original, job, later, plan(job, later, except), cell.record.cell(:exists))
+      is not none
+  }
+
+  reversal.leaves_no_stray_field(original, job, later, cell)
 }

@@ -1,5 +1,5 @@
 import ./cells { present }
-import ./reversal { Later, Write }
+import ./reversal { Write }
 
 const boot = RecordId { kind: :product, key: "boot" }
 const hat = RecordId { kind: :product, key: "hat" }
@@ -19,12 +19,12 @@ fn outcomes(changes: [(Cell, Change)], except: [RecordId], writes: [(Cell, Text?
   for at, (cell, value) in writes { later[cell] = Write { edit_id: at + 1, value } }
 
   job = Map.of_pairs(changes)
-  plan = spare(job, reversal.plan(job, later), Set.of(except))
+  planned = plan(job, later, Set.of(except))
   var lists = List<Text>()
   for cell, _ in job {
-    if plan.restores.has(cell) { lists.push("back") }
-    if plan.conflicts.has(cell) { lists.push("conflict") }
-    if plan.spared.has(cell) { lists.push("spared") }
+    if planned.restores.has(cell) { lists.push("back") }
+    if planned.conflicts.has(cell) { lists.push("conflict") }
+    if planned.spared.has(cell) { lists.push("spared") }
   }
 
   lists.join(" ")

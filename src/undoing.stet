@@ -24,7 +24,7 @@ pub fn add_routes(edit router: http.Router<Text>) {
 fn preview(manager: Manager, edit tx: Tx, id: Int, window: Window, query: Asked) -> Report {
   // It plans and checks just as `undo` does.
   claim before report.describe(_, _, _, status, job, later, plan, _) {
-    is_plan_for(id, job, later, plan) and if status == :preview { was_checked(job, plan) }
+    is_plan_for(id, query, job, later, plan) and if status == :preview { was_checked(job, plan) }
   }
 
   (member, named) = (manager.caller, query.records())
@@ -33,7 +33,7 @@ fn preview(manager: Manager, edit tx: Tx, id: Int, window: Window, query: Asked)
   except = except_for(member, edit tx, found, job, named)
   later = work_since(member, edit tx, found, job)
   status: report.Status = if found.undone_by is none { :preview } else { :already_undone }
-  plan = sparing.spare(job, reversal.plan(job, later), except)
+  plan = sparing.plan(job, later, except)
   if status == :preview { hand_edits.check(member, edit tx, job, plan) }
   report.describe(member, edit tx, id, status, job, later, plan, window)
 }
@@ -52,6 +52,16 @@ fn undo(
   claim before changes_of(_, _, _) { access.take_turn returned _ }
   claim before work_since(_, _, _, _) { access.take_turn returned _ }
 
+  // It writes nothing to a record that the request names, and the history has just those records.
+  claim before store.save(_, _, purpose, writes) {
+    (any excepting.check_body(sent) returned _ { sent == body.bytes })
+      and any excepting.Asked.records(read) returned named {
+        identical(read, query)
+          and identical(purpose.except, named)
+          and every cell, _ in writes { not named.has(cell.record) }
+      }
+  }
+
   // It saves once, only if the job hasn't been undone, and saves just the plan that it then shows.
   claim before store.save(_, _, purpose, _) {
     purpose.undoes == id
@@ -60,7 +70,7 @@ fn undo(
   }
 
   claim before report.describe(_, _, _, status, job, later, plan, _) {
-    is_plan_for(id, job, later, plan)
+    is_plan_for(id, query, job, later, plan)
       and if status == :undone {
         was_checked(job, plan) and any store.save(_, _, _, writes) returned saved {
           identical(writes, plan.restores) and held_job_values(job, plan, saved.replaced)
@@ -81,16 +91,24 @@ fn undo(
   job = changes_of(member, edit tx, id)
   except = except_for(member, edit tx, found, job, named)
   later = work_since(member, edit tx, found, job)
-  plan = sparing.spare(job, reversal.plan(job, later), except)
+  plan = sparing.plan(job, later, except)
   hand_edits.check(member, edit tx, job, plan)
   saved = store.save(edit tx, turn, Purpose { kind: :undo, undoes: id, except }, plan.restores)
   hand_edits.check_values(job, plan, saved.replaced)  // psql doesn't wait for the turn.
   report.describe(member, edit tx, id, :undone, job, later, plan, window)
 }
 
-// The plan is the one for this job's changes and the work since it, as they've just been read.
-spec fn is_plan_for(id: Int, job: Job, later: Later, plan: reversal.Plan) -> Bool {
-  identical(plan, reversal.plan(job, later))
+// The plan is the one for this job's changes, the work since it and the request's `except`, as
+// they've just been read.
+spec fn is_plan_for(id: Int, query: Asked, job: Job, later: Later, plan: reversal.Plan) -> Bool {
+  (any except_for(_, _, of, written, named) returned except {
+    identical(plan, sparing.plan(job, later, except))
+      and identical(written, job)
+      and (any excepting.Asked.records(read) returned records {
+        identical(read, query) and identical(records, named)
+      })
+      and any find_job(_, _, asked) returned found { asked == id and found == of }
+  })
     and (any changes_of(_, _, asked) returned changes { asked == id and identical(changes, job) })
     and any work_since(_, _, since, written) returned work {
       identical(work, later)
@@ -122,6 +140,10 @@ pub fn changes_of(member: Member, edit tx: Tx, job_id: Int) -> Job {
 
 // A job that has been undone keeps the `except` of that undo, whatever the request has named.
 fn except_for(member: Member, edit tx: Tx, found: Edit, job: Job, named: Except) -> Except {
+  claim if succeeds and found.undone_by is none {
+    identical(result, named) and every record in named { excepting.wrote_to(job, record) }
+  }
+
   if found.undone_by is some(undo_id) { return except_of(member, edit tx, undo_id) }
   excepting.check_written(job, named)
   named
