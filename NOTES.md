@@ -6,6 +6,8 @@
   now just the fields that have to stay do, and they're listed as `spared`. The other choice is 400.
 - If a later job overwrites a spared value, and is then undone, is that value `revived`? For now it
   is, by rule 9, since its job counts as undone.
+- Should an undo refuse a query name that it doesn't know, such as `exept` or `except[]`? The ticket
+  doesn't list that slip. For now it's ignored, as on every route, so all of the job is undone.
 
 ## Rules that must always hold
 1. An undo never overwrites a field or a link that someone edited after the job.

@@ -59,7 +59,7 @@ that the one before may. A `:kind` is `product`, `brand` or `category`.
 | `GET /edits`, `GET /edits/:id` | editor | Shows edits, newest first, by `author` or `kind` (`single`, `job` or `undo`) |
 | `GET /edits/:id/changes`, `GET /catalog/:kind/:key/changes` | editor | Shows values before and after |
 | `GET /jobs/:id/undo` | manager | Previews an undo, or shows the one that was done |
-| `POST /jobs/:id/undo` | manager | Undoes the job |
+| `POST /jobs/:id/undo` | manager | Undoes the job, or all of it `except` for a few records |
 | `GET /jobs/:id/leftovers` | manager | Lists the fields that an undone job changed, and its undo had to leave |
 | `POST /jobs/:id/leftovers` | manager | Settles some of those, by giving them their values from before the job |
 
@@ -103,6 +103,33 @@ such a job took 4 to 7 s, its preview 1 to 3 s, and its undo about 7 s with ever
 1,000-byte attributes they took up to 15 s and 1.6 GB of memory. Other edits wait meanwhile, and reads
 go on. A preview waits too, if 14 edits are under way. A job takes longer the more its fields have
 been written before, and an undo the more its job's records have been edited since.
+
+## Sparing a few records
+
+A preview and an undo take `except` in the query, which names up to 100 records of any kind:
+
+    api $meg POST '/jobs/3/undo?except=product/boot,category/sale'
+
+Those stay as they are, and the rest of the job is undone. Every report has `spared_count` and
+`spared`, for the fields that would have gone back but stay because of `except`:
+
+    {"kind": "product", "key": "boot", "field": "price_cents", "before_job": 100, "after_job": 50}
+
+A field that's a conflict anyway is shown as one. Spared fields aren't restores, warnings or leftovers.
+
+No link is left pointing at a missing record, so **other records' fields may be spared too.** If you
+except a brand or a category that the job deleted, the links to it can't go back. And one that the
+job created stays, if a spared link points to it. The preview shows both.
+
+The job counts as undone even if everything was spared. From then on its report shows what that undo
+did, and a well-formed `except` is ignored. These get 400 `bad_except`, and change nothing:
+
+- a malformed record, or more than 100 different ones;
+- a record that the job wrote nothing to, which the reply names as its `record`;
+- an undo whose body has `except`.
+
+An `except` adds little to an undo's time. Builds from before it would ignore it, and would take
+spared fields for leftovers. They won't start once this one has, so stop any that are still serving.
 
 ## Leftovers
 
@@ -152,8 +179,8 @@ for a settling, and a list waits as a preview does.
 
 ### Proved
 
-src/reversal.stet decides what an undo writes, from the job's changes and the last later write to
-each field and link. For any of those, this plan:
+src/reversal.stet decides what an undo with no `except` writes, from the job's changes and the last
+later write to each field and link. For any of those, this plan:
 
 - never overwrites a field or a link that was written later;
 - leaves a record that the job created as it is, if later work edited it or links to it;
@@ -165,6 +192,14 @@ each field and link. For any of those, this plan:
   job's own links to it has to stay. No later write to the record, or of a link to it, is newer;
 - leaves no link to a missing record and no field of one, if there was none before the job or before
   the undo.
+
+src/sparing.stet narrows that plan for an `except`. The narrower plan:
+
+- writes nothing to a record in `except`, and is the very same plan if `except` is empty;
+- has the same conflicts, and either keeps each restore as it was or lists it as spared;
+- spares another record's field just if it used to link to an excepted record that stays deleted, or
+  if the job created its record and a spared link points to that;
+- still leaves no link to a missing record and no field of one, on the same condition.
 
 src/later_work.stet defines which writes in the history count as later work, and which of those its
 SQL statements have to return. If they do return them, the plan:
@@ -188,12 +223,16 @@ That a report's warnings follow this definition is only tested.
 The undo's route reads nothing until it has the writers' turn. It saves at most once, and only if
 the job that it read hadn't been undone. What it saves is the plan that it hands to the report, and
 a preview makes its plan in the same way. Neither reports a new plan until the check for edits by
-hand, below, has passed.
+hand, below, has passed. The undo saves nothing to a record that it read from the query's `except`, and
+a job that still stands gets no plan if it wrote nothing to one of those. Reading `except` from the
+query, and finding it in a body, are only tested.
 
-src/leftovers.stet decides what's listed and chosen, from the job's changes, its undo's, and each
-field's last write up to `as_of`. Settling hands its choice to the plan above. For any of those:
+src/leftovers.stet decides what's listed and chosen, from the job's changes, what its undo wrote and
+spared, and each field's last write up to `as_of`. Settling hands its choice to the plan in
+src/reversal.stet. For any of those:
 
-- the list has just the fields that the job changed to a different value, and its undo didn't write;
+- the list has just the fields that the job changed to a different value, and its undo neither wrote
+  nor spared;
 - settling writes only listed fields that the filters match and `except` doesn't name, and gives each
   its `before_job`. If there's no work since `as_of`, it writes all of those;
 - it leaves alone each field that a job or a single edit has written since `as_of`, unless that write
@@ -230,11 +269,12 @@ No proof sees what a SQL statement does. So these are only tested:
   `as_of`.** They're compared with the definitions on random histories.
 - **Reading the job's changes, and saving,** and that the history which that leaves is as the proofs
   assume.
+- **That an undo's `except` is read back,** so that its report and its leftovers know what it spared.
 - **That the check for edits by hand finds them.** Only its comparison of values is proved.
 - **What a job or a single edit writes, and what a report shows,** including the author of the edit
   that it names. Four people's random edits, previews and undos are compared with a plain model, on
   the whole catalog and on each conflict's field, values, reason, later edit and author, and on each
-  warning.
+  warning and spared field.
 - **What a list of leftovers and a settling's reply show.** The same model gives each item, count and
   skip, for random filters and a random `as_of`.
 - **That writers take turns, and that an undo or a settling is saved whole or not at all.** The tests

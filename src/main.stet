@@ -2,9 +2,9 @@
 // NOTES.md lists the rules that must always hold, and README.md says what checks each.
 //
 // cells.stet has the data model. draft.stet works out what an edit writes, and reversal.stet what
-// an undo writes, from what later_work.stet finds. store.stet saves both, revivals.stet finds what
-// a report warns of, leftovers.stet what an undo had to leave, and access.stet says who may do
-// what.
+// an undo writes, from what later_work.stet finds. sparing.stet narrows that for an `except`.
+// store.stet saves both, revivals.stet finds what a report warns of, leftovers.stet what an undo
+// had to leave, and access.stet says who may do what.
 
 import cores
 import error
