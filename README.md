@@ -179,8 +179,9 @@ for a settling, and a list waits as a preview does.
 
 ### Proved
 
-src/reversal.stet decides what an undo with no `except` writes, from the job's changes and the last
-later write to each field and link. For any of those, this plan:
+An undo first makes a plan, which says which fields go back and which stay. src/reversal.stet makes
+the plan for an undo with no `except`, from the job's changes and the last later write to each field
+and link. Whatever those are, the plan:
 
 - never overwrites a field or a link that was written later;
 - leaves a record that the job created as it is, if later work edited it or links to it;
@@ -201,17 +202,19 @@ src/sparing.stet narrows that plan for an `except`. The narrower plan:
   if the job created its record and a spared link points to that;
 - still leaves no link to a missing record and no field of one, on the same condition.
 
-src/later_work.stet defines which writes in the history count as later work, and which of those its
-SQL statements have to return. If they do return them, the plan:
+Some of the proofs below assume a sound history. That means that each write in it starts from the
+value that the one before left, and that earlier undos followed these rules.
+
+src/later_work.stet defines which writes in the history count as later work, and which of those have
+to be read from the database. If they are read, the plan:
 
 - is the same as if it had been given all of the later work;
 - leaves alone each field that a job or a single edit wrote afterward, unless that write has
   itself been undone;
-- overwrites only the job's own values, and the catalog that the proofs above speak of is the one
-  that the history ends with. Both take for granted that each write in the history starts from the
-  value that the one before left, and that earlier undos followed these rules.
+- overwrites only the job's own values, and takes each field to hold the value that was last
+  written to it. Both assume a sound history.
 
-src/revivals.stet defines which restores are revived. Taking the same for granted of the history:
+src/revivals.stet defines which restores are revived. With a sound history:
 
 - a restore that isn't revived gives its field the last value, before the job, from a single edit or
   a job that hasn't been undone, or leaves it empty if there's none;
@@ -220,30 +223,40 @@ src/revivals.stet defines which restores are revived. Taking the same for grante
 
 That a report's warnings follow this definition is only tested.
 
-The undo's route reads nothing until it has the writers' turn. It saves at most once, and only if
-the job that it read hadn't been undone. What it saves is the plan that it hands to the report, and
-a preview makes its plan in the same way. Neither reports a new plan until the check for edits by
-hand, below, has passed. The undo saves nothing to a record that it read from the query's `except`, and
-a job that still stands gets no plan if it wrote nothing to one of those. Reading `except` from the
-query, and finding it in a body, are only tested.
+The undo's route:
+
+- reads nothing until it holds the lock that makes writers take turns;
+- saves at most once, and only if the job hadn't been undone;
+- saves the same plan that it hands to the report. A preview makes its plan in the same way, and
+  neither reports a new one until the check for edits by hand, below, has passed;
+- saves nothing to a record in `except`, and refuses a record that the job wrote nothing to, unless
+  the job is already undone.
 
 src/leftovers.stet decides what's listed and chosen, from the job's changes, what its undo wrote and
 spared, and each field's last write up to `as_of`. Settling hands its choice to the plan in
-src/reversal.stet. For any of those:
+src/reversal.stet. Whatever those are:
 
 - the list has just the fields that the job changed to a different value, and its undo neither wrote
   nor spared;
 - settling writes only listed fields that the filters match and `except` doesn't name, and gives each
   its `before_job`. If there's no work since `as_of`, it writes all of those;
 - it leaves alone each field that a job or a single edit has written since `as_of`, unless that write
-  has been undone, and only overwrites a field's value from `as_of`. Both take for granted what the
-  proofs in src/later_work.stet do;
+  has been undone, and only overwrites the value that a field had at `as_of`. Both assume that the
+  later work was read, and that the history is sound;
 - it never creates or deletes a record, or writes a field of a missing one or a link to one. That
-  takes for granted that the history is right about which records there were at `as_of`.
+  assumes that the history is right about which records there were at `as_of`.
 
-Its route reads nothing until it has the writers' turn. It saves at most once, as a job with `settles`,
-and only the plan for the request's own choice and `as_of`, once that's been checked for edits by hand.
-What a filter matches, and which state a field is shown in, are only tested.
+Settling's route reads nothing until it holds the writers' lock. It saves at most once, as a job with
+`settles`. What it saves is the plan for the chosen fields at the request's `as_of`, once that's been
+checked for edits by hand. What a filter matches, and which state a field is shown in, are only tested.
+
+Two things about both routes are only tested:
+
+- **That all of a request's `except` and filters reach the plan.** The proofs start from what was taken
+  out of the request, so they wouldn't notice a record or a filter that was dropped on the way. Finding
+  `except` in an undo's body is only tested too.
+- **That a good request is carried out.** The proofs limit what a route may save, and would still hold
+  if it saved nothing.
 
 ### Checked by the compiler
 
