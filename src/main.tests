@@ -1,4 +1,5 @@
 // These tests run the real server beside an empty database, on a simulated network and clock.
+import gzip
 import random
 import sql
 import tasks
@@ -1381,6 +1382,78 @@ test "an undo from before there was except has spared nothing" {
     report = preview_except(1, "product/hat")
     expect report.int_at("restore_count") == 1 and spared_in(report) == []
     expect items_in(leftovers_of(1)) == ["boot changed"]
+  })
+}
+
+// ## Slips
+
+// Edit 1 makes three products at 100, and 2 is ann's job, which makes them all 50.
+fn Shop.at_half_price() -> Shop {
+  (ann, bo, cy, meg) = (hire("ann"), hire("bo"), hire("cy"), hire("meg", :manager))
+  create: Str =
+    `{"op":"create","kind":"product","key":"KEY","fields":{"name":"P","price_cents":100}}`
+  sale: Str =
+    `{"op":"update_products","select":{"keys":["p1","p2","p3"]},"fields":{"price_cents":50}}`
+  products = List.filled_by(3, at => create.replace("KEY", "p{at + 1}"))
+  _ = ann.post("/jobs", job_of([products.join(",")]))
+  expect ann.post("/jobs", job_of([sale])).int_at("edit_id") == 2
+  Shop { ann, bo, cy, meg }
+}
+
+test "a preview and an undo refuse a name in the query that they don't take, and say which" {
+  with_server(() => {
+    shop = Shop.at_half_price()
+    slips: List<(Text, Text)> = [
+      ("exept=product/p2", "exept"),
+      ("Except=product/p2", "Except"),
+      ("except[]=product/p2", "except[]"),
+      ("dry_run=1", "dry_run"),
+      ("except=product/p1&product/p2", "product/p2"),
+    ]
+
+    for method in ["GET", "POST"] {
+      for (query, name) in slips {
+        refused = shop.meg.call(method, "/jobs/2/undo?{query}", "")
+        expect refused.status() == 400 and refused.text_at("field") == name
+        expect shop.bo.call(method, "/jobs/2/undo?{query}", "").status() == 403
+        expect shop.meg.call(method, "/jobs/9/undo?{query}", "").status() == 400
+      }
+    }
+
+    expect prices() == ["p1 50", "p2 50", "p3 50"]
+    undone = shop.meg.post("/jobs/2/undo?except=product/p2&limit=1&offset=1", "")
+    expect undone.int_at("restore_count") == 2 and undone.int_at("spared_count") == 1
+    for method in ["GET", "POST"] {
+      expect shop.meg.call(method, "/jobs/2/undo?exept=product/p2", "").status() == 400
+    }
+  })
+}
+
+test "an undo refuses a body with anything in it, however it's encoded" {
+  with_server(() => {
+    shop = Shop.at_half_price()
+    slips: List<Text> = [
+      `{"exclude": ["product/p2"]}`,
+      `{"Except": ["product/p2"]}`,
+      `["product/p2"]`,
+      "null",
+    ]
+
+    for body in slips {
+      expect shop.meg.post("/jobs/2/undo", body).status() == 400
+      expect shop.bo.post("/jobs/2/undo", body).status() == 403
+      expect shop.meg.post("/jobs/9/undo", body).status() == 400
+    }
+
+    except: Str = `{"except": ["product/p2"]}`
+    zipping = shop.meg.with_header("content-encoding", "gzip")
+    expect zipping.call_with_bytes("POST", "/jobs/2/undo", gzip.compress(except)).status() == 400
+    wide = shop.meg.with_header("content-type", "application/json; charset=utf-16")
+    utf16 = concat([[0xFF, 0xFE], except.bytes.flat_map(byte => [byte, 0])])
+    expect wide.call_with_bytes("POST", "/jobs/2/undo", utf16).status() == 400
+
+    expect preview_job(2).text_at("status") == "preview"
+    expect shop.meg.post("/jobs/2/undo", "\{ }\n").int_at("restore_count") == 3
   })
 }
 
