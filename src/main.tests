@@ -1457,6 +1457,106 @@ test "an undo refuses a body with anything in it, however it's encoded" {
   })
 }
 
+// Each name that one of the routes for undoing takes, with a value that changes its reply.
+const parameters: List<(Text, Text)> = [
+  ("except", "product/p2"),
+  ("limit", "1"),
+  ("offset", "1"),
+  ("as_of", "5"),
+  ("state", "right"),
+  ("author", "bo"),
+  ("field", "name"),
+  ("record", "product/p2"),
+]
+
+// Returns the name as it is, or with a slip in it.
+fn mistyped(edit rng: random.Rng, name: Str) -> Text {
+  at = rng.below(name.size)
+  extras: List<Text> = ["[]", "[0]", ".0", "s", " ", ";", "?", "=", "&", "%", "é", "\u{0}"]
+  match rng.below(10) {
+    0 => name[..at] + name[(at + 1)..]
+    1 => name[..at] + name[at..].upper_ascii()
+    2 => name + extras[rng.below(extras.size)]
+    3 => extras[rng.below(extras.size)] + name
+    4 => copy name[..at]
+    else => copy name
+  }
+}
+
+// A query, as it's sent and with no needless escapes. `unknown` is its first name that isn't taken.
+data DrawnQuery { sent: Text = "", plain: Text = "", unknown: Text? = none }
+
+fn DrawnQuery.draw(edit rng: random.Rng, taken: [Str]) -> DrawnQuery {
+  var query = DrawnQuery {}, names = Set<Text>()
+  for (proper, value) in parameters {
+    if rng.below(if taken.has(proper) { 2 } else { 8 }) > 0 { continue }
+    name = mistyped(edit rng, proper)
+    if names.has(name) { continue }
+    names.add(name)
+    if query.unknown is none and not taken.has(name) { query.unknown = name }
+    for byte in name.bytes {
+      is_escaped = not byte.is_letter() or rng.below(4) == 0
+      query.sent.add(if is_escaped { "%{byte.hex(2)}" } else { "{Char(byte)}" })
+    }
+
+    query.sent.add("={value}&")
+    query.plain.add("{name}={value}&")
+  }
+
+  query
+}
+
+test "a preview and an undo heed every name in the query, or refuse one and change nothing" {
+  var rng = random.new(u64(each(0..3)))
+  with_server(() => {
+    meg = Shop.at_half_price().meg
+    for _ in 0..80 {
+      query = DrawnQuery.draw(edit rng, ["except", "limit", "offset"])
+      path = "/jobs/2/undo?{query.sent}"
+      if query.unknown is some(name) {
+        for refused in [meg.get(path), meg.post(path, "")] {
+          expect refused.status() == 400 and refused.text_at("field") == name
+        }
+      } else {
+        preview = meg.get(path)
+        expect preview.status() == 200
+          and preview.body == meg.get("/jobs/2/undo?{query.plain}").body
+      }
+    }
+
+    expect meg.get("/edits/3").status() == 404
+  })
+}
+
+test "an undo goes ahead just if its body is empty, or is the JSON for an empty object" {
+  set_time_limit(2m)
+  var rng = random.new(u64(each(0..3)))
+  spaces: List<Text> = ["", "", " ", "\t", "\r\n"]
+  others: List<Text> = ["", "\{", "}", "\{}", "[]", "x", `"a":1`, ",", "\u{0}", "\u{FEFF}"]
+  with_server(() => {
+    ann = hire("ann")
+    stock_boot(ann)
+    for _ in 0..60 {
+      parts: List<Str> = if rng.below(5) == 0 { [""] } else { ["", "\{", "", "}", ""] }
+      body = parts
+        .map(part => {
+          if rng.below(6) == 0 { return copy others[rng.below(others.size)] }
+          if part.is_empty() { copy spaces[rng.below(spaces.size)] } else { copy part }
+        })
+        .join("")
+
+      is_bare = body.is_empty()
+        or (not body.contains("\u{FEFF}")
+          and json.try_decode<Map<Text, Int>>(body) is some(members)
+          and members.is_empty())
+      job = set_price(ann, 1)
+      reply = admin().post("/jobs/{job}/undo", body)
+      expect reply.status() == if is_bare { 200 } else { 400 }
+      expect (preview_job(job).text_at("status") == "already_undone") == is_bare
+    }
+  })
+}
+
 // ## Races and failures
 
 test "when two managers undo while colleagues edit, it's undone once and no edit is lost" {
