@@ -6,8 +6,6 @@
   now just the fields that have to stay do, and they're listed as `spared`. The other choice is 400.
 - If a later job overwrites a spared value, and is then undone, is that value `revived`? For now it
   is, by rule 9, since its job counts as undone.
-- Should an undo refuse a query name that it doesn't know, such as `exept` or `except[]`? The ticket
-  doesn't list that slip. For now it's ignored, as on every route, so all of the job is undone.
 
 ## Rules that must always hold
 1. An undo never overwrites a field or a link that someone edited after the job.
@@ -26,6 +24,7 @@
 12. Listing leftovers changes nothing.
 13. An undo writes nothing to a record in its `except`, and settling doesn't take back what it spared.
 14. Without `except`, an undo spares nothing.
+15. An undo never goes ahead while ignoring part of its query or body, and a refusal changes nothing.
 
 ## Other rules that a user would notice
 - Only a job can be undone, however old it is. A single edit or an undo can't.
@@ -65,9 +64,10 @@
   other links to it still go back, as they do if it's in `except` itself.
 - A spared field still counts as its job's work, so it's in the way of an older job's undo.
 - If a query has `except` more than once, the lists are joined. The limit of 100 is on different records.
-- An undo's body has `except` if it's a JSON object with a member of that name at any depth, or is
-  anything else with that word in it, such as a form. Any other body is ignored.
-- A malformed or overlong `except`, or one in the body, gets 400 even if the job is undone or missing.
+- A body that's only whitespace is neither empty nor `{}`, so an undo refuses it. A preview doesn't
+  look at its body.
+- A malformed or overlong `except`, an unknown name in the query, or something in an undo's body gets
+  400 even if the job is undone or missing.
 - A report lists every field that the job wrote, even one that already had that value.
 - A list of leftovers at one `as_of` never changes. So an edit in it has no `undone_by` if that undo
   came later, and `revives` only counts the undos up to `as_of`. It's read from the history, and

@@ -126,7 +126,10 @@ did, and a well-formed `except` is ignored. These get 400 `bad_except`, and chan
 
 - a malformed record, or more than 100 different ones;
 - a record that the job wrote nothing to, which the reply names as its `record`;
-- an undo whose body has `except`.
+- an undo whose body isn't empty, or a plain `{}` with any whitespace.
+
+A preview and an undo take only `except`, `limit` and `offset` in the query. Any other name gets 400
+`unknown_name`, and is the reply's `field`.
 
 An `except` adds little to an undo's time. Builds from before it would ignore it, and would take
 spared fields for leftovers. They won't start once this one has, so stop any that are still serving.
@@ -253,8 +256,8 @@ checked for edits by hand. What a filter matches, and which state a field is sho
 Two things about both routes are only tested:
 
 - **That all of a request's `except` and filters reach the plan.** The proofs start from what was taken
-  out of the request, so they wouldn't notice a record or a filter that was dropped on the way. Finding
-  `except` in an undo's body is only tested too.
+  out of the request, so they wouldn't notice a record or a filter that was dropped on the way. Which
+  queries and bodies are refused is only tested too.
 - **That a good request is carried out.** The proofs limit what a route may save, and would still hold
   if it saved nothing.
 

@@ -1,6 +1,5 @@
 // Reads an undo's `except` from its request. An undo can't be taken back, so any slip gets 400.
 import error
-import json { Tree }
 import server/http
 import ./cells { RecordId, RecordPath }
 import ./reversal { Job }
@@ -27,28 +26,14 @@ pub fn Asked.records(self) -> Except {
   records
 }
 
-// An undo reads nothing else from its body, so it would undo the records that are named there. A
-// form or broken JSON is the same slip.
+// An undo reads nothing from its body, so it would ignore whatever is there.
 pub fn check_body(body: [u8]) {
-  has_except = match json.try_decode<Tree>(body.utf8_lossy()) {
-    some(tree) if tree is :object(_) => has_except_member(tree)
-    else => body.contains("except")
-  }
-
-  if has_except {
-    fail refusal("An undo takes except in the query, and not in the body.")
+  if not (body.is_empty() or is_empty_object(body)) {
+    fail refusal("An undo takes nothing in its body. Put except in the query.")
   }
 }
 
-// The decoder limits a tree's depth.
-fn has_except_member(tree: Tree) -> Bool {
-  match tree {
-    :object(fields) =>
-      fields.names.has("except") or fields.values.any(each => has_except_member(each))
-    :list(items) => items.any(each => has_except_member(each))
-    :null | :bool(_) | :number(_) | :text(_) => false
-  }
-}
+fn is_empty_object(body: [u8]) -> Bool { body.filter(byte => not byte.is_space()) == "\{}".bytes }
 
 // Fails, and names the record, if the job wrote nothing to one of them.
 pub fn check_written(job: Job, except: Except) {

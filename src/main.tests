@@ -1215,7 +1215,7 @@ test "an undo leaves the records in its except, and from then on its report says
   })
 }
 
-test "an undo is refused if its body has except, in any form, and ignores any other body" {
+test "an undo is refused if its body has except, in any form, or has anything else" {
   with_server(() => {
     shop = Shop.after_sale()
     before = all_cells()
@@ -1230,6 +1230,8 @@ test "an undo is refused if its body has except, in any form, and ignores any ot
       `"except=product/p2"`,
       "except=product/p2",
       `{"a":`.repeat(5000) + `{"except":1}` + "}".repeat(5000),
+      `{"note":"except"}`,
+      "yes",
     ]
 
     for body in slips {
@@ -1239,8 +1241,7 @@ test "an undo is refused if its body has except, in any form, and ignores any ot
     }
 
     expect all_cells() == before and preview_job(2).text_at("status") == "preview"
-    other: Str = each(`{}`, `{"note":"except"}`, "yes")
-    expect shop.meg.post("/jobs/2/undo", other).int_at("restore_count") == 6
+    expect shop.meg.post("/jobs/2/undo", `{}`).int_at("restore_count") == 6
     expect shop.meg.post("/jobs/2/undo", slips[0]).status() == 400
   })
 }

@@ -10,6 +10,7 @@ import ./excepting { Asked }
 import ./hand_edits { held_job_values }
 import ./history { Edit }
 import ./later_work
+import ./queries
 import ./report { Report, Window }
 import ./reversal { Change, Job, Later }
 import ./sparing { Except }
@@ -20,13 +21,24 @@ pub fn add_routes(edit router: http.Router<Text>) {
   router.change("POST /jobs/:id/undo", undo, key: :ignored)  // A repeat does nothing anyway.
 }
 
+// The fields of `Asked` and `Window`.
+const query_names: [Str] = ["except", "limit", "offset"]
+
 // For a job that has been undone, this shows what that undo did.
-fn preview(manager: Manager, edit tx: Tx, id: Int, window: Window, query: Asked) -> Report {
+fn preview(
+  manager: Manager,
+  edit tx: Tx,
+  id: Int,
+  window: Window,
+  query: Asked,
+  request: http.Request,
+) -> Report {
   // It plans and checks just as `undo` does.
   claim before report.describe(_, _, _, status, job, later, plan, _) {
     is_plan_for(id, query, job, later, plan) and if status == :preview { was_checked(job, plan) }
   }
 
+  queries.check(request, query_names)
   (member, named) = (manager.caller, query.records())
   found = find_job(member, edit tx, id)
   job = changes_of(member, edit tx, id)
@@ -46,6 +58,7 @@ fn undo(
   window: Window,
   query: Asked,
   body: http.Body,
+  request: http.Request,
 ) -> Report {
   // It reads nothing until it has the turn, so no edit can come between its plan and its save.
   claim before find_job(_, _, _) { access.take_turn returned _ }
@@ -82,11 +95,12 @@ fn undo(
 
   claim if succeeds { report.describe returned _ }
 
+  queries.check(request, query_names)
   (member, named) = (manager.caller, query.records())
   excepting.check_body(body.bytes)
   turn = access.take_turn(edit tx, member)
   found = find_job(member, edit tx, id)
-  if found.undone_by is not none { return preview(manager, edit tx, id, window, query) }
+  if found.undone_by is not none { return preview(manager, edit tx, id, window, query, request) }
 
   job = changes_of(member, edit tx, id)
   except = except_for(member, edit tx, found, job, named)
