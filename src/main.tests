@@ -1458,6 +1458,49 @@ test "an undo refuses a body with anything in it, however it's encoded" {
   })
 }
 
+// Bo then makes two of them 70, and edit 5 undoes the job.
+fn Shop.with_two_leftovers() -> Shop {
+  shop = Shop.at_half_price()
+  for key in ["p1", "p2"] {
+    _ = shop.bo.patch("/catalog/product/{key}", `{"price_cents":70}`)
+  }
+
+  expect shop.meg.post("/jobs/2/undo", "").int_at("job.undone_by") == 5
+  shop
+}
+
+test "settling and its list refuse a slip in the query or in except, and say what it was" {
+  with_server(() => {
+    shop = Shop.with_two_leftovers()
+    body = choice(5, "changed")
+    for (query, name) in [("except=product/p1", "except"), ("record=product/p2", "record")] {
+      refused = shop.meg.post("/jobs/2/leftovers?{query}", body)
+      expect refused.status() == 400 and refused.text_at("field") == name
+    }
+
+    misspelled = shop.meg.post("/jobs/2/leftovers", choice(5, "changed", `"except":["product/P1"]`))
+    expect misspelled.status() == 400 and misspelled.text_at("record") == "product/P1"
+    for (query, name) in [("autor=bo", "autor"), ("except=product/p1", "except")] {
+      refused = leftovers_of(2, query)
+      expect refused.status() == 400 and refused.text_at("field") == name
+    }
+
+    for method in ["GET", "POST"] {
+      expect shop.bo.call(method, "/jobs/2/leftovers?autor=bo", body).status() == 403
+      expect shop.meg.call(method, "/jobs/9/leftovers?autor=bo", body).status() == 404
+      expect shop.meg.call(method, "/jobs/1/leftovers?autor=bo", body).status() == 409
+    }
+
+    expect prices() == ["p1 70", "p2 70", "p3 100"]
+    expect shop.meg.get("/edits?autor=bo").status() == 200
+
+    except: Str = `"except":["product/p1","product/p3"]`
+    settled = shop.meg.post("/jobs/2/leftovers", choice(5, "changed", except))
+    expect settled.status() == 201 and settled.int_at("writes") == 1
+    expect prices() == ["p1 70", "p2 100", "p3 100"]
+  })
+}
+
 // Each name that one of the routes for undoing takes, with a value that changes its reply.
 const parameters: List<(Text, Text)> = [
   ("except", "product/p2"),
