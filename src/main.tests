@@ -1572,6 +1572,30 @@ test "a preview and an undo heed every name in the query, or refuse one and chan
   })
 }
 
+test "a list of leftovers heeds every name in its query or refuses one, and settling takes none" {
+  var rng = random.new(u64(each(0..3)))
+  taken: List<Str> = ["as_of", "state", "author", "field", "record", "limit", "offset"]
+  with_server(() => {
+    meg = Shop.with_two_leftovers().meg
+    for _ in 0..80 {
+      query = DrawnQuery.draw(edit rng, taken)
+      list = leftovers_of(2, query.sent)
+      if query.unknown is some(name) {
+        expect list.status() == 400 and list.text_at("field") == name
+      } else {
+        expect list.status() == 200 and list.body == leftovers_of(2, query.plain).body
+      }
+
+      stray = DrawnQuery.draw(edit rng, [])
+      name = stray.unknown else continue
+      refused = meg.post("/jobs/2/leftovers?{stray.sent}", choice(5, "changed"))
+      expect refused.status() == 400 and refused.text_at("field") == name
+    }
+
+    expect meg.get("/edits/6").status() == 404
+  })
+}
+
 test "an undo goes ahead just if its body is empty, or is the JSON for an empty object" {
   set_time_limit(2m)
   var rng = random.new(u64(each(0..3)))

@@ -10,6 +10,7 @@ import server/verbs { Verbs }
 import ./access { Manager, Member }
 import ./cells { Cell, Field, Kind, RecordId, RecordPath }
 import ./editing { Note }
+import ./excepting
 import ./hand_edits
 import ./history { Edit, shown }
 import ./last_writes
@@ -219,6 +220,15 @@ fn settle(manager: Manager, edit tx: Tx, id: Int, body: http.Later<Choice>) -> S
       and any hand_edits.check(_, _, chosen, plan) returned _ {
         identical(writes, plan.restores) and is_plan_for(id, chosen, plan)
       }
+  }
+
+  // It saves nothing unless the job wrote to every record in the request's `except`.
+  claim before store.save(_, _, _, _) {
+    any http.Later<Choice>.read(_) returned choice {
+      any changes_of(_, _, asked) returned job {
+        asked == id and every record in choice.spared() { excepting.wrote_to(job, record) }
+      }
+    }
   }
 
   member = manager.caller
