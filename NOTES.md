@@ -24,7 +24,8 @@
 12. Listing leftovers changes nothing.
 13. An undo writes nothing to a record in its `except`, and settling doesn't take back what it spared.
 14. Without `except`, an undo spares nothing.
-15. An undo never goes ahead while ignoring part of its query or body, and a refusal changes nothing.
+15. An undo or a settling never goes ahead while ignoring part of its query or body, and a refusal
+    changes nothing.
 
 ## Other rules that a user would notice
 - Only a job can be undone, however old it is. A single edit or an undo can't.
@@ -76,7 +77,8 @@
   in settling's way, but the undo of a job from `as_of` or before is, if it changed the field.
 - Settling is an ordinary job to the rule for `revived` too. So a value that it wrote isn't warned of
   again, unless the settling is undone.
-- A record in a settling's `except` isn't chosen, so its fields aren't in `skipped`.
+- A record in a settling's `except` isn't chosen, so its fields aren't in `skipped`. It needn't have
+  any leftovers, so long as the job wrote to it.
 - The routes for leftovers refuse with 403, 404, 409 `not_undone` and 400, in that order. A `field`
   that no record could have just matches nothing. A filter that's null, or empty in a query, is left out.
 - If one update both removes and adds a category, the product ends up in it.

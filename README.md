@@ -174,7 +174,11 @@ reply is 201, with `edit_id`, `writes`, `revived_count`, `skipped_count` and the
 each with its `reason` and `later_edit`. With nothing to write, no job is made, and the reply is 200.
 
 Both routes give 409 `not_undone` for a job that still stands, and 400 for an `as_of` before the job's
-undo or after the newest edit. On four cores, a page of 200,000 leftovers took 2 to 3 s, and settling
+undo or after the newest edit. They give 400 `unknown_name` for a name in the query that they don't
+take, and settling takes none there. It gives 400 `bad_except` for a record in `except` that the job
+wrote nothing to. Those replies name the slip, as an undo's do.
+
+On four cores, a page of 200,000 leftovers took 2 to 3 s, and settling
 them all 12 s. With 1,000-byte attributes that was 4 s and 26 s, and 1.6 GB of memory. Other edits wait
 for a settling, and a list waits as a preview does.
 
@@ -251,7 +255,8 @@ src/reversal.stet. Whatever those are:
 
 Settling's route reads nothing until it holds the writers' lock. It saves at most once, as a job with
 `settles`. What it saves is the plan for the chosen fields at the request's `as_of`, once that's been
-checked for edits by hand. What a filter matches, and which state a field is shown in, are only tested.
+checked for edits by hand. It saves nothing unless the job wrote to every record in `except`. What a
+filter matches, and which state a field is shown in, are only tested.
 
 Two things about both routes are only tested:
 

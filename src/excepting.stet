@@ -1,4 +1,4 @@
-// Reads an undo's `except` from its request. An undo can't be taken back, so any slip gets 400.
+// Reads and checks an `except`. A slip in one would overwrite what it was to keep, so it gets 400.
 import error
 import server/http
 import ./cells { RecordId, RecordPath }

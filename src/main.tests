@@ -1004,12 +1004,15 @@ test "settling lists its first 1,000 skips, and takes an except of any length th
     attributes = json.encode(Map.of_pairs(List.filled_by(1001, at => ("a{at.zero_pad(4)}", "x"))))
     fields = `{"attributes":` + attributes + "}"
     step = `{"op":"update","kind":"product","key":"boot","fields":` + fields + "}"
-    job = ann.post("/jobs", job_of([step])).int_at("edit_id")
+    keys = List.filled_by(1200, at => at.zero_pad(64))
+    create: Str = `{"op":"create","kind":"brand","key":"KEY","fields":{"name":"B"}}`
+    brands = keys.map(key => create.replace("KEY", key)).join(",")
+    job = ann.post("/jobs", job_of([step, brands])).int_at("edit_id")
     _ = ann.patch("/catalog/product/boot", fields)
     as_of = undo_job(job).int_at("job.undone_by")
     _ = ann.patch("/catalog/product/boot", fields)
 
-    others = json.encode(List.filled_by(10_000, at => "product/p{at}"))
+    others = json.encode(List.filled_by(10_000, at => "brand/{keys[at % keys.size]}"))
     settled =
       admin().post("/jobs/{job}/leftovers", choice(as_of, "still_wrong", `"except":` + others))
     expect settled.int_at("skipped_count") == 1001 and settled.int_at("skipped.size") == 1000
@@ -2001,7 +2004,7 @@ fn set_up_colleagues(name: Str) -> Customer {
   as_of = manager.get("/jobs/{undone}/leftovers").int_at("as_of")
   filters: Str = `
     "author":"NAME","field":"name","record":"brand/NAME-nova","note":"NAME",
-    "except":["brand/NAME","brand/NAME-zed"]
+    "except":["brand/NAME-nova"]
     `
   _ = manager.post(
     "/jobs/{undone}/leftovers",

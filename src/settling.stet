@@ -17,6 +17,7 @@ import ./last_writes
 import ./later_work
 import ./leftovers { Filter, Leftovers, State, Undo, Written }
 import ./planning
+import ./queries
 import ./report { Window }
 import ./reversal { Job, Later, Plan, Reason }
 import ./revivals { Revival }
@@ -47,7 +48,13 @@ fn newest_edit(member: Member, edit tx: Tx) -> Int {
   row.required(tx.one<Int>("select id from {access.edits(member)} order by id desc limit 1"))
 }
 
-fn read_leftovers(member: Member, edit tx: Tx, found: UndoneJob, as_of: Int) -> Leftovers {
+fn read_leftovers(
+  member: Member,
+  edit tx: Tx,
+  found: UndoneJob,
+  job: Job,
+  as_of: Int,
+) -> Leftovers {
   if not (found.undo_id <= as_of <= newest_edit(member, edit tx)) {
     fail error.with_field(
       error.bad_request("must be an edit's id, from the job's undo on"),
@@ -55,7 +62,6 @@ fn read_leftovers(member: Member, edit tx: Tx, found: UndoneJob, as_of: Int) -> 
     )
   }
 
-  job = changes_of(member, edit tx, found.id)
   spared = spared_by(member, edit tx, found, job)
   undo = Undo { wrote: changes_of(member, edit tx, found.undo_id), spared }
   wanted = leftovers.cells_to_read(job, undo).keys()
@@ -141,12 +147,14 @@ fn list_leftovers(
   when: http.Later<When>,
   filters: http.Later<Filter>,
   paging: http.Later<Window>,
+  request: http.Request,
 ) -> Listing {
   member = manager.caller
   found = find_undone_job(member, edit tx, id)
+  queries.check(request, ["as_of", "state", "author", "field", "record", "limit", "offset"])
   (filter, window) = (filters.read(), paging.read())
   as_of = when.read().as_of else newest_edit(member, edit tx)
-  var listed = read_leftovers(member, edit tx, found, as_of)
+  var listed = read_leftovers(member, edit tx, found, changes_of(member, edit tx, id), as_of)
   listed.retain((cell, leftover) => filter.matches(cell, leftover))
 
   var counts = Counts {}, by_author = Map<Text, Counts>()
@@ -206,10 +214,17 @@ fn Choice.filter(self) -> Filter {
 fn Choice.spared(self) -> Set<RecordId> { Set.of(@except.map(path => copy path.record)) }
 
 // It's planned and checked as an undo is, but from `as_of`.
-fn settle(manager: Manager, edit tx: Tx, id: Int, body: http.Later<Choice>) -> Settled {
+fn settle(
+  manager: Manager,
+  edit tx: Tx,
+  id: Int,
+  body: http.Later<Choice>,
+  request: http.Request,
+) -> Settled {
   // It reads nothing until it has the turn, so no edit can come between its plan and its save.
   claim before find_undone_job(_, _, _) { access.take_turn returned _ }
-  claim before read_leftovers(_, _, _, _) { access.take_turn returned _ }
+  claim before changes_of(_, _, _) { access.take_turn returned _ }
+  claim before read_leftovers(_, _, _, _, _) { access.take_turn returned _ }
   claim before work_since(_, _, _, _) { access.take_turn returned _ }
 
   // It saves once, as a job, and only a plan that has been checked for edits by hand.
@@ -234,8 +249,11 @@ fn settle(manager: Manager, edit tx: Tx, id: Int, body: http.Later<Choice>) -> S
   member = manager.caller
   turn = access.take_turn(edit tx, member)
   found = find_undone_job(member, edit tx, id)
+  queries.check(request, [])
   choice = body.read()
-  listed = read_leftovers(member, edit tx, found, choice.as_of)
+  job = changes_of(member, edit tx, id)
+  excepting.check_written(job, choice.spared())
+  listed = read_leftovers(member, edit tx, found, job, choice.as_of)
   chosen = leftovers.choose(listed, choice.filter(), choice.spared())
   later = work_since(member, edit tx, choice.as_of, chosen)
   plan = reversal.plan(chosen, later)
@@ -251,8 +269,11 @@ fn settle(manager: Manager, edit tx: Tx, id: Int, body: http.Later<Choice>) -> S
 // The plan is the one for the request's choice from the job's list at `as_of`, and the work since.
 spec fn is_plan_for(id: Int, chosen: Job, plan: Plan) -> Bool {
   any http.Later<Choice>.read(_) returned choice {
-    (any read_leftovers(_, _, found, as_of) returned listed {
+    (any read_leftovers(_, _, found, job, as_of) returned listed {
       found.id == id
+        and (any changes_of(_, _, asked) returned changes {
+          asked == id and identical(changes, job)
+        })
         and as_of == choice.as_of
         and identical(chosen, leftovers.choose(listed, choice.filter(), choice.spared()))
     })
