@@ -1,0 +1,31 @@
+#!/usr/bin/env python3
+"""Undoes four imports in a shop with one brand. The last comes after fresh statistics, which say
+that every link is to that brand, and it has to take about as long as the others."""
+
+from largest_job import call, create, hire, serve
+from stale_statistics import psql
+from widest_record import seconds_for
+
+
+def scene(products=30_000):
+    meg = hire("meg", "manager")
+    call(meg, "POST", "/jobs", {"operations": [create("brand", "acme"), create("product", "p")]}, 201)
+    jobs = []
+    for batch in range(4):
+        steps = [create("product", f"p{batch}-{n}", brand="acme") for n in range(products)]
+        jobs.append(call(meg, "POST", "/jobs", {"operations": steps}, 201)["edit_id"])
+
+    def seconds_to(name, method, job):
+        seconds, report = seconds_for(meg, method, f"/jobs/{job}/undo")
+        print(f"{name}: {seconds:.1f} s", flush=True)
+        assert report["restore_count"] == 3 * products
+        return seconds
+
+    usual = max(seconds_to("undo", "POST", job) for job in reversed(jobs[1:]))
+    psql("vacuum analyze")
+    for name, method in [("last preview", "GET"), ("last undo", "POST")]:
+        assert seconds_to(name, method, jobs[0]) < 3 * usual + 2, f"the {name} was slow"
+
+
+if __name__ == "__main__":
+    serve(scene)
