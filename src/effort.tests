@@ -17,6 +17,20 @@ fn read_so_far(edit tx: Tx) -> Int {
     """)))
 }
 
+// Counts the pages that are looked at. Unlike the rows, this sees a search through a whole index.
+pub fn pages_read(edit tx: Tx, work: fn(edit Tx)) -> Int {
+  before = pages_so_far(edit tx)
+  work(edit tx)
+  pages_so_far(edit tx) - before
+}
+
+fn pages_so_far(edit tx: Tx) -> Int {
+  row.required(tx.one<Int>(db.unchecked("""
+    select sum(pg_stat_get_xact_blocks_fetched(oid))::bigint from pg_class
+    where relnamespace = 'public'::regnamespace
+    """)))
+}
+
 // How a history's cells are spread over records.
 pub data Shape { products: Int, attributes: Int }
 
