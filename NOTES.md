@@ -89,7 +89,8 @@
 - A job's request can be 32 MiB, including a settling's, and any other 64 KiB. An edit of over 200,000
   writes gets 413, so a category that's larger than that has to be emptied in parts before it's deleted.
 - A page of a list shows the catalog at one moment, so a job is either all in it or not in it at all.
-- A list answers promptly, even while Postgres's statistics are stale, as just after an import.
+- A list answers promptly, even while Postgres's statistics are stale, as just after an import. A job,
+  a preview, an undo and a settling take seconds, whatever the catalog's shape and those statistics.
 - ADMIN_TOKEN is separate from a token that's handed out for the `admin` account. Replacing either one
   doesn't end the other.
 - No two people have the same name, since a conflict names the person responsible. Accounts from

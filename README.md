@@ -15,7 +15,8 @@ then carries it out. Afterward they can list what the undo had to leave, and put
 
 That serves http://127.0.0.1:8080 on a development database, for which Postgres 14 or later has to
 be installed. Set DATABASE_URL to use your own, and HOST, PORT and HOSTS (the names that it answers
-to) to serve elsewhere. Several copies can share a database.
+to) to serve elsewhere. Several copies can share a database. Stop older ones before an upgrade,
+since its first start may have to rewrite the catalog's table.
 
 ## An example
 
@@ -304,4 +305,7 @@ No proof sees what a SQL statement does. So these are only tested:
   records doesn't make an undo slow.
 - **That a list or a warning isn't slow while Postgres's statistics are stale.** A script reads lists
   just after an import of 20,000 products. It needs `psql`.
+- **That no statistics make a job, an undo or a settling slow.** A test bounds what their lookups and
+  saves read for each field, in random shops whose statistics were taken at any moment. Scripts time
+  the routes in two new shops, and in one with a single brand.
 - **Roles, the rules on names, paging and the limits on sizes.**

@@ -10,6 +10,7 @@ import server/http
 import server/row
 import server/tables
 import server/verbs
+import ./planning
 
 // ## Callers
 
@@ -92,10 +93,7 @@ pub check Turn { pub author_id: Int }
 // Waits for the writers ahead. The turn lasts until the transaction ends.
 pub fn take_turn(edit tx: Tx, author: Member) -> Turn {
   _ = row.required(tx.one<Int>("select last_id from {EditCounter.rows()} for update"))
-
-  // One job can make the catalog a thousand times larger. A plan that this connection cached before
-  // that, even a foreign key's, would scan the whole table for each cell.
-  tx.execute(db.unchecked("discard plans"))
+  planning.use_indexes(edit tx)
   Turn { author_id: author.id.to_int() else panic("sign_in names a caller by their account's id") }
 }
 

@@ -122,7 +122,7 @@ pub Migrations is db.Schema {
           where not is_namesake
         """,
     ).ignorable(),
-    // Each cell's writes, newest first. revivals.stet says why it's on expressions.
+    // Each cell's writes, newest first. planning.stet says why it's on expressions.
     db.step(
       "index_change_by_cell",
       """
@@ -139,5 +139,32 @@ pub Migrations is db.Schema {
       "add_edit_excepted",
       "alter table edit add column excepted text[] not null default '\{}'",
     ).block_rollback(),
+    // While `kind` was in both indexes, a foreign key's check could pick the wrong one, and read
+    // every record of that kind for each cell. Now only one index fits each check.
+    db.step(
+      "refer_by_record_kind",
+      """
+        alter table cell
+          drop constraint record_exists,
+          drop constraint target_exists,
+          drop constraint one_record,
+          add column record_kind text collate "C"
+            generated always as (case when field = 'exists' then kind end) stored,
+          add constraint one_record unique (record_key, record_kind);
+        alter table cell
+          add constraint record_exists foreign key (key, kind)
+            references cell (record_key, record_kind),
+          add constraint target_exists foreign key (target_key, target_kind)
+            references cell (record_key, record_kind)
+        """,
+    ).ignorable(),
+    // This lets one statement delete a list of cells with no join.
+    db.step(
+      "index_cell_by_path",
+      """
+        create index concurrently if not exists cell_by_path
+        on cell ((kind || '/' || key || '/' || field))
+        """,
+    ),
   ]
 }

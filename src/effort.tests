@@ -2,9 +2,12 @@
 import server/db { Tx }
 import server/row
 import ./cells { Cell, RecordId }
+import ./planning
 
-// Counts the rows and the index entries that are read, including those for foreign keys.
+// Counts the rows and the index entries that are read, including those for foreign keys. The work
+// is planned as it is in a route.
 pub fn rows_read(edit tx: Tx, work: fn(edit Tx)) -> Int {
+  planning.use_indexes(edit tx)
   before = read_so_far(edit tx)
   work(edit tx)
   read_so_far(edit tx) - before

@@ -6,7 +6,6 @@ import server/db { Tx }
 import ./access { Member }
 import ./cells { Cell, RecordId }
 import ./draft { Needs }
-import ./planning
 import ./reversal { Job, Plan }
 import ./store
 
@@ -14,10 +13,8 @@ import ./store
 pub fn check(member: Member, edit tx: Tx, job: Job, plan: Plan) {
   catalog = access.cells(member)
   needs = needs_of(plan)
-  planning.afresh(edit tx, same => {
-    check_records(plan, needs, store.load_from(edit same, catalog, needs))
-    check_values(job, plan, store.current_values(edit same, catalog, plan.restores.keys()))
-  })
+  check_records(plan, needs, store.load_from(edit tx, catalog, needs))
+  check_values(job, plan, store.current_values(edit tx, catalog, plan.restores.keys()))
 }
 
 // Asks for the records that the plan takes to be there, and for all that's on those that it

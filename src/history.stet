@@ -43,8 +43,16 @@ pub fn edits(member: Member) -> sql.Rows<Edit> {
     """
 }
 
+// planning.stet says why this is written as it is.
+pub fn edits_among(member: Member, ids: Set<Int>) -> sql.Rows<Edit> {
+  """
+    select found.* from unnest({ids}::bigint[]) wanted (id),
+      lateral (select * from {edits(member)} edit where id = wanted.id offset 0) found
+    """
+}
+
 pub fn find_all(member: Member, edit tx: Tx, ids: [Int]) -> Map<Int, Edit> {
-  found = tx.all<Edit>("select * from {edits(member)} edit where id = any({ids})")
+  found = tx.all<Edit>("select * from {edits_among(member, Set.of(ids))} edit")
   Map.of(found, each => (each.id, copy each))
 }
 

@@ -3,15 +3,14 @@ import sql { Row }
 import server/db { Tx }
 import ./access { Changes }
 import ./cells { Cell }
-import ./planning
 import ./reversal { Write }
 
 data WriteRow is Row { place: Int, edit_id: Int, after: Text? }
 
 // Returns the last write to each of those cells among the edits `from` to `as_of`, if it has one.
-// Unlike later work, every write counts, even one that was undone.
+// Every write in `changes` counts, even one that was undone.
 //
-// It spells a cell and an edit as the index `change_by_cell` does, and revivals.stet says why.
+// It spells a cell and an edit as the index `change_by_cell` does, and planning.stet says why.
 pub fn find(
   edit tx: Tx,
   changes: sql.Rows<Changes>,
@@ -20,7 +19,7 @@ pub fn find(
   as_of: Int,
 ) -> Map<Cell, Write> {
   paths = wanted.map(cell => cell.path())
-  rows = planning.afresh(edit tx, same => same.all<WriteRow>("""
+  rows = tx.all<WriteRow>("""
     select place, edit_id, after
     from unnest({paths}::text[]) with ordinality as wanted (path, place),
       lateral (
@@ -28,7 +27,7 @@ pub fn find(
         where kind || '/' || key || '/' || field = wanted.path
           and -edit_id between {-as_of} and {-from}
         order by -edit_id limit 1) written
-    """))
+    """)
 
   var found = Map<Cell, Write>()
   for WriteRow { place, edit_id, after } in take rows {

@@ -5,11 +5,11 @@
 // a statement, so `all_in` says plainly what counts as later work, and `find` owes enough of that.
 // The tests hold the statement to it, and the proofs go on from there.
 
-import sql { Row }
+import sql
 import server/db { Tx }
 import ./access { Changes, Edits }
 import ./cells { Cell, RecordId }
-import ./planning
+import ./last_writes
 import ./reversal { Catalog, Job, Later, Write }
 
 // Returns the later writes that a plan looks at, among the edits before `until`. The result has to
@@ -22,17 +22,15 @@ pub fn find(
   job: Job,
   until: Int,
 ) -> Later {
-  since = changes.where("edit_id > {job_id} and edit_id < {until}")
-  planning.afresh(edit tx, same => {
-    var wanted = Set.of(cells_referring_to(edit same, since, new_records(job)))
-    for cell, change in job {
-      wanted.add(cell)
-      wanted.add(cell.record.cell(:exists))
-      if cell.target(change.before) is some(target) { wanted.add(target.cell(:exists)) }
-    }
+  work = only_later_work(edits, changes, job_id, until)
+  var wanted = Set.of(cells_referring_to(edit tx, work, new_records(job)))
+  for cell, change in job {
+    wanted.add(cell)
+    wanted.add(cell.record.cell(:exists))
+    if cell.target(change.before) is some(target) { wanted.add(target.cell(:exists)) }
+  }
 
-    latest_writes(edit same, edits, since, wanted)
-  })
+  last_writes.find(edit tx, work, wanted.keys(), job_id + 1, until - 1)
 }
 
 fn new_records(job: Job) -> List<RecordId> {
@@ -41,51 +39,44 @@ fn new_records(job: Job) -> List<RecordId> {
   })
 }
 
-// These statements match each column against a list of its own, which may find a few more cells
-// than were asked for. They join no list to the history, nor the history to itself, since Postgres
-// has no statistics for a job that has just run, and can pick a join that takes quadratic time.
+// In these statements only one index fits each lookup (see planning.stet).
 
-// Returns the records' own cells that have been written, and those that were linked to them.
-fn cells_referring_to(edit tx: Tx, since: sql.Rows<Changes>, records: [RecordId]) -> List<Cell> {
-  kinds = Set.of(records.map(record => record.kind))
-  keys = records.map(record => copy record.key)
-  tx.all<Cell>("""
-    select kind, key, field from {since} where kind = any({kinds}) and key = any({keys})
-    union select kind, key, field from {since}
-    where target_kind = any({kinds}) and target_key = any({keys})
+// This is `is_later_work`. Without `after`, the primary key alone could answer for a reversal.
+fn only_later_work(
+  edits: sql.Rows<Edits>,
+  changes: sql.Rows<Changes>,
+  job_id: Int,
+  until: Int,
+) -> sql.Rows<Changes> {
+  changes.where("""
+    edit_id > {job_id} and edit_id < {until} and (
+      select case when made.undoes is not null
+        then made.undoes <= {job_id} and change.before is distinct from change.after
+        else not exists (
+          select reversal.after from {changes} reversal
+          where reversal.kind || '/' || reversal.key || '/' || reversal.field
+              = change.kind || '/' || change.key || '/' || change.field
+            and -reversal.edit_id = (
+              select -undo.id from {edits} undo where undo.undoes = made.id and -undo.id > {-until})
+          offset 0) end
+      from {edits} made where made.id = change.edit_id)
     """)
 }
 
-data WriteRow is Row { cell: Cell, edit_id: Int, after: Text? }
-
-fn latest_writes(
-  edit tx: Tx,
-  edits: sql.Rows<Edits>,
-  since: sql.Rows<Changes>,
-  wanted: Set<Cell>,
-) -> Later {
-  kinds = Set.of(wanted.map(cell => cell.record.kind))
-  keys = Set.of(wanted.map(cell => copy cell.record.key))
-  fields = Set.of(wanted.map(cell => "{cell.field}"))
-  rows = tx.all<WriteRow>("""
-    select distinct on (kind, key, field) kind, key, field, edit_id, after
-    from (
-      select change.kind, key, field, edit_id, after,
-        edit.undoes is null or before is distinct from after as is_work,
-        count(*) over (
-          partition by change.kind, key, field, coalesce(edit.undoes, edit.id)) = 2 as is_canceled
-      from {since} join {edits} on edit.id = change.edit_id
-      where change.kind = any({kinds}) and key = any({keys}) and field = any({fields})) written
-    where is_work and not is_canceled
-    order by kind, key, field, edit_id desc
+// Returns the records' own cells that have been written, and those that were linked to them. With
+// `=` for `between`, the primary key would have the same order.
+fn cells_referring_to(edit tx: Tx, work: sql.Rows<Changes>, records: [RecordId]) -> List<Cell> {
+  kinds = records.map(record => record.kind)
+  keys = records.map(record => copy record.key)
+  tx.all<Cell>("""
+    select found.* from unnest({kinds}::text[], {keys}::text[]) wanted (kind, key), lateral (
+      (select kind, key, field from {work}
+        where kind = wanted.kind and key between wanted.key and wanted.key
+        order by key desc, edit_id desc)
+      union (select kind, key, field from {work}
+        where target_kind = wanted.kind and target_key between wanted.key and wanted.key
+        order by target_key desc, edit_id desc)) found
     """)
-
-  var later = Later()
-  for WriteRow { cell, edit_id, after } in take rows {
-    later[cell] = Write { edit_id, value: after }
-  }
-
-  later
 }
 
 // ## What counts as later work

@@ -49,7 +49,6 @@ fn read_and_save(edit tx: Tx, purpose: Purpose, writes: Writes) {
     Map.of_pairs(writes.map((cell, after) => { (copy cell, Change { before: none, after }) })),
   )
 
-  tx.execute(db.unchecked("discard plans"))
   expect_cheap(edit tx, writes, same => _ = store.load_from(edit same, all_cells(), needs))
   expect_cheap(edit tx, writes, same => _ = store.current_values(edit same, all_cells(), wanted))
   expect_cheap(

@@ -4,7 +4,6 @@ import server/db { Tx }
 import ./access { Changes, Edits }
 import ./cells { Cell }
 import ./later_work { Entry, is_sound, value_after }
-import ./planning
 
 // The undone job that wrote a value, and what the cell held just before that job.
 pub data Revival is Row { job_id: Int, before: Text? }
@@ -16,8 +15,7 @@ data RevivalRow is Row { place: Int, revival: Revival }
 //
 // This goes back through each cell's writes, and stops at the first that `is_passed_over` isn't
 // true of. It spells a cell and an edit as the index `change_by_cell` does, so that no other index
-// fits. While its statistics are stale, Postgres may prefer one that reads all of a record for each
-// cell.
+// fits (see planning.stet). Without `after`, the primary key alone could answer for a reversal.
 pub fn find(
   edit tx: Tx,
   edits: sql.Rows<Edits>,
@@ -28,7 +26,7 @@ pub fn find(
 ) -> Map<Cell, Revival> {
   undos = edits.where("undoes between 1 and {job_id} and id < {until}")
   paths = restored.map(cell => cell.path())
-  rows = planning.afresh(edit tx, same => same.all<RevivalRow>("""
+  rows = tx.all<RevivalRow>("""
     select place, job_id, before
     from unnest({paths}::text[]) with ordinality as wanted (path, place),
       lateral (
@@ -38,13 +36,14 @@ pub fn find(
           and edit_id not in (select id from {undos})
           and (edit_id not in (select undoes from {undos})
             or (before is distinct from after and not exists (
-              select from {changes} reversal
+              select after from {changes} reversal
               where kind || '/' || key || '/' || field = wanted.path
-                and -edit_id = (select -id from {edits} where undoes = own.edit_id and id < {job_id})
+                and -edit_id = (
+                  select -id from {edits} where undoes = own.edit_id and -id > {-job_id})
               offset 0)))
         order by -edit_id limit 1) written
     where is_undone order by place
-    """))
+    """)
   Map.of(rows, row => (copy restored[row.place - 1], copy row.revival))
 }
 

@@ -84,12 +84,7 @@ data Authorship is Row { id: Int, author: Text }
 // Each cell may have an edit of its own, so this leaves their notes out.
 fn authors_of(member: Member, edit tx: Tx, written: Written) -> Map<Int, Text> {
   ids = Set.of(written.map((_, write) => write.edit_id))
-  rows = planning.afresh(
-    edit tx,
-    same => same.all<Authorship>(
-      "select id, author from {history.edits(member)} edit where id = any({ids})"
-    ),
-  )
+  rows = tx.all<Authorship>("select id, author from {history.edits_among(member, ids)} edit")
   Map.of(rows, each => (each.id, copy each.author))
 }
 
@@ -150,6 +145,7 @@ fn list_leftovers(
   request: http.Request,
 ) -> Listing {
   member = manager.caller
+  planning.use_indexes(edit tx)
   found = find_undone_job(member, edit tx, id)
   queries.check(request, ["as_of", "state", "author", "field", "record", "limit", "offset"])
   (filter, window) = (filters.read(), paging.read())

@@ -13,8 +13,7 @@ pub fn load(edit tx: Tx, turn: Turn, needs: Needs) -> Map<Cell, Text> {
   load_from(edit tx, turn.cells().read_only(), needs)
 }
 
-// `offset 0` makes Postgres look each record up by its index. As a join, this can take quadratic
-// time just after a large job, while the table's statistics are stale.
+// planning.stet says why this is written as it is.
 pub fn load_from(edit tx: Tx, catalog: sql.Rows<Cells>, needs: Needs) -> Map<Cell, Text> {
   rows = tx.all<StoredCell>("""
     select found.* from ({listed(needs.existence_of)}) wanted, lateral (
@@ -94,20 +93,16 @@ pub fn save(edit tx: Tx, turn: Turn, purpose: Purpose, writes: Map<Cell, Text?>)
     """)
 
   emptied = before.keys().filter(cell => writes[cell] is none)
-  tx.execute("delete from {turn.cells()} where (kind, key, field) in ({listed_cells(emptied)})")
+  tx.execute("delete from {turn.cells()} where {is_among(emptied)}")
   Saved { edit_id, replaced: before }
 }
 
 pub fn current_values(edit tx: Tx, catalog: sql.Rows<Cells>, wanted: [Cell]) -> Map<Cell, Text> {
-  rows = tx.all<StoredCell>(
-    "select * from {catalog} where (kind, key, field) in ({listed_cells(wanted)})"
-  )
+  rows = tx.all<StoredCell>("select * from {catalog} where {is_among(wanted)}")
   Map.of(rows, stored => (copy stored.cell, copy stored.value))
 }
 
-fn listed_cells(wanted: [Cell]) -> sql.Fragment<Cell> {
-  kinds = wanted.map(cell => cell.record.kind)
-  keys = wanted.map(cell => copy cell.record.key)
-  fields = wanted.map(cell => "{cell.field}")
-  "select * from unnest({kinds}::text[], {keys}::text[], {fields}::text[])"
+// This is spelled as the index `cell_by_path` is. As a join, it could read the list for each row.
+fn is_among(wanted: [Cell]) -> sql.Fragment<Cell> {
+  "kind || '/' || key || '/' || field = any({wanted.map(cell => cell.path())}::text[])"
 }

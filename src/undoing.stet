@@ -10,6 +10,7 @@ import ./excepting { Asked }
 import ./hand_edits { held_job_values }
 import ./history { Edit }
 import ./later_work
+import ./planning
 import ./queries
 import ./report { Report, Window }
 import ./reversal { Change, Job, Later }
@@ -40,6 +41,7 @@ fn preview(
 
   queries.check(request, query_names)
   (member, named) = (manager.caller, query.records())
+  planning.use_indexes(edit tx)
   found = find_job(member, edit tx, id)
   job = changes_of(member, edit tx, id)
   except = except_for(member, edit tx, found, job, named)
