@@ -72,6 +72,29 @@ test "the statement finds the work since any edit, even a job that has been undo
 
 // ## What the statement costs
 
+test "however much is done later, a plan is given enough, and at most three writes for each cell" {
+  set_time_limit(2m)
+  var rng = random.new(u64(each(0..8))), past = Past {}
+  for at in 0..30 {
+    if at >= 10 and rng.below(2) == 0 {
+      past.add_random_growth(edit rng)
+    } else {
+      past.add_random_edit(edit rng)
+    }
+  }
+
+  answers = test_db.connect(connection => with db.Pool = db.new_pool(), db.Db = connection {
+    db.transaction(tx => past.insert(edit tx))
+    db.snapshot(tx => past.ask(edit tx))
+  })
+
+  for Answer { job_id, until, found } in answers {
+    (job, all) = (past.job(job_id), all_in(past.until(until), job_id))
+    claim reversal.is_enough(job, all, found)
+    expect found.size <= 3 * job.size
+  }
+}
+
 // Later jobs that create records which a random history never has, and link them to others.
 fn add_unrelated_work(edit tx: Tx) {
   tx.execute("""

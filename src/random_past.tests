@@ -41,6 +41,22 @@ pub fn Past.add_random_edit(edit self, edit rng: random.Rng) {
   }
 }
 
+// Adds a job that writes new fields of the same records, and links new products to them or away.
+pub fn Past.add_random_growth(edit self, edit rng: random.Rng) {
+  @edits.push(EditRow { id: @edits.size + 1, kind: "job", undoes: none })
+  for number in 0..25 {
+    record = random_cell(edit rng).record
+    product = RecordId { kind: :product, key: "new{number}" }
+    (cell, value): (Cell, Text) = match (rng.below(2), record.kind) {
+      (0, :brand) => (product.cell(:brand), copy record.key)
+      (0, :category) => (product.cell(:category(record.key)), copy present)
+      else => (record.cell(:attribute("a{number}")), "x")
+    }
+
+    @write(cell, if rng.below(3) == 0 { none } else { value })
+  }
+}
+
 fn Past.write(edit self, cell: Cell, after: Text?) {
   EditRow { id, undoes, .. } = @edits[@edits.size - 1]
   edit entries = @history.get_or_insert(cell, [])
