@@ -26,6 +26,7 @@
 14. Without `except`, an undo spares nothing.
 15. An undo or a settling never goes ahead while ignoring part of its query or body, and a refusal
     changes nothing.
+16. Later work may make an undo or its preview slower, but never makes it run out of memory.
 
 ## Other rules that a user would notice
 - Only a job can be undone, however old it is. A single edit or an undo can't.

@@ -103,7 +103,8 @@ One edit can write 200,000 fields and links, as in ten on each of 20,000 product
 such a job took 4 to 7 s, its preview 1 to 3 s, and its undo about 7 s with every field revived. With
 1,000-byte attributes they took up to 15 s and 1.6 GB of memory. Other edits wait meanwhile, and reads
 go on. A preview waits too, if 14 edits are under way. A job takes longer the more its fields have
-been written before, and an undo the more its job's records have been edited since.
+been written before, and an undo the more that has been done and undone on its job's records since.
+An undo's memory depends on the size of its job, and not on how much has been done since.
 
 ## Sparing a few records
 
@@ -308,4 +309,6 @@ No proof sees what a SQL statement does. So these are only tested:
 - **That no statistics make a job, an undo or a settling slow.** A test bounds what their lookups and
   saves read for each field, in random shops whose statistics were taken at any moment. Scripts time
   the routes in two new shops, and in one with a single brand.
+- **That later work doesn't use up an undo's memory.** On random histories, it loads at most three later
+  writes for each of the job's. slow/largest_shops.py, which the gate doesn't run, tries 7 million.
 - **Roles, the rules on names, paging and the limits on sizes.**

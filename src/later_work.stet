@@ -13,7 +13,8 @@ import ./last_writes
 import ./reversal { Catalog, Job, Later, Write }
 
 // Returns the later writes that a plan looks at, among the edits before `until`. The result has to
-// meet `reversal.is_enough`. Work on records that have nothing to do with the job isn't read.
+// meet `reversal.is_enough`. Work on records that have nothing to do with the job isn't read, and
+// however much there is on the others, this has at most three writes for each of the job's cells.
 pub fn find(
   edit tx: Tx,
   edits: sql.Rows<Edits>,
@@ -23,7 +24,7 @@ pub fn find(
   until: Int,
 ) -> Later {
   work = only_later_work(edits, changes, job_id, until)
-  var wanted = Set.of(cells_referring_to(edit tx, work, new_records(job)))
+  var wanted = Set.of(latest_uses(edit tx, work, new_records(job)))
   for cell, change in job {
     wanted.add(cell)
     wanted.add(cell.record.cell(:exists))
@@ -63,19 +64,23 @@ fn only_later_work(
     """)
 }
 
-// Returns the records' own cells that have been written, and those that were linked to them. With
-// `=` for `between`, the primary key would have the same order.
-fn cells_referring_to(edit tx: Tx, work: sql.Rows<Changes>, records: [RecordId]) -> List<Cell> {
+// Returns, for each record, the last of its own cells to be written, and the last to be linked to
+// it of those that still are. With `=` for `between`, the primary key would have the same order.
+fn latest_uses(edit tx: Tx, work: sql.Rows<Changes>, records: [RecordId]) -> List<Cell> {
   kinds = records.map(record => record.kind)
   keys = records.map(record => copy record.key)
   tx.all<Cell>("""
     select found.* from unnest({kinds}::text[], {keys}::text[]) wanted (kind, key), lateral (
       (select kind, key, field from {work}
         where kind = wanted.kind and key between wanted.key and wanted.key
-        order by key desc, edit_id desc)
-      union (select kind, key, field from {work}
+        order by key desc, edit_id desc limit 1)
+      union all (select kind, key, field from {work} link
         where target_kind = wanted.kind and target_key between wanted.key and wanted.key
-        order by target_key desc, edit_id desc)) found
+          and (select edit_id from {work} newer
+            where kind || '/' || key || '/' || field = link.kind || '/' || link.key || '/' || link.field
+              and -edit_id < -link.edit_id
+            order by -edit_id desc limit 1) is null
+        order by target_key desc, edit_id desc limit 1)) found
     """)
 }
 

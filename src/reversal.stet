@@ -256,17 +256,28 @@ fn mark(edit in_use: InUse, record: RecordId, edit_id: Int) {
 // ## Which later writes a plan needs
 // There may be far too many to load, so `plan` is only given some of them.
 
-// `found` has no write that isn't in `all`, and has each one that could matter.
+// `found` has no write that isn't in `all`. It has each one to a cell that a plan looks up, and the
+// latest use of each record that the job created.
 pub spec fn is_enough(job: Job, all: Later, found: Later) -> Bool {
   (every cell, write in found { all.get(cell) == write })
-    and every cell, write in all { found.has(cell) or not could_matter(job, cell, write.value) }
+    and (every cell, _ in all { found.has(cell) or not is_looked_up(job, cell) })
+    and every cell, write in all {
+      has_use_since(job, found, cell.record, write.edit_id)
+        and if cell.target(write.value) is some(target) {
+          has_use_since(job, found, target, write.edit_id)
+        }
+    }
 }
 
-spec fn could_matter(job: Job, cell: Cell, value: Text?) -> Bool {
-  job.has(cell)
-    or (cell.field == :exists and relies_on(job, cell.record))
-    or is_created(job, cell.record)
-    or (cell.target(value) is some(target) and is_created(job, target))
+spec fn is_looked_up(job: Job, cell: Cell) -> Bool {
+  job.has(cell) or (cell.field == :exists and relies_on(job, cell.record))
+}
+
+// If the job created the record, `found` has a write to it or a link to it that's no older.
+spec fn has_use_since(job: Job, found: Later, record: RecordId, edit_id: Int) -> Bool {
+  not is_created(job, record) or any cell, write in found {
+    refers_to(cell, write.value, record) and edit_id <= write.edit_id
+  }
 }
 
 // The job wrote one of the record's fields, or took a link to it away.
