@@ -820,9 +820,9 @@ fn Shop.settle(self, state: Str, more: Str = "") -> Reply {
   @meg.post("/jobs/2/leftovers", choice(8, state, more))
 }
 
-// Lists a job's leftovers, and settles those that are still wrong.
-fn settle_now(job: Int) -> Reply {
-  admin().post("/jobs/{job}/leftovers", choice(leftovers_of(job).int_at("as_of"), "still_wrong"))
+// Lists a job's leftovers, and settles those in that state.
+fn settle_now(job: Int, state: Str = "still_wrong") -> Reply {
+  admin().post("/jobs/{job}/leftovers", choice(leftovers_of(job).int_at("as_of"), state))
 }
 
 fn colors() -> Text {
@@ -1308,14 +1308,14 @@ test "a brand that's excepted stays deleted, so the links to it are spared" {
   })
 }
 
-// The boot and the shoe cost 100. Job 3 sets both to 1, and job 4 sets both to 2.
-fn reprice_twice(author: TestClient) {
+// The boot and the shoe cost 100. Job 3 sets both to 1, and job 4 sets both to `second`.
+fn reprice_twice(author: TestClient, second: Int = 2) {
   stock_boot(author)
   _ = author.post("/catalog/product/shoe", `{"name":"Shoe","price_cents":100}`)
   step: Str = `
     {"op":"update_products","select":{"keys":["boot","shoe"]},"fields":{"price_cents":CENTS}}
     `
-  for cents in [1, 2] {
+  for cents in [1, second] {
     _ = author.post("/jobs", job_of([step.replace("CENTS", "{cents}")]))
   }
 }
@@ -1370,6 +1370,91 @@ test "a link that was spared for its target's sake isn't a leftover, even once t
     _ = ann.post("/catalog/brand/acme", `{"name":"Acme"}`)
     expect items_in(leftovers_of(4)) == [] and settle_now(4).int_at("writes") == 0
     expect lists_in(preview_job(4)) == lists_in(report)
+  })
+}
+
+test "settling an older job skips a spared value, until someone writes that field again" {
+  with_server(() => {
+    (ann, bo) = (hire("ann"), hire("bo"))
+    stock_boot(ann)
+    (a, b) = (set_price(ann, 1), set_price(ann, 2))
+    _ = undo_except(b, "product/boot")
+    _ = undo_job(a)
+    for _ in 0..2 {
+      expect items_in(leftovers_of(a)) == ["boot changed"]
+      settled = settle_now(a, "changed")
+      expect settled.status() == 200 and settled.int_at("writes") == 0 and price() == 2
+      expect skipped_in(settled) == ["boot price_cents spared {b} ann"]
+      _ = undo_job(set_price(ann, 3))
+    }
+
+    _ = bo.patch("/catalog/product/boot", `{"price_cents":70}`)
+    expect settle_now(a, "changed").status() == 201 and price() == 100
+  })
+}
+
+test "settling skips a value that was spared after its as_of" {
+  with_server(() => {
+    reprice_twice(hire("ann"), second: 1)
+    as_of = undo_job(3).int_at("job.undone_by")
+    expect items_in(leftovers_of(3)) == ["boot still_wrong", "shoe still_wrong"]
+    _ = undo_except(4, "product/boot")
+    settled = admin().post("/jobs/3/leftovers", choice(as_of, "still_wrong"))
+    expect settled.status() == 201 and settled.int_at("writes") == 1
+    expect skipped_in(settled) == ["boot price_cents spared 4 ann"]
+    expect prices() == ["boot 1", "shoe 100"]
+  })
+}
+
+test "a spared value that was written since as_of is skipped as edited" {
+  with_server(() => {
+    ann = hire("ann")
+    stock_boot(ann)
+    (a, _) = (set_price(ann, 1), set_price(ann, 2))
+    as_of = undo_job(a).int_at("job.undone_by")
+    c = set_price(ann, 3)
+    _ = undo_except(c, "product/boot")
+    expect skipped_in(admin().post("/jobs/{a}/leftovers", choice(as_of, "changed")))
+      == ["boot price_cents edited {c} ann"]
+  })
+}
+
+test "an excepted record's conflict wasn't spared, even once its value is back" {
+  with_server(() => {
+    ann = hire("ann")
+    stock_boot(ann)
+    (a, b, c) = (set_price(ann, 1), set_price(ann, 2), set_price(ann, 3))
+    expect spared_in(undo_except(b, "product/boot")) == []
+    for id in [c, a] { _ = undo_job(id) }
+    expect price() == 2 and skipped_in(settle_now(a, "changed")) == [] and price() == 100
+  })
+}
+
+test "settling skips a brand's field that was spared for the sake of a link to it" {
+  with_server(() => {
+    ann = hire("ann")
+    stock_shop(ann)
+    rename: Str = `{"op":"update","kind":"brand","key":"acme","fields":{"name":"Oops"}}`
+    a = ann.post("/jobs", job_of([rename])).int_at("edit_id")
+    _ = ann.delete("/catalog/brand/acme")
+    b = ann.post("/jobs", job_of([new_brand.replace("zed", "acme"), to_acme])).int_at("edit_id")
+    _ = undo_except(b, "product/boot")
+    _ = undo_job(a)
+    expect skipped_in(settle_now(a, "changed")) == ["acme name spared {b} ann"]
+  })
+}
+
+test "settling skips a link that was spared for its target's sake, even once that's back" {
+  with_server(() => {
+    ann = hire("ann")
+    stock_shop(ann)
+    _ = ann.post("/catalog/brand/zed", `{"name":"Zed"}`)
+    a = ann.post("/jobs", job_of([to_zed])).int_at("edit_id")
+    b = ann.post("/jobs", job_of([`{"op":"delete","kind":"brand","key":"zed"}`])).int_at("edit_id")
+    _ = undo_except(b, "brand/zed")
+    _ = undo_job(a)
+    _ = ann.post("/catalog/brand/zed", `{"name":"Zed"}`)
+    expect skipped_in(settle_now(a, "changed")) == ["boot brand spared {b} ann"]
   })
 }
 
