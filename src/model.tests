@@ -31,6 +31,7 @@ pub data Model {
   edits: List<Edit> = [],
   last_edits: Map<Spot, Int> = Map(),  // Unlike `writers`, this forgets nothing for an undo.
   left: Map<Int, List<Spot>> = Map(),  // For each undone job, its conflicts that it had changed.
+  spared: Set<(Int, Spot)> = Set(),    // Each job's fields that only an `except` kept.
 }
 
 pub fn Model.rows(self) -> List<Text> {
@@ -57,6 +58,10 @@ pub fn Model.undo(edit self, job: Int, except: [Text], manager: Str) {
   @left[job] = @undone[job].keys()
     .filter(spot => not possible.has(spot) and @undone[job][spot] != @results[job][spot])
     .sorted_by(spot => "{spot.kind} {spot.key} {spot.field}")
+  for spot, _ in possible {
+    if not back.has(spot) { @spared.add((job, copy spot)) }
+  }
+
   for spot, value in back {
     @last_edits[spot] = @last_edit()
     if @values.get(spot) != value { @reversals.push(Reversal { spot, job, undo: @last_edit() }) }
@@ -358,8 +363,12 @@ fn Model.obstacle(self, as_of: Int, spot: Spot, wanted: Text?) -> (Text, Int)? {
 
   if @last_writer(as_of, spot) is some(id) { return ("edited", id) }
   if @last_writer(as_of, record) is some(id) { return ("record_replaced", id) }
-  target = try @would_dangle(spot, wanted)
-  ("target_deleted", @last_writer(as_of, target) else panic("nobody deleted the target"))
+  if @would_dangle(spot, wanted) is some(target) {
+    return ("target_deleted", @last_writer(as_of, target) else panic("nobody deleted the target"))
+  }
+
+  latest = try @writers[spot].last()
+  if @spared.has((latest, copy spot)) { ("spared", latest) } else { none }
 }
 
 // ## Random steps
@@ -730,4 +739,19 @@ test "the steps with except spare fields of other records, and meet conflicts an
 
   expect seen.has_all(Set.of(["product brand", "product categories", "revived", "conflict"]))
   expect seen.has_all(Set.of(["brand exists", "category exists"]))
+}
+
+test "the steps with except have settling skip spared fields, of each kind of record" {
+  var seen = Set<Text>()
+  for seed in 0..seed_count {
+    var rng = random.new(u64(seed)), timeline = Timeline {}
+    for _ in 0..settling_step_count {
+      :settle(_, _, receipt) = timeline.random_step(edit rng, does_spare: true) else continue
+      for each in receipt.skipped {
+        if each.reason == "spared" { seen.add(each.kind) }
+      }
+    }
+  }
+
+  expect seen == Set.of(["product", "brand", "category"])
 }
