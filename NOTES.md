@@ -1,11 +1,7 @@
 # Notes
 
 ## Open questions about the spec
-- What if the rest of a job can't go back without leaving a link to a missing record, because of a
-  record in `except`? The ticket says that the rest is undone as usual, but rule 7 comes first. For
-  now just the fields that have to stay do, and they're listed as `spared`. The other choice is 400.
-- If a later job overwrites a spared value, and is then undone, is that value `revived`? For now it
-  is, by rule 9, since its job counts as undone.
+None.
 
 ## Rules that must always hold
 1. An undo never overwrites a field or a link that someone edited after the job.
@@ -22,7 +18,8 @@
     that's been done since.
 11. Settling never creates or deletes a record, or leaves a link to a missing one.
 12. Listing leftovers changes nothing.
-13. An undo writes nothing to a record in its `except`, and settling doesn't take back what it spared.
+13. An undo writes nothing to a record in its `except`. No settling, of any job, overwrites a spared
+    value until someone has written that field again.
 14. Without `except`, an undo spares nothing.
 15. An undo or a settling never goes ahead while ignoring part of its query or body, and a refusal
     changes nothing.
@@ -64,7 +61,10 @@
   are spared too. That's not so if someone has created it again.
 - A brand or a category that the job created is spared whole, if a spared link needs it. The job's
   other links to it still go back, as they do if it's in `except` itself.
-- A spared field still counts as its job's work, so it's in the way of an older job's undo.
+- A spared field still counts as its job's work, so it's in the way of an older job's undo. If a
+  later job overwrites it and is undone, the value that comes back is `revived`, and is still spared.
+- A field that was a conflict wasn't spared, even if its record was in `except`. So settling may
+  overwrite it, if the job's value is there again.
 - If a query has `except` more than once, the lists are joined. The limit of 100 is on different records.
 - A body that's only whitespace is neither empty nor `{}`, so an undo refuses it. A preview doesn't
   look at its body.

@@ -171,6 +171,10 @@ filters, a `note`, and `except`, a list of records to leave alone. It chooses fr
 and gives each chosen field its `before_job`. It skips one if work since then is in the way, for any
 of a conflict's reasons but `record_in_use`.
 
+Failing those, it skips a field as `spared` if its latest write is one that an undo spared, before or
+after `as_of`, and `later_edit` is the spared job. Undos and the writes that they reversed don't count
+as the latest. The list doesn't show which fields those are. Saving one again lets it be settled.
+
 The writes are one ordinary job, which can be undone, and whose `settles` is the undone job's id. The
 reply is 201, with `edit_id`, `writes`, `revived_count`, `skipped_count` and the first 1,000 `skipped`,
 each with its `reason` and `later_edit`. With nothing to write, no job is made, and the reply is 200.
@@ -209,7 +213,9 @@ src/sparing.stet narrows that plan for an `except`. The narrower plan:
 - has the same conflicts, and either keeps each restore as it was or lists it as spared;
 - spares another record's field just if it used to link to an excepted record that stays deleted, or
   if the job created its record and a spared link points to that;
-- still leaves no link to a missing record and no field of one, on the same condition.
+- still leaves no link to a missing record and no field of one, on the same condition;
+- spares a field just if the plan for a small part of the job does, unless the field is on a brand or
+  a category that the job created. Settling relies on that to find spared values.
 
 Some of the proofs below assume a sound history. That means that each write in it starts from the
 value that the one before left, and that earlier undos followed these rules.
@@ -243,12 +249,13 @@ The undo's route:
 
 src/leftovers.stet decides what's listed and chosen, from the job's changes, what its undo wrote and
 spared, and each field's last write up to `as_of`. Settling hands its choice to the plan in
-src/reversal.stet. Whatever those are:
+src/reversal.stet, and then takes out the fields that were found to hold spared values. Whatever those are:
 
 - the list has just the fields that the job changed to a different value, and its undo neither wrote
   nor spared;
 - settling writes only listed fields that the filters match and `except` doesn't name, and gives each
-  its `before_job`. If there's no work since `as_of`, it writes all of those;
+  its `before_job`. If there's no work since `as_of`, it writes all of those that weren't found spared;
+- it writes no field that was found spared, and skips it naming that job, unless another reason applies;
 - it leaves alone each field that a job or a single edit has written since `as_of`, unless that write
   has been undone, and only overwrites the value that a field had at `as_of`. Both assume that the
   later work was read, and that the history is sound;
@@ -293,6 +300,8 @@ No proof sees what a SQL statement does. So these are only tested:
 - **Reading the job's changes, and saving,** and that the history which that leaves is as the proofs
   assume.
 - **That an undo's `except` is read back,** so that its report and its leftovers know what it spared.
+- **Finding the spared values that settling has to skip.** The plain model below checks them, and a
+  script that many large jobs with an `except` don't make that slow.
 - **That the check for edits by hand finds them.** Only its comparison of values is proved.
 - **What a job or a single edit writes, and what a report shows,** including the author of the edit
   that it names. Four people's random edits, previews and undos are compared with a plain model, on

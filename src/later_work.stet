@@ -34,6 +34,18 @@ pub fn find(
   last_writes.find(edit tx, work, wanted.keys(), job_id + 1, until - 1)
 }
 
+// Returns the latest write to each of those cells, passing over undos and the writes that they
+// reversed. That's the work since before the first edit.
+pub fn standing_writes(
+  edit tx: Tx,
+  edits: sql.Rows<Edits>,
+  changes: sql.Rows<Changes>,
+  wanted: [Cell],
+) -> Later {
+  work = only_later_work(edits, changes, 0, Int.max_value())
+  last_writes.find(edit tx, work, wanted, 1, Int.max_value())
+}
+
 fn new_records(job: Job) -> List<RecordId> {
   job.filter_map((cell, change) => {
     if cell.field == :exists and change.before is none { some(copy cell.record) } else { none }

@@ -70,6 +70,27 @@ test "the statement finds the work since any edit, even a job that has been undo
   }
 }
 
+test "a cell's standing write is its latest that's neither an undo's nor was reversed" {
+  set_time_limit(2m)
+  var rng = random.new(u64(each(0..8))), past = Past {}
+  for _ in 0..60 { past.add_random_edit(edit rng) }
+
+  found = test_db.connect(connection => with db.Pool = db.new_pool(), db.Db = connection {
+    db.transaction(tx => past.insert(edit tx))
+    db.snapshot(tx => {
+      standing_writes(edit tx, access.all_edits(), access.all_changes(), past.history.keys())
+    })
+  })
+
+  for cell, entries in past.history {
+    due = entries.last_where(entry => {
+      entry.undoes is none and not entries.any(other => other.undoes == entry.edit_id)
+    })
+
+    expect found.get(cell)?.edit_id == due?.edit_id
+  }
+}
+
 // ## What the statement costs
 
 test "however much is done later, a plan is given enough, and at most three writes for each cell" {

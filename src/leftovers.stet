@@ -4,7 +4,7 @@
 import json { Json }
 import server/http
 import ./cells { Cell, RecordId, RecordPath }
-import ./reversal { Catalog, Change, Job, Later, Write }
+import ./reversal { Catalog, Change, Conflict, Job, Later, Plan, Write }
 
 pub type State = right | blocked | still_wrong | changed
 pub State is Json
@@ -142,15 +142,60 @@ pub fn choose(all: Leftovers, filter: Filter, spared: Set<RecordId>) -> Job {
   chosen
 }
 
-// Settling writes only chosen cells that haven't been written since, and with no later work, them
-// all.
+// The cells whose latest write was spared by an undo, each with the job that made it.
+pub type SparedBy = Map<Cell, Int>
+
+// `later` is the work since `as_of`.
+pub fn plan(chosen: Job, later: Later, spared_by: SparedBy) -> Plan {
+  spec whole = reversal.plan(chosen, later)
+
+  // No spared value is overwritten.
+  claim every cell, _ in spared_by { not result.restores.has(cell) }
+
+  // Otherwise it's an undo's plan, whose reasons for skipping a cell come first.
+  claim every cell, value in result.restores { whole.restores.get(cell) == some(value) }
+  claim every cell, conflict in whole.conflicts { result.conflicts.get(cell) == conflict }
+  claim every cell, _ in whole.restores {
+    result.restores.has(cell) == not spared_by.has(cell)
+      and result.conflicts.get(cell) == skip_if_spared(spared_by, cell)
+  }
+
+  skip_spared(chosen, reversal.plan(chosen, later), spared_by)
+}
+
+// This goes through `chosen`, so that the skips stay in the list's order.
+fn skip_spared(chosen: Job, take whole: Plan, spared_by: SparedBy) -> Plan {
+  claim every cell, value in result.restores { whole.restores.get(cell) == some(value) }
+  claim every cell, _ in whole.restores { result.restores.has(cell) == not spared_by.has(cell) }
+  claim every cell, _ in chosen {
+    result.conflicts.get(cell) == (whole.conflicts.get(cell) else skip_if_spared(spared_by, cell))
+  }
+
+  var skipped = Map<Cell, Conflict>()
+  for cell, _ in chosen {
+    conflict = whole.conflicts.get(cell) else skip_if_spared(spared_by, cell)
+    if conflict is some(found) { skipped[cell] = found }
+  }
+
+  var restores = take whole.restores
+  restores.retain((cell, _) => not spared_by.has(cell))
+  Plan { restores, conflicts: skipped }
+}
+
+fn skip_if_spared(spared_by: SparedBy, cell: Cell) -> Conflict? {
+  Conflict { reason: :spared, edit_id: try spared_by.get(cell) }
+}
+
+// Settling writes only chosen cells that haven't been written since, and with no later work, all
+// of them that don't hold a spared value.
 pub proof fn writes_only_what_was_chosen(
   all: Leftovers,
   filter: Filter,
   spared: Set<RecordId>,
   later: Later,
+  spared_by: SparedBy,
 ) {
-  claim every cell, value in reversal.plan(choose(all, filter, spared), later).restores {
+  claim every cell, value in plan(choose(all, filter, spared), later, spared_by).restores {
     all.get(cell) is some(leftover)
       and filter.matches(cell, leftover)
       and not spared.has(cell.record)
@@ -160,13 +205,14 @@ pub proof fn writes_only_what_was_chosen(
 
   claim if later.is_empty() {
     every cell, _ in choose(all, filter, spared) {
-      reversal.plan(choose(all, filter, spared), later).restores.has(cell)
+      plan(choose(all, filter, spared), later, spared_by).restores.has(cell) != spared_by.has(cell)
     }
   }
 }
 
 // `listed` is the catalog at `as_of`, and `later` the work since. Each cell that settling writes is
 // on a record that's there, and leaves it there. If it's a link, then its target is there too.
+// This is said of the undo's plan, which has all of `plan`'s writes.
 pub proof fn keeps_records_and_links_whole(
   job: Job,
   undo: Undo,

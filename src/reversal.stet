@@ -20,6 +20,7 @@ pub type Reason =
   | record_replaced  // Its record's key was used for a new record.
   | target_deleted   // It used to link to a record that was deleted later.
   | record_in_use    // The job created its record, and later work refers to that.
+  | spared           // Only for settling. Its value is one that another job's undo spared.
 
 pub Reason is Json
 
@@ -147,6 +148,7 @@ spec fn explains(job: Job, later: Later, cell: Cell, conflict: Conflict) -> Bool
       and was_deleted_by(later, target, conflict.edit_id)
     :record_in_use =>
       is_created(job, cell.record) and is_needed_by(job, later, cell.record, conflict.edit_id)
+    :spared => false
   }
 }
 
@@ -308,6 +310,24 @@ spec fn agree(job: Job, a: InUse, b: InUse) -> Bool {
   every record: RecordId {
     if is_created(job, record) { a.get(record) == b.get(record) }
   }
+}
+
+// Whether a cell goes back depends on none of the job's other changes but its record's existence,
+// unless the job created that record and may have linked to it.
+pub proof fn needs_no_other_changes(job: Job, part: Job, later: Later, cell: Cell) {
+  require part.get(cell) == job.get(cell), agree_on_existence(job, part, cell.record)
+  require cell.record.kind == :product or not is_created(job, cell.record)
+  claim plan(part, later).restores.has(cell) == plan(job, later).restores.has(cell)
+
+  used = used_by(later)
+  prove if cell.record.kind == :product {
+    with_stuck_links(job, later, used).has(cell.record) == used.has(cell.record)
+      and with_stuck_links(part, later, used).has(cell.record) == used.has(cell.record)
+  }
+}
+
+pub spec fn agree_on_existence(job: Job, part: Job, record: RecordId) -> Bool {
+  part.get(record.cell(:exists)) == job.get(record.cell(:exists))
 }
 
 // ## What this means for a whole catalog

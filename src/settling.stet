@@ -21,7 +21,7 @@ import ./queries
 import ./report { Window }
 import ./reversal { Job, Later, Plan, Reason }
 import ./revivals { Revival }
-import ./sparing
+import ./spared { UndoneJob }
 import ./store { Purpose }
 import ./undoing { changes_of }
 
@@ -32,9 +32,9 @@ pub fn add_routes(edit router: http.Router<Text>) {
 
 // ## What both routes read
 
-data UndoneJob { id: Int, undo_id: Int }
-
 fn find_undone_job(member: Member, edit tx: Tx, id: Int) -> UndoneJob {
+  claim if succeeds { result.id == id }
+
   undo_id = undoing.find_job(member, edit tx, id).undone_by
     else fail error.with_sentence(
       error.conflict(code: "not_undone"),
@@ -62,21 +62,15 @@ fn read_leftovers(
     )
   }
 
-  spared = spared_by(member, edit tx, found, job)
-  undo = Undo { wrote: changes_of(member, edit tx, found.undo_id), spared }
+  except = undoing.except_of(member, edit tx, found.undo_id)
+  undo = Undo {
+    wrote: changes_of(member, edit tx, found.undo_id),
+    spared: spared.by_undo(member, edit tx, found, job, except),
+  }
+
   wanted = leftovers.cells_to_read(job, undo).keys()
   written = last_writes.find(edit tx, access.changes(member), wanted, found.id, as_of)
   leftovers.list(job, undo, written, authors_of(member, edit tx, written))
-}
-
-// This makes the undo's plan again, as its report does.
-fn spared_by(member: Member, edit tx: Tx, found: UndoneJob, job: Job) -> Job {
-  except = undoing.except_of(member, edit tx, found.undo_id)
-  if except.is_empty() { return Job() }
-
-  (edits, changes) = (access.edits(member), access.changes(member))
-  later = later_work.find(edit tx, edits, changes, found.id, job, found.undo_id)
-  sparing.plan(job, later, except).spared
 }
 
 data Authorship is Row { id: Int, author: Text }
@@ -222,6 +216,7 @@ fn settle(
   claim before changes_of(_, _, _) { access.take_turn returned _ }
   claim before read_leftovers(_, _, _, _, _) { access.take_turn returned _ }
   claim before work_since(_, _, _, _) { access.take_turn returned _ }
+  claim before spared.among(_, _, _, _) { access.take_turn returned _ }
 
   // It saves once, as a job, and only a plan that has been checked for edits by hand.
   claim before store.save(_, _, purpose, writes) {
@@ -252,7 +247,8 @@ fn settle(
   listed = read_leftovers(member, edit tx, found, job, choice.as_of)
   chosen = leftovers.choose(listed, choice.filter(), choice.spared())
   later = work_since(member, edit tx, choice.as_of, chosen)
-  plan = reversal.plan(chosen, later)
+  spared_by = spared.among(member, edit tx, id, chosen)
+  plan = leftovers.plan(chosen, later, spared_by)
   if plan.restores.is_empty() { return describe(member, edit tx, id, none, plan) }
 
   hand_edits.check(member, edit tx, chosen, plan)
@@ -262,7 +258,8 @@ fn settle(
   describe(member, edit tx, id, saved.edit_id, plan)
 }
 
-// The plan is the one for the request's choice from the job's list at `as_of`, and the work since.
+// The plan is the one for the request's choice from the job's list at `as_of`, the work since, and
+// the values that have been spared.
 spec fn is_plan_for(id: Int, chosen: Job, plan: Plan) -> Bool {
   any http.Later<Choice>.read(_) returned choice {
     (any read_leftovers(_, _, found, job, as_of) returned listed {
@@ -276,7 +273,11 @@ spec fn is_plan_for(id: Int, chosen: Job, plan: Plan) -> Bool {
       and any work_since(_, _, as_of, asked) returned later {
         as_of == choice.as_of
           and identical(asked, chosen)
-          and identical(plan, reversal.plan(chosen, later))
+          and any spared.among(_, _, job_id, wanted) returned spared_by {
+            job_id == id
+              and identical(wanted, chosen)
+              and identical(plan, leftovers.plan(chosen, later, spared_by))
+          }
       }
   }
 }

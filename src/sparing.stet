@@ -117,6 +117,23 @@ fn needed_records(job: Job, whole: Plan, except: Except) -> Set<RecordId> {
   needed
 }
 
+// Whether a cell is spared can be told from a small part of the job, unless it's on a brand or a
+// category that the job created.
+pub proof fn needs_only_part(job: Job, part: Job, later: Later, except: Except, cell: Cell) {
+  require part.get(cell) == job.get(cell), reversal.agree_on_existence(job, part, cell.record)
+  require every record in except { reversal.agree_on_existence(job, part, record) }
+  require cell.record.kind == :product or not is_created(job, cell.record)
+  claim plan(part, later, except).spared.has(cell) == plan(job, later, except).spared.has(cell)
+
+  reversal.needs_no_other_changes(job, part, later, cell)
+  if job.get(cell) is some(change)
+      and cell.target(change.before) is some(target)
+      and except.has(target)
+      and not is_created(job, target) {
+    reversal.needs_no_other_changes(job, part, later, target.cell(:exists))
+  }
+}
+
 // ## What this means for a whole catalog
 // `original` is the catalog just before the job.
 

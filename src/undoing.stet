@@ -146,9 +146,23 @@ pub fn find_job(member: Member, edit tx: Tx, id: Int) -> Edit {
 data ChangeRow is Row { cell: Cell, before: Text?, after: Text? }
 
 pub fn changes_of(member: Member, edit tx: Tx, job_id: Int) -> Job {
-  rows = tx.all<ChangeRow>(
-    "select * from {access.changes(member)} where edit_id = {job_id} order by kind, key, field"
+  job_of(
+    tx.all<ChangeRow>(
+      "select * from {access.changes(member)} where edit_id = {job_id} order by kind, key, field"
+    )
   )
+}
+
+// This spells a cell and an edit as the index `change_by_cell` does, and planning.stet says why.
+pub fn changes_among(member: Member, edit tx: Tx, job_id: Int, wanted: Set<Cell>) -> Job {
+  job_of(tx.all<ChangeRow>("""
+    select found.* from unnest({wanted.map(cell => cell.path())}::text[]) wanted (path), lateral (
+      select * from {access.changes(member)}
+      where kind || '/' || key || '/' || field = wanted.path and -edit_id = {-job_id} offset 0) found
+    """))
+}
+
+fn job_of(take rows: List<ChangeRow>) -> Job {
   var job = Job()
   for ChangeRow { cell, before, after } in take rows { job[cell] = Change { before, after } }
   job

@@ -1,0 +1,69 @@
+// Finds what undos have spared. The history has only an undo's `except`, so this makes its plan
+// again, as its report does.
+import sql { Row }
+import server/db { Tx }
+import ./access { Member }
+import ./cells { Cell }
+import ./later_work
+import ./leftovers { SparedBy }
+import ./reversal { Change, Job }
+import ./sparing { Except }
+import ./undoing
+
+pub data UndoneJob is Row { id: Int, undo_id: Int }
+
+// Returns those of the job's changes that its undo spared.
+pub fn by_undo(member: Member, edit tx: Tx, undone: UndoneJob, job: Job, except: Except) -> Job {
+  if except.is_empty() { return Job() }
+
+  (edits, changes) = (access.edits(member), access.changes(member))
+  later = later_work.find(edit tx, edits, changes, undone.id, job, undone.undo_id)
+  sparing.plan(job, later, except).spared
+}
+
+// Returns those of a job's chosen leftovers whose latest write was spared, not counting undos or
+// what they reversed. That write is a later job's, since the job's own undo didn't reverse or spare
+// them.
+pub fn among(member: Member, edit tx: Tx, job_id: Int, chosen: Job) -> SparedBy {
+  (edits, changes) = (access.edits(member), access.changes(member))
+  candidates = tx.all<UndoneJob>("""
+    select undoes as id, id as undo_id from {edits}
+    where undoes > {job_id} and cardinality(excepted) > 0
+    """)
+  if candidates.is_empty() { return SparedBy() }
+
+  var written_by = Map<Int, List<Cell>>()
+  for cell, write in later_work.standing_writes(edit tx, edits, changes, chosen.keys()) {
+    written_by.get_or_insert(write.edit_id, []).push(cell)
+  }
+
+  var found = SparedBy()
+  for undone in candidates {
+    written = written_by.get(undone.id) else continue
+    except = undoing.except_of(member, edit tx, undone.undo_id)
+    part = part_deciding(member, edit tx, undone.id, written, except)
+    spared = by_undo(member, edit tx, undone, part, except)
+    for cell in written {
+      if spared.has(cell) { found[cell] = undone.id }
+    }
+  }
+
+  found
+}
+
+// Reads as much of a job as `sparing.needs_only_part` asks for. A settling may meet many large
+// jobs, and only a few cells of each.
+fn part_deciding(member: Member, edit tx: Tx, job_id: Int, asked: [Cell], except: Except) -> Job {
+  var wanted = Set.of(asked)
+  for cell in asked { wanted.add(cell.record.cell(:exists)) }
+  for record in except { wanted.add(record.cell(:exists)) }
+  part = undoing.changes_among(member, edit tx, job_id, wanted)
+
+  // A new brand or category may have been spared for any of the job's links.
+  has_new_target = asked.any(cell => {
+    cell.record.kind != :product
+      and part.get(cell.record.cell(:exists)) is some(Change { before: none, .. })
+  })
+
+  if has_new_target { undoing.changes_of(member, edit tx, job_id) } else { part }
+}
