@@ -2082,7 +2082,7 @@ fn set_up_colleagues(name: Str) -> Customer {
   _ = editor.post("/catalog/brand/{name}", fields)
   _ = editor.patch("/catalog/brand/{name}", fields)
   job = editor.post("/jobs", job_of([new_brand.replace("zed", "{name}-zed")])).int_at("edit_id")
-  _ = manager.get("/jobs/{job}/undo")
+  _ = manager.get("/jobs/{job}/undo?except=brand/{name}-zed")
   undone = editor.post("/jobs", job_of([new_brand.replace("zed", "{name}-nova")])).int_at("edit_id")
   _ = manager.post("/jobs/{undone}/undo", "")
   _ = manager.get("/jobs/{undone}/leftovers?record=brand/{name}-nova")
