@@ -104,7 +104,7 @@ such a job took 4 to 7 s, its preview 1 to 3 s, and its undo about 7 s with ever
 1,000-byte attributes they took up to 15 s and 1.6 GB of memory. Other edits wait meanwhile, and reads
 go on. A preview waits too, if 14 edits are under way. A job takes longer the more its fields have
 been written before, and an undo the more that has been done and undone on its job's records since.
-An undo's memory depends on the size of its job, and not on how much has been done since.
+An undo's memory is bounded by the size of its job, however much has been done since.
 
 ## Sparing a few records
 
@@ -184,9 +184,9 @@ undo or after the newest edit. They give 400 `unknown_name` for a name in the qu
 take, and settling takes none there. It gives 400 `bad_except` for a record in `except` that the job
 wrote nothing to. Those replies name the slip, as an undo's do.
 
-On four cores, a page of 200,000 leftovers took 2 to 3 s, and settling
-them all 12 s. With 1,000-byte attributes that was 4 s and 26 s, and 1.6 GB of memory. Other edits wait
-for a settling, and a list waits as a preview does.
+On four cores, a page of 200,000 leftovers took 2 to 3 s, and settling them all 12 s. With 1,000-byte
+attributes that was 4 s and 26 s, and 1.6 GB of memory. It takes a few seconds more if a later job has
+been undone with an `except`. Other edits wait for a settling, and a list waits as a preview does.
 
 ## What's proved, and what's tested
 
@@ -214,8 +214,9 @@ src/sparing.stet narrows that plan for an `except`. The narrower plan:
 - spares another record's field just if it used to link to an excepted record that stays deleted, or
   if the job created its record and a spared link points to that;
 - still leaves no link to a missing record and no field of one, on the same condition;
-- spares a field just if the plan for a small part of the job does, unless the field is on a brand or
-  a category that the job created. Settling relies on that to find spared values.
+- spares a field or not whatever else the job wrote, apart from creating or deleting its record or an
+  excepted one. That doesn't cover a field of a brand or a category that the job created. Settling
+  relies on this, to read only part of a job when it looks for spared values.
 
 Some of the proofs below assume a sound history. That means that each write in it starts from the
 value that the one before left, and that earlier undos followed these rules.
@@ -249,7 +250,8 @@ The undo's route:
 
 src/leftovers.stet decides what's listed and chosen, from the job's changes, what its undo wrote and
 spared, and each field's last write up to `as_of`. Settling hands its choice to the plan in
-src/reversal.stet, and then takes out the fields that were found to hold spared values. Whatever those are:
+src/reversal.stet, and then takes out the fields that were found to hold spared values. Whatever
+those are:
 
 - the list has just the fields that the job changed to a different value, and its undo neither wrote
   nor spared;
@@ -300,8 +302,8 @@ No proof sees what a SQL statement does. So these are only tested:
 - **Reading the job's changes, and saving,** and that the history which that leaves is as the proofs
   assume.
 - **That an undo's `except` is read back,** so that its report and its leftovers know what it spared.
-- **Finding the spared values that settling has to skip.** The plain model below checks them, and a
-  script that many large jobs with an `except` don't make that slow.
+- **Finding the spared values that settling has to skip.** The plain model below checks which they
+  are. A script checks that many large jobs with an `except` don't make that slow.
 - **That the check for edits by hand finds them.** Only its comparison of values is proved.
 - **What a job or a single edit writes, and what a report shows,** including the author of the edit
   that it names. Four people's random edits, previews and undos are compared with a plain model, on
