@@ -28,6 +28,17 @@ test "only an admin hands out tokens, and a new token ends the last one" {
   })
 }
 
+test "ADMIN_TOKEN and the tokens that are handed out for the admin's account don't end each other" {
+  with_server(() => {
+    first = team.with_token("first", admin().post("/accounts/1/token", "").text_at("token"))
+    expect first.get("/edits").status() == 200 and admin().get("/edits").status() == 200
+
+    second = team.with_token("second", first.post("/accounts/1/token", "").text_at("token"))
+    expect first.get("/edits").status() == 401
+    expect second.get("/edits").status() == 200 and admin().get("/edits").status() == 200
+  })
+}
+
 test "two people can't have one name" {
   with_server(() => {
     _ = hire("ann")
@@ -457,6 +468,48 @@ test "deleting a brand counts as an edit of a new product that linked to it" {
     _ = bo.delete("/catalog/brand/acme")
     expect conflicts_in(meg.post("/jobs/4/undo", ""))
       == ["hat brand edited 5 bo", "hat exists record_in_use 5 bo", "hat name record_in_use 5 bo"]
+  })
+}
+
+test "a record that the job deleted and made again gets its old fields back, beside a later edit" {
+  with_server(() => {
+    (ann, bo) = (hire("ann"), hire("bo"))
+    stock_boot(ann)
+    _ = ann.post("/jobs", job_of([
+      `{"op":"delete","kind":"product","key":"boot"}`,
+      `{"op":"create","kind":"product","key":"boot","fields":{"name":"Clog","attributes":{"color":"red"}}}`,
+    ]))
+    _ = bo.patch("/catalog/product/boot", `{"name":"Mule"}`)
+
+    undone = undo_job(2)
+    expect undone.int_at("restore_count") == 3
+    expect List.filled_by(3, at => undone.text_at("restores.{at}.field"))
+      == ["attributes.color", "exists", "price_cents"]
+    expect conflicts_in(undone) == ["boot name edited 3 bo"]
+    expect ann.get("/catalog/product/boot").body
+      == `{"key":"boot","name":"Mule","price_cents":100,"categories":[],"attributes":{}}`
+  })
+}
+
+test "a new brand is kept by the latest link to it that's still there" {
+  with_server(() => {
+    (ann, bo, cy) = (hire("ann"), hire("bo"), hire("cy"))
+    stock_boot(ann)
+    _ = ann.post("/catalog/product/shoe", `{"name":"Shoe"}`)
+    _ = ann.post("/jobs", job_of([new_brand]))
+    _ = bo.patch("/catalog/product/boot", `{"brand":"zed"}`)
+    _ = cy.patch("/catalog/product/shoe", `{"brand":"zed"}`)
+    expect conflicts_in(preview_job(3))
+      == ["zed exists record_in_use 5 cy", "zed name record_in_use 5 cy"]
+
+    _ = cy.patch("/catalog/product/shoe", `{"brand":null}`)
+    expect conflicts_in(preview_job(3))
+      == ["zed exists record_in_use 4 bo", "zed name record_in_use 4 bo"]
+
+    _ = bo.patch("/catalog/product/boot", `{"brand":null}`)
+    undone = undo_job(3)
+    expect undone.int_at("restore_count") == 2 and undone.int_at("conflict_count") == 0
+    expect ann.get("/catalog/brand/zed").status() == 404
   })
 }
 
@@ -946,6 +999,38 @@ test "a settling counts its revived writes as things stand, and not as they were
   })
 }
 
+test "a value that a settling wrote is only warned of again once that settling is undone" {
+  with_server(() => {
+    ann = hire("ann")
+    stock_boot(ann)
+    (a, b, c) = (set_price(ann, 1), set_price(ann, 2), set_price(ann, 3))
+    for id in [a, b, c] { _ = undo_job(id) }
+    settled = settle_now(b)
+    expect settled.int_at("revived_count") == 1 and price() == 1
+
+    (settling, d) = (settled.int_at("edit_id"), set_price(ann, 4))
+    expect revived_in(preview_job(d)) == []
+    expect undo_job(settling).int_at("conflict_count") == 1
+    expect revived_in(preview_job(d)) == ["boot price_cents 1 {settling} 2"]
+  })
+}
+
+test "a filter that's empty in a query, or null in a settling, is left out" {
+  with_server(() => {
+    (ann, bo) = (hire("ann"), hire("bo"))
+    stock_boot(ann)
+    job = set_price(ann, 1)
+    _ = bo.patch("/catalog/product/boot", `{"price_cents":70}`)
+    as_of = undo_job(job).int_at("job.undone_by")
+    list = leftovers_of(job, "state=&author=&field=&record=")
+    expect list.body == leftovers_of(job).body and items_in(list) == ["boot changed"]
+
+    nulls: Str = `"author":null,"field":null,"record":null`
+    settled = admin().post("/jobs/{job}/leftovers", choice(as_of, "changed", nulls))
+    expect settled.status() == 201 and settled.int_at("writes") == 1 and price() == 100
+  })
+}
+
 test "a link is blocked while its old target is missing, and skipped if that goes again" {
   with_server(() => {
     (ann, bo, cy) = (hire("ann"), hire("bo"), hire("cy"))
@@ -1373,6 +1458,27 @@ test "a link that was spared for its target's sake isn't a leftover, even once t
   })
 }
 
+test "a settling can be undone except for a record, which then stays settled" {
+  with_server(() => {
+    (ann, bo) = (hire("ann"), hire("bo"))
+    stock_boot(ann)
+    _ = ann.post("/catalog/product/shoe", `{"name":"Shoe","price_cents":100}`)
+    _ = ann.post("/jobs", job_of([
+      `{"op":"update_products","select":{"keys":["boot","shoe"]},"fields":{"price_cents":1}}`,
+    ]))
+    for key in ["boot", "shoe"] { _ = bo.patch("/catalog/product/{key}", `{"price_cents":70}`) }
+    _ = undo_job(3)
+    settling = settle_now(3, "changed").int_at("edit_id")
+
+    undone = undo_except(settling, "product/boot")
+    expect undone.json_at("restores")
+      == `[{"kind":"product","key":"shoe","field":"price_cents","from":100,"to":70}]`
+    expect spared_in(undone) == ["boot price_cents"] and prices() == ["boot 100", "shoe 70"]
+    expect items_in(leftovers_of(3)) == ["boot right", "shoe changed"]
+    expect items_in(leftovers_of(settling)) == []
+  })
+}
+
 test "settling an older job skips a spared value, until someone writes that field again" {
   with_server(() => {
     (ann, bo) = (hire("ann"), hire("bo"))
@@ -1403,6 +1509,33 @@ test "settling skips a value that was spared after its as_of" {
     expect settled.status() == 201 and settled.int_at("writes") == 1
     expect skipped_in(settled) == ["boot price_cents spared 4 ann"]
     expect prices() == ["boot 1", "shoe 100"]
+  })
+}
+
+test "settling lists its skips in order, and leaves its own except out of them" {
+  with_server(() => {
+    (ann, bo) = (hire("ann"), hire("bo"))
+    for key in ["boot", "clog", "hat"] {
+      _ = ann.post("/catalog/product/{key}", `{"name":"P","price_cents":100}`)
+    }
+
+    step: Str = `
+      {"op":"update_products","select":{"keys":["boot","clog","hat"]},"fields":{"price_cents":CENTS}}
+      `
+    for cents in ["1", "2"] {
+      _ = ann.post("/jobs", job_of([step.replace("CENTS", cents)]))
+    }
+
+    _ = undo_job(4)
+    as_of = leftovers_of(4).int_at("as_of")
+    _ = bo.patch("/catalog/product/hat", `{"price_cents":70}`)
+    _ = undo_except(5, "product/boot,product/clog")
+
+    settled =
+      admin().post("/jobs/4/leftovers", choice(as_of, "changed", `"except":["product/clog"]`))
+    expect settled.status() == 200 and settled.int_at("writes") == 0
+    expect skipped_in(settled) == ["boot price_cents spared 5 ann", "hat price_cents edited 7 bo"]
+    expect prices() == ["boot 2", "clog 2", "hat 70"]
   })
 }
 
@@ -1543,6 +1676,20 @@ test "an undo refuses a body with anything in it, however it's encoded" {
 
     expect preview_job(2).text_at("status") == "preview"
     expect shop.meg.post("/jobs/2/undo", "\{ }\n").int_at("restore_count") == 3
+  })
+}
+
+test "a preview doesn't look at its body, and an undo refuses one that's only whitespace" {
+  with_server(() => {
+    ann = hire("ann")
+    stock_boot(ann)
+    job = set_price(ann, 1)
+    preview = admin().call("GET", "/jobs/{job}/undo", `{"except": ["product/boot"]}`)
+    expect preview.status() == 200 and preview.int_at("restore_count") == 1
+    expect spared_in(preview) == []
+
+    refused = admin().post("/jobs/{job}/undo", " ")
+    expect refused.status() == 400 and refused.text_at("code") == "bad_except" and price() == 1
   })
 }
 
