@@ -207,7 +207,7 @@ and link. Whatever those are, the plan:
 - leaves no link to a missing record and no field of one, if there was none before the job or before
   the undo.
 
-src/sparing.stet narrows that plan for an `except`. The narrower plan:
+src/partial_undo.stet narrows that plan for an `except`. The narrower plan:
 
 - writes nothing to a record in `except`, and is the very same plan if `except` is empty;
 - has the same conflicts, and either keeps each restore as it was or lists it as spared;

@@ -4,6 +4,7 @@
 import json { Json }
 import server/http
 import ./cells { Cell, RecordId, RecordPath }
+import ./partial_undo { Except }
 import ./reversal { Catalog, Change, Conflict, Job, Later, Plan, Write }
 
 pub type State = right | blocked | still_wrong | changed
@@ -120,10 +121,11 @@ pub fn Filter.matches(self, cell: Cell, leftover: Leftover) -> Bool {
 // ## Settling
 
 // Returns the chosen leftovers as the job that settling has to undo. That's one which was run at
-// `as_of`, and changed each cell from `before_job` to what it then held.
-pub fn choose(all: Leftovers, filter: Filter, spared: Set<RecordId>) -> Job {
+// `as_of`, and changed each cell from `before_job` to what it then held. `except` is the settling's
+// own, and only narrows the choice. Nothing remembers it, so it spares nothing.
+pub fn choose(all: Leftovers, filter: Filter, except: Except) -> Job {
   claim every cell, leftover in all {
-    result.has(cell) == (filter.matches(cell, leftover) and not spared.has(cell.record))
+    result.has(cell) == (filter.matches(cell, leftover) and not except.has(cell.record))
   }
 
   claim every cell, change in result {
@@ -134,7 +136,7 @@ pub fn choose(all: Leftovers, filter: Filter, spared: Set<RecordId>) -> Job {
 
   var chosen = Job()
   for cell, leftover in all {
-    if filter.matches(cell, leftover) and not spared.has(cell.record) {
+    if filter.matches(cell, leftover) and not except.has(cell.record) {
       chosen[cell] = Change { before: leftover.before_job, after: leftover.last_write.value }
     }
   }
@@ -191,21 +193,21 @@ fn skip_if_spared(spared_by: SparedBy, cell: Cell) -> Conflict? {
 pub proof fn writes_only_what_was_chosen(
   all: Leftovers,
   filter: Filter,
-  spared: Set<RecordId>,
+  except: Except,
   later: Later,
   spared_by: SparedBy,
 ) {
-  claim every cell, value in plan(choose(all, filter, spared), later, spared_by).restores {
+  claim every cell, value in plan(choose(all, filter, except), later, spared_by).restores {
     all.get(cell) is some(leftover)
       and filter.matches(cell, leftover)
-      and not spared.has(cell.record)
+      and not except.has(cell.record)
       and value == leftover.before_job
       and not later.has(cell)
   }
 
   claim if later.is_empty() {
-    every cell, _ in choose(all, filter, spared) {
-      plan(choose(all, filter, spared), later, spared_by).restores.has(cell) != spared_by.has(cell)
+    every cell, _ in choose(all, filter, except) {
+      plan(choose(all, filter, except), later, spared_by).restores.has(cell) != spared_by.has(cell)
     }
   }
 }
@@ -219,7 +221,7 @@ pub proof fn keeps_records_and_links_whole(
   written: Written,
   authors: Map<Int, Text>,
   filter: Filter,
-  spared: Set<RecordId>,
+  except: Except,
   listed: Catalog,
   later: Later,
 ) {
@@ -232,7 +234,7 @@ pub proof fn keeps_records_and_links_whole(
   }
 
   claim if list(job, undo, written, authors) returns all {
-    every cell, value in reversal.plan(choose(all, filter, spared), later).restores {
+    every cell, value in reversal.plan(choose(all, filter, except), later).restores {
       is_there(listed, later, cell.record)
         and (if cell.field == :exists { value is not none })
         and if cell.target(value) is some(target) { is_there(listed, later, target) }

@@ -1,10 +1,26 @@
 // A catalog service that can undo one bulk edit and keep the work that was done after it.
 // NOTES.md lists the rules that must always hold, and README.md says what checks each.
 //
-// cells.stet has the data model. draft.stet works out what an edit writes, and reversal.stet what
-// an undo writes, from what later_work.stet finds. sparing.stet narrows that for an `except`.
-// store.stet saves both, revivals.stet finds what a report warns of, leftovers.stet what an undo
-// had to leave, and access.stet says who may do what.
+// The routes are in accounts, records, editing, history, undoing and settling. Behind them:
+//
+//   cells          the data model, in which each field and each link is a cell
+//   operations     what an edit may ask for
+//   draft          which cells an edit writes
+//   reversal       which of a job's cells an undo puts back, and which are conflicts
+//   partial_undo   which of those an undo's `except` spares
+//   leftovers      what an undo had to leave, and what settling writes
+//   later_work     finds the work that has been done since a job
+//   last_writes    finds each cell's last write
+//   revivals       finds the values that a report warns of
+//   spared_values  finds what past undos spared
+//   store          loads cells, and saves each edit with its history
+//   hand_edits     checks a plan against the catalog itself
+//   except_input   reads a request's `except`, and refuses a slip in it
+//   queries        refuses a name in a query that the route doesn't take
+//   report         what a manager is shown of an undo
+//   access         who may do what
+//   database       the tables
+//   planning       how statements are kept fast
 
 import cores
 import error

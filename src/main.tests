@@ -949,7 +949,7 @@ test "the undo of a job that the list showed is in the way, even if that job is 
   })
 }
 
-test "settling can spare records or pick one, and can itself be undone" {
+test "settling can leave records out or pick one, and can itself be undone" {
   with_server(() => {
     shop = Shop.after_undo()
     expect skipped_in(shop.settle("still_wrong", `"except":["product/p2"]`)) == []

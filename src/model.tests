@@ -451,9 +451,9 @@ fn Timeline.random_leftover_step(edit self, edit rng: random.Rng, job: Int, as_o
   }
 
   filters["state"] = sample.state
-  spared = all.filter(_ => rng.below(8) == 0).map(item => item.record())
-  chosen = matching(all, filters).filter(item => not spared.has(item.record()))
-  var body = json.object().put("as_of", as_of).put("except", spared)
+  except = all.filter(_ => rng.below(8) == 0).map(item => item.record())
+  chosen = matching(all, filters).filter(item => not except.has(item.record()))
+  var body = json.object().put("as_of", as_of).put("except", except)
   for name, value in filters { body = body.put(name, value) }
 
   manager = managers[rng.below(managers.size)]

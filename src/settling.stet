@@ -8,20 +8,21 @@ import server/row
 import server/row_ids
 import server/verbs { Verbs }
 import ./access { Manager, Member }
-import ./cells { Cell, Field, Kind, RecordId, RecordPath }
+import ./cells { Cell, Field, Kind, RecordPath }
 import ./editing { Note }
-import ./excepting
+import ./except_input
 import ./hand_edits
 import ./history { Edit, shown }
 import ./last_writes
 import ./later_work
 import ./leftovers { Filter, Leftovers, State, Undo, Written }
+import ./partial_undo { Except }
 import ./planning
 import ./queries
 import ./report { Window }
 import ./reversal { Job, Later, Plan, Reason }
 import ./revivals { Revival }
-import ./spared { UndoneJob }
+import ./spared_values { UndoneJob }
 import ./store { Purpose }
 import ./undoing { changes_of }
 
@@ -65,7 +66,7 @@ fn read_leftovers(
   except = undoing.except_of(member, edit tx, found.undo_id)
   undo = Undo {
     wrote: changes_of(member, edit tx, found.undo_id),
-    spared: spared.by_undo(member, edit tx, found, job, except),
+    spared: spared_values.by_undo(member, edit tx, found, job, except),
   }
 
   wanted = leftovers.cells_to_read(job, undo).keys()
@@ -201,7 +202,7 @@ fn Choice.filter(self) -> Filter {
   Filter { state: @state.listed_as, author: @author, field: @field, record: @record }
 }
 
-fn Choice.spared(self) -> Set<RecordId> { Set.of(@except.map(path => copy path.record)) }
+fn Choice.excepted(self) -> Except { Set.of(@except.map(path => copy path.record)) }
 
 // It's planned and checked as an undo is, but from `as_of`.
 fn settle(
@@ -216,7 +217,7 @@ fn settle(
   claim before changes_of(_, _, _) { access.take_turn returned _ }
   claim before read_leftovers(_, _, _, _, _) { access.take_turn returned _ }
   claim before work_since(_, _, _, _) { access.take_turn returned _ }
-  claim before spared.among(_, _, _, _) { access.take_turn returned _ }
+  claim before spared_values.among(_, _, _, _) { access.take_turn returned _ }
 
   // It saves once, as a job, and only a plan that has been checked for edits by hand.
   claim before store.save(_, _, purpose, writes) {
@@ -232,7 +233,7 @@ fn settle(
   claim before store.save(_, _, _, _) {
     any http.Later<Choice>.read(_) returned choice {
       any changes_of(_, _, asked) returned job {
-        asked == id and every record in choice.spared() { excepting.wrote_to(job, record) }
+        asked == id and every record in choice.excepted() { except_input.wrote_to(job, record) }
       }
     }
   }
@@ -243,11 +244,11 @@ fn settle(
   queries.check(request, [])
   choice = body.read()
   job = changes_of(member, edit tx, id)
-  excepting.check_written(job, choice.spared())
+  except_input.check_written(job, choice.excepted())
   listed = read_leftovers(member, edit tx, found, job, choice.as_of)
-  chosen = leftovers.choose(listed, choice.filter(), choice.spared())
+  chosen = leftovers.choose(listed, choice.filter(), choice.excepted())
   later = work_since(member, edit tx, choice.as_of, chosen)
-  spared_by = spared.among(member, edit tx, id, chosen)
+  spared_by = spared_values.among(member, edit tx, id, chosen)
   plan = leftovers.plan(chosen, later, spared_by)
   if plan.restores.is_empty() { return describe(member, edit tx, id, none, plan) }
 
@@ -268,12 +269,12 @@ spec fn is_plan_for(id: Int, chosen: Job, plan: Plan) -> Bool {
           asked == id and identical(changes, job)
         })
         and as_of == choice.as_of
-        and identical(chosen, leftovers.choose(listed, choice.filter(), choice.spared()))
+        and identical(chosen, leftovers.choose(listed, choice.filter(), choice.excepted()))
     })
       and any work_since(_, _, as_of, asked) returned later {
         as_of == choice.as_of
           and identical(asked, chosen)
-          and any spared.among(_, _, job_id, wanted) returned spared_by {
+          and any spared_values.among(_, _, job_id, wanted) returned spared_by {
             job_id == id
               and identical(wanted, chosen)
               and identical(plan, leftovers.plan(chosen, later, spared_by))

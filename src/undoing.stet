@@ -6,7 +6,7 @@ import server/http
 import server/verbs { Verbs }
 import ./access { Manager, Member }
 import ./cells { Cell, RecordPath }
-import ./excepting { Asked }
+import ./except_input { Asked }
 import ./hand_edits { held_job_values }
 import ./history { Edit }
 import ./later_work
@@ -14,7 +14,7 @@ import ./planning
 import ./queries
 import ./report { Report, Window }
 import ./reversal { Change, Job, Later }
-import ./sparing { Except }
+import ./partial_undo { Except }
 import ./store { Purpose }
 
 pub fn add_routes(edit router: http.Router<Text>) {
@@ -47,7 +47,7 @@ fn preview(
   except = except_for(member, edit tx, found, job, named)
   later = work_since(member, edit tx, found, job)
   status: report.Status = if found.undone_by is none { :preview } else { :already_undone }
-  plan = sparing.plan(job, later, except)
+  plan = partial_undo.plan(job, later, except)
   if status == :preview { hand_edits.check(member, edit tx, job, plan) }
   report.describe(member, edit tx, id, status, job, later, plan, window)
 }
@@ -69,8 +69,8 @@ fn undo(
 
   // It writes nothing to a record that the request names, and the history has just those records.
   claim before store.save(_, _, purpose, writes) {
-    (any excepting.check_body(sent) returned _ { sent == body.bytes })
-      and any excepting.Asked.records(read) returned named {
+    (any except_input.check_body(sent) returned _ { sent == body.bytes })
+      and any except_input.Asked.records(read) returned named {
         identical(read, query)
           and identical(purpose.except, named)
           and every cell, _ in writes { not named.has(cell.record) }
@@ -99,7 +99,7 @@ fn undo(
 
   queries.check(request, query_names)
   (member, named) = (manager.caller, query.records())
-  excepting.check_body(body.bytes)
+  except_input.check_body(body.bytes)
   turn = access.take_turn(edit tx, member)
   found = find_job(member, edit tx, id)
   if found.undone_by is not none { return preview(manager, edit tx, id, window, query, request) }
@@ -107,7 +107,7 @@ fn undo(
   job = changes_of(member, edit tx, id)
   except = except_for(member, edit tx, found, job, named)
   later = work_since(member, edit tx, found, job)
-  plan = sparing.plan(job, later, except)
+  plan = partial_undo.plan(job, later, except)
   hand_edits.check(member, edit tx, job, plan)
   saved = store.save(edit tx, turn, Purpose { kind: :undo, undoes: id, except }, plan.restores)
   hand_edits.check_values(job, plan, saved.replaced)  // psql doesn't wait for the turn.
@@ -118,9 +118,9 @@ fn undo(
 // they've just been read.
 spec fn is_plan_for(id: Int, query: Asked, job: Job, later: Later, plan: reversal.Plan) -> Bool {
   (any except_for(_, _, of, written, named) returned except {
-    identical(plan, sparing.plan(job, later, except))
+    identical(plan, partial_undo.plan(job, later, except))
       and identical(written, job)
-      and (any excepting.Asked.records(read) returned records {
+      and (any except_input.Asked.records(read) returned records {
         identical(read, query) and identical(records, named)
       })
       and any find_job(_, _, asked) returned found { asked == id and found == of }
@@ -171,11 +171,11 @@ fn job_of(take rows: List<ChangeRow>) -> Job {
 // A job that has been undone keeps the `except` of that undo, whatever the request has named.
 fn except_for(member: Member, edit tx: Tx, found: Edit, job: Job, named: Except) -> Except {
   claim if succeeds and found.undone_by is none {
-    identical(result, named) and every record in named { excepting.wrote_to(job, record) }
+    identical(result, named) and every record in named { except_input.wrote_to(job, record) }
   }
 
   if found.undone_by is some(undo_id) { return except_of(member, edit tx, undo_id) }
-  excepting.check_written(job, named)
+  except_input.check_written(job, named)
   named
 }
 

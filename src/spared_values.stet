@@ -7,7 +7,7 @@ import ./cells { Cell }
 import ./later_work
 import ./leftovers { SparedBy }
 import ./reversal { Change, Job }
-import ./sparing { Except }
+import ./partial_undo { Except }
 import ./undoing
 
 pub data UndoneJob is Row { id: Int, undo_id: Int }
@@ -18,7 +18,7 @@ pub fn by_undo(member: Member, edit tx: Tx, undone: UndoneJob, job: Job, except:
 
   (edits, changes) = (access.edits(member), access.changes(member))
   later = later_work.find(edit tx, edits, changes, undone.id, job, undone.undo_id)
-  sparing.plan(job, later, except).spared
+  partial_undo.plan(job, later, except).spared
 }
 
 // Returns those of a job's chosen leftovers whose latest write was spared, not counting undos or

@@ -3,7 +3,7 @@ import error
 import server/http
 import ./cells { RecordId, RecordPath }
 import ./reversal { Job }
-import ./sparing { Except }
+import ./partial_undo { Except }
 
 const max_records = 100
 

@@ -1,4 +1,5 @@
-// Narrows an undo's plan, so that the records in its `except` stay as they are.
+// Narrows an undo's plan, so that the records in its `except` stay as they are. A cell that could
+// have gone back, and stays for that reason, is *spared*. Only an undo spares anything.
 //
 // A link can't be left pointing at a missing record, so a few other cells may have to stay too.
 
