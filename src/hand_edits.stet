@@ -6,22 +6,22 @@ import server/db { Tx }
 import ./access { Member }
 import ./cells { Cell, RecordId }
 import ./draft { Needs }
-import ./reversal { Job, Plan }
+import ./reversal { Job, Restores }
 import ./store
 
 // Fails with 409, and names the field, if the plan would overwrite such a write or trip over one.
-pub fn check(member: Member, edit tx: Tx, job: Job, plan: Plan) {
+pub fn check(member: Member, edit tx: Tx, job: Job, restores: Restores) {
   catalog = access.cells(member)
-  needs = needs_of(plan)
-  check_records(plan, needs, store.load_from(edit tx, catalog, needs))
-  check_values(job, plan, store.current_values(edit tx, catalog, plan.restores.keys()))
+  needs = needs_of(restores)
+  check_records(restores, needs, store.load_from(edit tx, catalog, needs))
+  check_values(job, restores, store.current_values(edit tx, catalog, restores.keys()))
 }
 
 // Asks for the records that the plan takes to be there, and for all that's on those that it
 // deletes.
-fn needs_of(plan: Plan) -> Needs {
+fn needs_of(restores: Restores) -> Needs {
   var needs = Needs {}
-  for cell, value in plan.restores {
+  for cell, value in restores {
     if value is not none {
       needs.existence_of.add(cell.record)
       if cell.target(value) is some(target) { needs.existence_of.add(target) }
@@ -31,11 +31,11 @@ fn needs_of(plan: Plan) -> Needs {
     }
   }
 
-  needs.existence_of.retain(record => not plan.restores.has(record.cell(:exists)))
+  needs.existence_of.retain(record => not restores.has(record.cell(:exists)))
   needs
 }
 
-fn check_records(plan: Plan, needs: Needs, stored: Map<Cell, Text>) {
+fn check_records(restores: Restores, needs: Needs, stored: Map<Cell, Text>) {
   for record in needs.existence_of {
     if not stored.has(record.cell(:exists)) { fail refusal(record.cell(:exists)) }
   }
@@ -43,21 +43,21 @@ fn check_records(plan: Plan, needs: Needs, stored: Map<Cell, Text>) {
   for cell, value in stored {
     is_orphaned = needs.cells_of.has(cell.record)
       or (cell.target(value) is some(target) and needs.links_to.has(target))
-    if is_orphaned and not plan.restores.has(cell) { fail refusal(cell) }
+    if is_orphaned and not restores.has(cell) { fail refusal(cell) }
   }
 }
 
 // Fails if a field that the plan overwrites holds anything but the job's own value.
-pub fn check_values(job: Job, plan: Plan, stored: Map<Cell, Text>) {
-  claim succeeds == held_job_values(job, plan, stored)
+pub fn check_values(job: Job, restores: Restores, stored: Map<Cell, Text>) {
+  claim succeeds == held_job_values(job, restores, stored)
 
-  for cell, _ in plan.restores {
+  for cell, _ in restores {
     if stored.get(cell) != job[cell].after { fail refusal(cell) }
   }
 }
 
-pub spec fn held_job_values(job: Job, plan: Plan, stored: Map<Cell, Text>) -> Bool {
-  every cell, _ in plan.restores {
+pub spec fn held_job_values(job: Job, restores: Restores, stored: Map<Cell, Text>) -> Bool {
+  every cell, _ in restores {
     job.get(cell) is some(change) and stored.get(cell) == change.after
   }
 }

@@ -5,7 +5,7 @@ import json { Json }
 import server/http
 import ./cells { Cell, RecordId, RecordPath }
 import ./partial_undo { Except }
-import ./reversal { Catalog, Change, Conflict, Job, Later, Plan, Write }
+import ./reversal { Catalog, Change, Conflict, Job, Later, Plan, Restores, Write }
 
 pub type State = right | blocked | still_wrong | changed
 pub State is Json
@@ -147,8 +147,28 @@ pub fn choose(all: Leftovers, filter: Filter, except: Except) -> Job {
 // The cells whose latest write was spared by an undo, each with the job that made it.
 pub type SparedBy = Map<Cell, Int>
 
+// Why settling leaves a chosen cell alone. Either work since `as_of` is in the way, as it would be
+// in an undo's, or the cell holds a value that the undo of that job spared.
+pub type Obstacle = conflict(Conflict) | spared(job_id: Int)
+
+pub fn Obstacle.reason(self) -> Text {
+  match self {
+    :conflict(conflict) => "{conflict.reason}"
+    :spared(_) => "spared"
+  }
+}
+
+pub fn Obstacle.edit_id(self) -> Int {
+  match self {
+    :conflict(conflict) => conflict.edit_id
+    :spared(job_id) => job_id
+  }
+}
+
+pub data Settlement { restores: Restores, skipped: Map<Cell, Obstacle> }
+
 // `later` is the work since `as_of`.
-pub fn plan(chosen: Job, later: Later, spared_by: SparedBy) -> Plan {
+pub fn plan(chosen: Job, later: Later, spared_by: SparedBy) -> Settlement {
   spec whole = reversal.plan(chosen, later)
 
   // No spared value is overwritten.
@@ -156,36 +176,39 @@ pub fn plan(chosen: Job, later: Later, spared_by: SparedBy) -> Plan {
 
   // Otherwise it's an undo's plan, whose reasons for skipping a cell come first.
   claim every cell, value in result.restores { whole.restores.get(cell) == some(value) }
-  claim every cell, conflict in whole.conflicts { result.conflicts.get(cell) == conflict }
+  claim every cell, conflict in whole.conflicts {
+    result.skipped.get(cell) == Obstacle.conflict(conflict)
+  }
+
   claim every cell, _ in whole.restores {
     result.restores.has(cell) == not spared_by.has(cell)
-      and result.conflicts.get(cell) == skip_if_spared(spared_by, cell)
+      and result.skipped.get(cell) == spared_by.get(cell).map(job_id => Obstacle.spared(job_id))
   }
 
   skip_spared(chosen, reversal.plan(chosen, later), spared_by)
 }
 
 // This goes through `chosen`, so that the skips stay in the list's order.
-fn skip_spared(chosen: Job, take whole: Plan, spared_by: SparedBy) -> Plan {
+fn skip_spared(chosen: Job, take whole: Plan, spared_by: SparedBy) -> Settlement {
   claim every cell, value in result.restores { whole.restores.get(cell) == some(value) }
   claim every cell, _ in whole.restores { result.restores.has(cell) == not spared_by.has(cell) }
   claim every cell, _ in chosen {
-    result.conflicts.get(cell) == (whole.conflicts.get(cell) else skip_if_spared(spared_by, cell))
+    result.skipped.get(cell) == obstacle_to(whole, spared_by, cell)
   }
 
-  var skipped = Map<Cell, Conflict>()
+  var skipped = Map<Cell, Obstacle>()
   for cell, _ in chosen {
-    conflict = whole.conflicts.get(cell) else skip_if_spared(spared_by, cell)
-    if conflict is some(found) { skipped[cell] = found }
+    if obstacle_to(whole, spared_by, cell) is some(obstacle) { skipped[cell] = obstacle }
   }
 
   var restores = take whole.restores
   restores.retain((cell, _) => not spared_by.has(cell))
-  Plan { restores, conflicts: skipped }
+  Settlement { restores, skipped }
 }
 
-fn skip_if_spared(spared_by: SparedBy, cell: Cell) -> Conflict? {
-  Conflict { reason: :spared, edit_id: try spared_by.get(cell) }
+fn obstacle_to(whole: Plan, spared_by: SparedBy, cell: Cell) -> Obstacle? {
+  if whole.conflicts.get(cell) is some(conflict) { return :conflict(conflict) }
+  :spared(try spared_by.get(cell))
 }
 
 // Settling writes only chosen cells that haven't been written since, and with no later work, all

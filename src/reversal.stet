@@ -20,15 +20,17 @@ pub type Reason =
   | record_replaced  // Its record's key was used for a new record.
   | target_deleted   // It used to link to a record that was deleted later.
   | record_in_use    // The job created its record, and later work refers to that.
-  | spared           // Only for settling. Its value is one that another job's undo spared.
 
 pub Reason is Json
 
 // Why a cell can't go back, and the later edit that's responsible.
 pub data Conflict { reason: Reason, edit_id: Int }
 
+// The cells that go back, each with its old value.
+pub type Restores = Map<Cell, Text?>
+
 // `spared` has the changes that could go back, but that a manager has chosen to keep.
-pub data Plan { restores: Map<Cell, Text?>, conflicts: Map<Cell, Conflict>, spared: Job = Map() }
+pub data Plan { restores: Restores, conflicts: Map<Cell, Conflict>, spared: Job = Map() }
 
 pub fn plan(job: Job, later: Later) -> Plan {
   // Nothing that was edited afterward is overwritten.
@@ -102,7 +104,7 @@ fn sort_out(job: Job, later: Later, in_use: InUse) -> Plan {
       and conflict_for(job, later, in_use, cell, change.before) == conflict
   }
 
-  var restores = Map<Cell, Text?>(), conflicts = Map<Cell, Conflict>()
+  var restores = Restores(), conflicts = Map<Cell, Conflict>()
   for cell, change in job {
     match conflict_for(job, later, in_use, cell, change.before) {
       some(conflict) => conflicts[cell] = conflict
@@ -148,7 +150,6 @@ spec fn explains(job: Job, later: Later, cell: Cell, conflict: Conflict) -> Bool
       and was_deleted_by(later, target, conflict.edit_id)
     :record_in_use =>
       is_created(job, cell.record) and is_needed_by(job, later, cell.record, conflict.edit_id)
-    :spared => false
   }
 }
 

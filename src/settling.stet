@@ -15,12 +15,12 @@ import ./hand_edits
 import ./history { Edit, shown }
 import ./last_writes
 import ./later_work
-import ./leftovers { Filter, Leftovers, State, Undo, Written }
+import ./leftovers { Filter, Leftovers, Settlement, State, Undo, Written }
 import ./partial_undo { Except }
 import ./planning
 import ./queries
 import ./report { Window }
-import ./reversal { Job, Later, Plan, Reason }
+import ./reversal { Job, Later, Restores }
 import ./revivals { Revival }
 import ./spared_values { UndoneJob }
 import ./store { Purpose }
@@ -224,8 +224,8 @@ fn settle(
     purpose.kind == :job
       and purpose.settles == id
       and not store.save called
-      and any hand_edits.check(_, _, chosen, plan) returned _ {
-        identical(writes, plan.restores) and is_plan_for(id, chosen, plan)
+      and any hand_edits.check(_, _, chosen, checked) returned _ {
+        identical(writes, checked) and is_planned_for(id, chosen, writes)
       }
   }
 
@@ -252,16 +252,16 @@ fn settle(
   plan = leftovers.plan(chosen, later, spared_by)
   if plan.restores.is_empty() { return describe(member, edit tx, id, none, plan) }
 
-  hand_edits.check(member, edit tx, chosen, plan)
+  hand_edits.check(member, edit tx, chosen, plan.restores)
   saved =
     store.save(edit tx, turn, Purpose { kind: :job, note: choice.note, settles: id }, plan.restores)
-  hand_edits.check_values(chosen, plan, saved.replaced)  // psql doesn't wait for the turn.
+  hand_edits.check_values(chosen, plan.restores, saved.replaced)  // psql doesn't wait for the turn.
   describe(member, edit tx, id, saved.edit_id, plan)
 }
 
-// The plan is the one for the request's choice from the job's list at `as_of`, the work since, and
-// the values that have been spared.
-spec fn is_plan_for(id: Int, chosen: Job, plan: Plan) -> Bool {
+// The writes are those of the plan for the request's choice from the job's list at `as_of`, the
+// work since, and the values that have been spared.
+spec fn is_planned_for(id: Int, chosen: Job, writes: Restores) -> Bool {
   any http.Later<Choice>.read(_) returned choice {
     (any read_leftovers(_, _, found, job, as_of) returned listed {
       found.id == id
@@ -277,7 +277,7 @@ spec fn is_plan_for(id: Int, chosen: Job, plan: Plan) -> Bool {
           and any spared_values.among(_, _, job_id, wanted) returned spared_by {
             job_id == id
               and identical(wanted, chosen)
-              and identical(plan, leftovers.plan(chosen, later, spared_by))
+              and identical(writes, leftovers.plan(chosen, later, spared_by).restores)
           }
       }
   }
@@ -296,7 +296,7 @@ data Receipt is Json {
   skipped: List<Skip>,
 }
 
-data Skip { kind: Kind, key: Text, field: Field, reason: Reason, later_edit: Edit }
+data Skip { kind: Kind, key: Text, field: Field, reason: Text, later_edit: Edit }
 
 data Settled { receipt: Receipt }
 
@@ -311,17 +311,17 @@ Settled is row_ids.Searchable { skip receipt }
 
 const max_skips_shown = 1000
 
-fn describe(member: Member, edit tx: Tx, job_id: Int, edit_id: Int?, plan: Plan) -> Settled {
+fn describe(member: Member, edit tx: Tx, job_id: Int, edit_id: Int?, plan: Settlement) -> Settled {
   now = newest_edit(member, edit tx)
   revived = revived_among(member, edit tx, job_id, plan.restores.keys(), now)
-  page = Window { limit: max_skips_shown }.cells_of(plan.conflicts)
-  edits = history.find_all(member, edit tx, page.map(cell => plan.conflicts[cell].edit_id))
+  page = Window { limit: max_skips_shown }.cells_of(plan.skipped)
+  edits = history.find_all(member, edit tx, page.map(cell => plan.skipped[cell].edit_id()))
   skipped = page.map(cell => Skip {
     kind: cell.record.kind,
     key: cell.record.key,
     field: cell.field,
-    reason: plan.conflicts[cell].reason,
-    later_edit: edits[plan.conflicts[cell].edit_id],
+    reason: plan.skipped[cell].reason(),
+    later_edit: edits[plan.skipped[cell].edit_id()],
   })
 
   Settled {
@@ -329,7 +329,7 @@ fn describe(member: Member, edit tx: Tx, job_id: Int, edit_id: Int?, plan: Plan)
       edit_id,
       writes: plan.restores.size,
       revived_count: revived.size,
-      skipped_count: plan.conflicts.size,
+      skipped_count: plan.skipped.size,
       skipped,
     },
   }

@@ -48,7 +48,7 @@ fn preview(
   later = work_since(member, edit tx, found, job)
   status: report.Status = if found.undone_by is none { :preview } else { :already_undone }
   plan = partial_undo.plan(job, later, except)
-  if status == :preview { hand_edits.check(member, edit tx, job, plan) }
+  if status == :preview { hand_edits.check(member, edit tx, job, plan.restores) }
   report.describe(member, edit tx, id, status, job, later, plan, window)
 }
 
@@ -88,7 +88,7 @@ fn undo(
     is_plan_for(id, query, job, later, plan)
       and if status == :undone {
         was_checked(job, plan) and any store.save(_, _, _, writes) returned saved {
-          identical(writes, plan.restores) and held_job_values(job, plan, saved.replaced)
+          identical(writes, plan.restores) and held_job_values(job, plan.restores, saved.replaced)
         }
       } else {
         not store.save called
@@ -108,9 +108,9 @@ fn undo(
   except = except_for(member, edit tx, found, job, named)
   later = work_since(member, edit tx, found, job)
   plan = partial_undo.plan(job, later, except)
-  hand_edits.check(member, edit tx, job, plan)
+  hand_edits.check(member, edit tx, job, plan.restores)
   saved = store.save(edit tx, turn, Purpose { kind: :undo, undoes: id, except }, plan.restores)
-  hand_edits.check_values(job, plan, saved.replaced)  // psql doesn't wait for the turn.
+  hand_edits.check_values(job, plan.restores, saved.replaced)  // psql doesn't wait for the turn.
   report.describe(member, edit tx, id, :undone, job, later, plan, window)
 }
 
@@ -135,7 +135,7 @@ spec fn is_plan_for(id: Int, query: Asked, job: Job, later: Later, plan: reversa
 
 spec fn was_checked(job: Job, plan: reversal.Plan) -> Bool {
   any hand_edits.check(_, _, changes, checked) returned _ {
-    identical(changes, job) and identical(checked, plan)
+    identical(changes, job) and identical(checked, plan.restores)
   }
 }
 
