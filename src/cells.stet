@@ -4,7 +4,7 @@
 // A cell's value is a `Text?`, which is none if the cell is empty. Whether a record exists is a
 // cell too, so creating and deleting need no history of their own.
 
-import json { Json }
+import json { Json, RawJson }
 import sql { Row }
 
 // A SKU, the short name of a brand or a category, or an attribute's name.
@@ -70,6 +70,15 @@ pub fn Cell.path(self) -> Text { "{@record.kind}/{@record.key}/{@field}" }
 pub const present: Str = "true"
 
 pub fn cents(value: Str) -> Int { value.to_int() else panic("a price is saved as its digits") }
+
+// Returns a cell's value as the API writes it.
+pub fn shown(field: Field, value: Text?) -> RawJson {
+  match field {
+    :exists | :category(_) => json.encode_raw(value is not none)
+    :price_cents => json.encode_raw(value.map(text => cents(text)))
+    :name | :brand | :attribute(_) => json.encode_raw(value)
+  }
+}
 
 pub fn RecordId.cell(self, take field: Field) -> Cell { Cell { record: self, field } }
 

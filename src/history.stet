@@ -1,23 +1,16 @@
-// The routes that show who changed what, and when.
+// Reads the history, which has every edit, and each cell's value before and after it.
 import error
-import json { Json, RawJson }
+import json { Json }
 import sql { Row }
-import server/db { Page, Tx }
-import server/http
-import server/owned
-import server/verbs { Verbs }
+import server/db { Tx }
+import server/row
 import ./access { Member }
-import ./cells { Cell, Field, Kind, Slug }
+import ./cells { Cell, RecordPath }
+import ./partial_undo { Except }
+import ./reversal { Change, Job }
 import ./store { EditKind }
 
-pub fn add_routes(edit router: http.Router<Text>) {
-  router.read("GET /edits", list_edits)
-  router.read("GET /edits/:id", show_edit)
-  router.read("GET /edits/:id/changes", changes_by_edit)
-  router.read("GET /catalog/:kind/:key/changes", changes_to_record)
-}
-
-type Paging = owned.Wanted<500>
+// ## Edits
 
 pub data Edit {
   id: Int,
@@ -44,7 +37,7 @@ pub fn edits(member: Member) -> sql.Rows<Edit> {
 }
 
 // planning.stet says why this is written as it is.
-pub fn edits_among(member: Member, ids: Set<Int>) -> sql.Rows<Edit> {
+fn edits_among(member: Member, ids: Set<Int>) -> sql.Rows<Edit> {
   """
     select found.* from unnest({ids}::bigint[]) wanted (id),
       lateral (select * from {edits(member)} edit where id = wanted.id offset 0) found
@@ -56,60 +49,68 @@ pub fn find_all(member: Member, edit tx: Tx, ids: [Int]) -> Map<Int, Edit> {
   Map.of(found, each => (each.id, copy each))
 }
 
-data Filter is http.Query { kind: EditKind? = none, author: Text? = none }
+data Authorship is Row { id: Int, author: Text }
 
-fn list_edits(member: Member, filter: Filter, paging: Paging) -> Page<Edit> {
-  var rows = edits(member)
-  if filter.kind is some(kind) { rows = rows.where("kind = {kind}") }
-  if filter.author is some(author) { rows = rows.where("author = {author}") }
-  db.page<Edit>(rows, "id desc", paging.page())
+// A list may name an edit for each of its cells, so this leaves their notes out.
+pub fn authors_of(member: Member, edit tx: Tx, ids: Set<Int>) -> Map<Int, Text> {
+  rows = tx.all<Authorship>("select id, author from {edits_among(member, ids)} edit")
+  Map.of(rows, each => (each.id, copy each.author))
 }
 
-fn show_edit(member: Member, id: Int) -> Edit { error.found(db.find<Edit>(edits(member), id)) }
-
-// Returns a cell's value as the API writes it.
-pub fn shown(field: Field, value: Text?) -> RawJson {
-  match field {
-    :exists | :category(_) => json.encode_raw(value is not none)
-    :price_cents => json.encode_raw(value.map(text => cells.cents(text)))
-    :name | :brand | :attribute(_) => json.encode_raw(value)
-  }
+pub fn newest_edit(member: Member, edit tx: Tx) -> Int {
+  row.required(tx.one<Int>("select id from {access.edits(member)} order by id desc limit 1"))
 }
 
-data StoredChange is Row { edit_id: Int, cell: Cell, before: Text?, after: Text? }
+// ## Jobs and their undos
 
-data Change is Json {
-  edit_id: Int,
-  kind: Kind,
-  key: Text,
-  field: Field,
-  before: RawJson,
-  after: RawJson,
+// Fails with 404 unless that edit is a job.
+pub fn find_job(member: Member, edit tx: Tx, id: Int) -> Edit {
+  error.found(tx.find<Edit>(edits(member).where("kind = 'job'"), id))
 }
 
-data ChangePage is Json { items: List<Change>, next: Text? }
-
-fn ChangePage.of(page: Page<StoredChange>) -> ChangePage {
-  items = page.items.map(change => Change {
-    edit_id: change.edit_id,
-    kind: change.cell.record.kind,
-    key: change.cell.record.key,
-    field: change.cell.field,
-    before: shown(change.cell.field, change.before),
-    after: shown(change.cell.field, change.after),
-  })
-
-  ChangePage { items, next: page.next }
+pub fn undo_of(member: Member, edit tx: Tx, job_id: Int) -> Int? {
+  tx.one<Int>("select id from {access.edits(member)} where undoes = {job_id}")
 }
 
-fn changes_by_edit(member: Member, id: Int, paging: Paging) -> ChangePage {
-  found = show_edit(member, id)
-  rows = access.changes(member).where("edit_id = {found.id}")
-  ChangePage.of(db.page<StoredChange>(rows, "kind, key, field", paging.page()))
+pub data UndoneJob is Row { id: Int, undo_id: Int }
+
+// Returns the jobs after that one whose undos had an `except`.
+pub fn undone_with_except(member: Member, edit tx: Tx, after: Int) -> List<UndoneJob> {
+  tx.all<UndoneJob>("""
+    select undoes as id, id as undo_id from {access.edits(member)}
+    where undoes > {after} and cardinality(excepted) > 0
+    """)
 }
 
-// A deleted record still has its history.
-fn changes_to_record(member: Member, kind: Kind, key: Slug, paging: Paging) -> ChangePage {
-  rows = access.changes(member).where("kind = {kind} and key = {key}")
-  ChangePage.of(db.page<StoredChange>(rows, "edit_id desc, field desc", paging.page()))
+pub fn except_of(member: Member, edit tx: Tx, undo_id: Int) -> Except {
+  paths =
+    tx.all<RecordPath>("select unnest(excepted) from {access.edits(member)} where id = {undo_id}")
+  Set.of(paths.map(path => copy path.record))
+}
+
+// ## What an edit wrote
+
+data ChangeRow is Row { cell: Cell, before: Text?, after: Text? }
+
+pub fn changes_of(member: Member, edit tx: Tx, edit_id: Int) -> Job {
+  job_of(
+    tx.all<ChangeRow>(
+      "select * from {access.changes(member)} where edit_id = {edit_id} order by kind, key, field"
+    )
+  )
+}
+
+// This spells a cell and an edit as the index `change_by_cell` does, and planning.stet says why.
+pub fn changes_among(member: Member, edit tx: Tx, edit_id: Int, wanted: Set<Cell>) -> Job {
+  job_of(tx.all<ChangeRow>("""
+    select found.* from unnest({wanted.map(cell => cell.path())}::text[]) wanted (path), lateral (
+      select * from {access.changes(member)}
+      where kind || '/' || key || '/' || field = wanted.path and -edit_id = {-edit_id} offset 0) found
+    """))
+}
+
+fn job_of(take rows: List<ChangeRow>) -> Job {
+  var job = Job()
+  for ChangeRow { cell, before, after } in take rows { job[cell] = Change { before, after } }
+  job
 }

@@ -1,7 +1,7 @@
 // A catalog service that can undo one bulk edit and keep the work that was done after it.
 // NOTES.md lists the rules that must always hold, and README.md says what checks each.
 //
-// The routes are in accounts, records, editing, history, undoing and settling. Behind them:
+// The routes are in accounts, records, editing, history_routes, undoing and settling. Behind them:
 //
 //   cells          the data model, in which each field and each link is a cell
 //   operations     what an edit may ask for
@@ -9,6 +9,7 @@
 //   reversal       which of a job's cells an undo puts back, and which are conflicts
 //   partial_undo   which of those an undo's `except` spares
 //   leftovers      what an undo had to leave, and what settling writes
+//   history        reads edits, jobs and what they wrote
 //   later_work     finds the work that has been done since a job
 //   last_writes    finds each cell's last write
 //   revivals       finds the values that a report warns of
@@ -35,7 +36,7 @@ import ./access { Role }
 import ./accounts
 import ./database
 import ./editing
-import ./history
+import ./history_routes
 import ./records
 import ./settling
 import ./store
@@ -59,7 +60,7 @@ fn add_routes(edit router: http.Router<Text>) {
   router.with(bulk_limits, undoing.add_routes)
   router.with(bulk_limits, settling.add_routes)
   records.add_routes(edit router)
-  history.add_routes(edit router)
+  history_routes.add_routes(edit router)
   router.health("/healthz", () => true)
 }
 

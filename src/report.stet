@@ -4,8 +4,8 @@ import server/db { Tx }
 import server/http
 import server/row_ids
 import ./access { Member }
-import ./cells { Cell, Field, Kind }
-import ./history { Edit, shown }
+import ./cells { Cell, Field, Kind, shown }
+import ./history { Edit }
 import ./reversal { Job, Later, Plan, Reason }
 import ./revivals
 
@@ -86,7 +86,7 @@ pub fn describe(
   window: Window,
 ) -> Report {
   // Once the job has been undone, later undos don't count.
-  undo_id = tx.one<Int>("select id from {access.edits(member)} where undoes = {job_id}")
+  undo_id = history.undo_of(member, edit tx, job_id)
   warnings = revivals.find(
     edit tx,
     access.edits(member),

@@ -1,30 +1,27 @@
 // The routes with which a manager lists what an undo had to leave, and puts it back.
 import error
 import json { Json, RawJson }
-import sql { Row }
 import server/db { Tx }
 import server/http { Created, Reply }
-import server/row
 import server/row_ids
 import server/verbs { Verbs }
 import ./access { Manager, Member }
-import ./cells { Cell, Field, Kind, RecordPath }
+import ./cells { Cell, Field, Kind, RecordPath, shown }
 import ./editing { Note }
 import ./except_input
 import ./hand_edits
-import ./history { Edit, shown }
+import ./history { Edit, UndoneJob }
 import ./last_writes
 import ./later_work
-import ./leftovers { Filter, Leftovers, Settlement, State, Undo, Written }
+import ./leftovers { Filter, Leftovers, Settlement, State, Undo }
 import ./partial_undo { Except }
 import ./planning
 import ./queries
 import ./report { Window }
 import ./reversal { Job, Later, Restores }
 import ./revivals { Revival }
-import ./spared_values { UndoneJob }
+import ./spared_values
 import ./store { Purpose }
-import ./undoing { changes_of }
 
 pub fn add_routes(edit router: http.Router<Text>) {
   router.query("GET /jobs/:id/leftovers", list_leftovers)
@@ -36,17 +33,13 @@ pub fn add_routes(edit router: http.Router<Text>) {
 fn find_undone_job(member: Member, edit tx: Tx, id: Int) -> UndoneJob {
   claim if succeeds { result.id == id }
 
-  undo_id = undoing.find_job(member, edit tx, id).undone_by
+  undo_id = history.find_job(member, edit tx, id).undone_by
     else fail error.with_sentence(
       error.conflict(code: "not_undone"),
       "That job hasn't been undone.",
       [("code", "not_undone")],
     )
   UndoneJob { id, undo_id }
-}
-
-fn newest_edit(member: Member, edit tx: Tx) -> Int {
-  row.required(tx.one<Int>("select id from {access.edits(member)} order by id desc limit 1"))
 }
 
 fn read_leftovers(
@@ -56,31 +49,23 @@ fn read_leftovers(
   job: Job,
   as_of: Int,
 ) -> Leftovers {
-  if not (found.undo_id <= as_of <= newest_edit(member, edit tx)) {
+  if not (found.undo_id <= as_of <= history.newest_edit(member, edit tx)) {
     fail error.with_field(
       error.bad_request("must be an edit's id, from the job's undo on"),
       "as_of",
     )
   }
 
-  except = undoing.except_of(member, edit tx, found.undo_id)
+  except = history.except_of(member, edit tx, found.undo_id)
   undo = Undo {
-    wrote: changes_of(member, edit tx, found.undo_id),
+    wrote: history.changes_of(member, edit tx, found.undo_id),
     spared: spared_values.by_undo(member, edit tx, found, job, except),
   }
 
   wanted = leftovers.cells_to_read(job, undo).keys()
   written = last_writes.find(edit tx, access.changes(member), wanted, found.id, as_of)
-  leftovers.list(job, undo, written, authors_of(member, edit tx, written))
-}
-
-data Authorship is Row { id: Int, author: Text }
-
-// Each cell may have an edit of its own, so this leaves their notes out.
-fn authors_of(member: Member, edit tx: Tx, written: Written) -> Map<Int, Text> {
-  ids = Set.of(written.map((_, write) => write.edit_id))
-  rows = tx.all<Authorship>("select id, author from {history.edits_among(member, ids)} edit")
-  Map.of(rows, each => (each.id, copy each.author))
+  authors = history.authors_of(member, edit tx, Set.of(written.map((_, write) => write.edit_id)))
+  leftovers.list(job, undo, written, authors)
 }
 
 // Returns those of the job's cells whose old values were an undone job's, just after `as_of`.
@@ -144,8 +129,9 @@ fn list_leftovers(
   found = find_undone_job(member, edit tx, id)
   queries.check(request, ["as_of", "state", "author", "field", "record", "limit", "offset"])
   (filter, window) = (filters.read(), paging.read())
-  as_of = when.read().as_of else newest_edit(member, edit tx)
-  var listed = read_leftovers(member, edit tx, found, changes_of(member, edit tx, id), as_of)
+  as_of = when.read().as_of else history.newest_edit(member, edit tx)
+  var listed =
+    read_leftovers(member, edit tx, found, history.changes_of(member, edit tx, id), as_of)
   listed.retain((cell, leftover) => filter.matches(cell, leftover))
 
   var counts = Counts {}, by_author = Map<Text, Counts>()
@@ -214,7 +200,7 @@ fn settle(
 ) -> Settled {
   // It reads nothing until it has the turn, so no edit can come between its plan and its save.
   claim before find_undone_job(_, _, _) { access.take_turn returned _ }
-  claim before changes_of(_, _, _) { access.take_turn returned _ }
+  claim before history.changes_of(_, _, _) { access.take_turn returned _ }
   claim before read_leftovers(_, _, _, _, _) { access.take_turn returned _ }
   claim before work_since(_, _, _, _) { access.take_turn returned _ }
   claim before spared_values.among(_, _, _, _) { access.take_turn returned _ }
@@ -232,7 +218,7 @@ fn settle(
   // It saves nothing unless the job wrote to every record in the request's `except`.
   claim before store.save(_, _, _, _) {
     any http.Later<Choice>.read(_) returned choice {
-      any changes_of(_, _, asked) returned job {
+      any history.changes_of(_, _, asked) returned job {
         asked == id and every record in choice.excepted() { except_input.wrote_to(job, record) }
       }
     }
@@ -243,7 +229,7 @@ fn settle(
   found = find_undone_job(member, edit tx, id)
   queries.check(request, [])
   choice = body.read()
-  job = changes_of(member, edit tx, id)
+  job = history.changes_of(member, edit tx, id)
   except_input.check_written(job, choice.excepted())
   listed = read_leftovers(member, edit tx, found, job, choice.as_of)
   chosen = leftovers.choose(listed, choice.filter(), choice.excepted())
@@ -265,7 +251,7 @@ spec fn is_planned_for(id: Int, chosen: Job, writes: Restores) -> Bool {
   any http.Later<Choice>.read(_) returned choice {
     (any read_leftovers(_, _, found, job, as_of) returned listed {
       found.id == id
-        and (any changes_of(_, _, asked) returned changes {
+        and (any history.changes_of(_, _, asked) returned changes {
           asked == id and identical(changes, job)
         })
         and as_of == choice.as_of
@@ -312,7 +298,7 @@ Settled is row_ids.Searchable { skip receipt }
 const max_skips_shown = 1000
 
 fn describe(member: Member, edit tx: Tx, job_id: Int, edit_id: Int?, plan: Settlement) -> Settled {
-  now = newest_edit(member, edit tx)
+  now = history.newest_edit(member, edit tx)
   revived = revived_among(member, edit tx, job_id, plan.restores.keys(), now)
   page = Window { limit: max_skips_shown }.cells_of(plan.skipped)
   edits = history.find_all(member, edit tx, page.map(cell => plan.skipped[cell].edit_id()))

@@ -1,16 +1,13 @@
 // Finds what undos have spared. The history has only an undo's `except`, so this makes its plan
 // again, as its report does.
-import sql { Row }
 import server/db { Tx }
 import ./access { Member }
 import ./cells { Cell }
+import ./history { UndoneJob }
 import ./later_work
 import ./leftovers { SparedBy }
 import ./reversal { Change, Job }
 import ./partial_undo { Except }
-import ./undoing
-
-pub data UndoneJob is Row { id: Int, undo_id: Int }
 
 // Returns those of the job's changes that its undo spared.
 pub fn by_undo(member: Member, edit tx: Tx, undone: UndoneJob, job: Job, except: Except) -> Job {
@@ -26,10 +23,7 @@ pub fn by_undo(member: Member, edit tx: Tx, undone: UndoneJob, job: Job, except:
 // them.
 pub fn among(member: Member, edit tx: Tx, job_id: Int, chosen: Job) -> SparedBy {
   (edits, changes) = (access.edits(member), access.changes(member))
-  candidates = tx.all<UndoneJob>("""
-    select undoes as id, id as undo_id from {edits}
-    where undoes > {job_id} and cardinality(excepted) > 0
-    """)
+  candidates = history.undone_with_except(member, edit tx, after: job_id)
   if candidates.is_empty() { return SparedBy() }
 
   var written_by = Map<Int, List<Cell>>()
@@ -40,7 +34,7 @@ pub fn among(member: Member, edit tx: Tx, job_id: Int, chosen: Job) -> SparedBy 
   var found = SparedBy()
   for undone in candidates {
     written = written_by.get(undone.id) else continue
-    except = undoing.except_of(member, edit tx, undone.undo_id)
+    except = history.except_of(member, edit tx, undone.undo_id)
     part = part_deciding(member, edit tx, undone.id, written, except)
     spared = by_undo(member, edit tx, undone, part, except)
     for cell in written {
@@ -57,7 +51,7 @@ fn part_deciding(member: Member, edit tx: Tx, job_id: Int, asked: [Cell], except
   var wanted = Set.of(asked)
   for cell in asked { wanted.add(cell.record.cell(:exists)) }
   for record in except { wanted.add(record.cell(:exists)) }
-  part = undoing.changes_among(member, edit tx, job_id, wanted)
+  part = history.changes_among(member, edit tx, job_id, wanted)
 
   // A new brand or category may have been spared for any of the job's links.
   has_new_target = asked.any(cell => {
@@ -65,5 +59,5 @@ fn part_deciding(member: Member, edit tx: Tx, job_id: Int, asked: [Cell], except
       and part.get(cell.record.cell(:exists)) is some(Change { before: none, .. })
   })
 
-  if has_new_target { undoing.changes_of(member, edit tx, job_id) } else { part }
+  if has_new_target { history.changes_of(member, edit tx, job_id) } else { part }
 }

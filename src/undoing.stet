@@ -1,11 +1,8 @@
 // The routes with which a manager previews an undo, and carries it out.
-import error
-import sql { Row }
 import server/db { Tx }
 import server/http
 import server/verbs { Verbs }
 import ./access { Manager, Member }
-import ./cells { Cell, RecordPath }
 import ./except_input { Asked }
 import ./hand_edits { held_job_values }
 import ./history { Edit }
@@ -13,7 +10,7 @@ import ./later_work
 import ./planning
 import ./queries
 import ./report { Report, Window }
-import ./reversal { Change, Job, Later }
+import ./reversal { Job, Later }
 import ./partial_undo { Except }
 import ./store { Purpose }
 
@@ -42,8 +39,8 @@ fn preview(
   queries.check(request, query_names)
   (member, named) = (manager.caller, query.records())
   planning.use_indexes(edit tx)
-  found = find_job(member, edit tx, id)
-  job = changes_of(member, edit tx, id)
+  found = history.find_job(member, edit tx, id)
+  job = history.changes_of(member, edit tx, id)
   except = except_for(member, edit tx, found, job, named)
   later = work_since(member, edit tx, found, job)
   status: report.Status = if found.undone_by is none { :preview } else { :already_undone }
@@ -63,8 +60,8 @@ fn undo(
   request: http.Request,
 ) -> Report {
   // It reads nothing until it has the turn, so no edit can come between its plan and its save.
-  claim before find_job(_, _, _) { access.take_turn returned _ }
-  claim before changes_of(_, _, _) { access.take_turn returned _ }
+  claim before history.find_job(_, _, _) { access.take_turn returned _ }
+  claim before history.changes_of(_, _, _) { access.take_turn returned _ }
   claim before work_since(_, _, _, _) { access.take_turn returned _ }
 
   // It writes nothing to a record that the request names, and the history has just those records.
@@ -81,7 +78,9 @@ fn undo(
   claim before store.save(_, _, purpose, _) {
     purpose.undoes == id
       and not store.save called
-      and any find_job(_, _, asked) returned found { asked == id and found.undone_by is none }
+      and any history.find_job(_, _, asked) returned found {
+        asked == id and found.undone_by is none
+      }
   }
 
   claim before report.describe(_, _, _, status, job, later, plan, _) {
@@ -101,10 +100,10 @@ fn undo(
   (member, named) = (manager.caller, query.records())
   except_input.check_body(body.bytes)
   turn = access.take_turn(edit tx, member)
-  found = find_job(member, edit tx, id)
+  found = history.find_job(member, edit tx, id)
   if found.undone_by is not none { return preview(manager, edit tx, id, window, query, request) }
 
-  job = changes_of(member, edit tx, id)
+  job = history.changes_of(member, edit tx, id)
   except = except_for(member, edit tx, found, job, named)
   later = work_since(member, edit tx, found, job)
   plan = partial_undo.plan(job, later, except)
@@ -123,13 +122,15 @@ spec fn is_plan_for(id: Int, query: Asked, job: Job, later: Later, plan: reversa
       and (any except_input.Asked.records(read) returned records {
         identical(read, query) and identical(records, named)
       })
-      and any find_job(_, _, asked) returned found { asked == id and found == of }
+      and any history.find_job(_, _, asked) returned found { asked == id and found == of }
   })
-    and (any changes_of(_, _, asked) returned changes { asked == id and identical(changes, job) })
+    and (any history.changes_of(_, _, asked) returned changes {
+      asked == id and identical(changes, job)
+    })
     and any work_since(_, _, since, written) returned work {
       identical(work, later)
         and identical(written, job)
-        and any find_job(_, _, asked) returned found { asked == id and found == since }
+        and any history.find_job(_, _, asked) returned found { asked == id and found == since }
     }
 }
 
@@ -139,50 +140,15 @@ spec fn was_checked(job: Job, plan: reversal.Plan) -> Bool {
   }
 }
 
-pub fn find_job(member: Member, edit tx: Tx, id: Int) -> Edit {
-  error.found(tx.find<Edit>(history.edits(member).where("kind = 'job'"), id))
-}
-
-data ChangeRow is Row { cell: Cell, before: Text?, after: Text? }
-
-pub fn changes_of(member: Member, edit tx: Tx, job_id: Int) -> Job {
-  job_of(
-    tx.all<ChangeRow>(
-      "select * from {access.changes(member)} where edit_id = {job_id} order by kind, key, field"
-    )
-  )
-}
-
-// This spells a cell and an edit as the index `change_by_cell` does, and planning.stet says why.
-pub fn changes_among(member: Member, edit tx: Tx, job_id: Int, wanted: Set<Cell>) -> Job {
-  job_of(tx.all<ChangeRow>("""
-    select found.* from unnest({wanted.map(cell => cell.path())}::text[]) wanted (path), lateral (
-      select * from {access.changes(member)}
-      where kind || '/' || key || '/' || field = wanted.path and -edit_id = {-job_id} offset 0) found
-    """))
-}
-
-fn job_of(take rows: List<ChangeRow>) -> Job {
-  var job = Job()
-  for ChangeRow { cell, before, after } in take rows { job[cell] = Change { before, after } }
-  job
-}
-
 // A job that has been undone keeps the `except` of that undo, whatever the request has named.
 fn except_for(member: Member, edit tx: Tx, found: Edit, job: Job, named: Except) -> Except {
   claim if succeeds and found.undone_by is none {
     identical(result, named) and every record in named { except_input.wrote_to(job, record) }
   }
 
-  if found.undone_by is some(undo_id) { return except_of(member, edit tx, undo_id) }
+  if found.undone_by is some(undo_id) { return history.except_of(member, edit tx, undo_id) }
   except_input.check_written(job, named)
   named
-}
-
-pub fn except_of(member: Member, edit tx: Tx, undo_id: Int) -> Except {
-  paths =
-    tx.all<RecordPath>("select unnest(excepted) from {access.edits(member)} where id = {undo_id}")
-  Set.of(paths.map(path => copy path.record))
 }
 
 // For a job that has been undone, this stops at that undo.
