@@ -6,8 +6,12 @@ import server/db { Tx }
 import server/row
 import ./access { Member }
 import ./cells { Cell, RecordPath }
+import ./last_writes
+import ./later_work
+import ./moments { AsOf }
 import ./partial_undo { Except }
-import ./reversal { Change, Job }
+import ./reversal { Change, Job, Later, Write }
+import ./revivals { Revival }
 import ./store { EditKind }
 
 // ## Edits
@@ -113,4 +117,36 @@ fn job_of(take rows: List<ChangeRow>) -> Job {
   var job = Job()
   for ChangeRow { cell, before, after } in take rows { job[cell] = Change { before, after } }
   job
+}
+
+// ## What has happened to some cells
+// Each of these statements has a module of its own, which says just what it returns. There it takes
+// the tables and not a caller, so that a test can hold it to its definition.
+
+pub fn work_since(member: Member, edit tx: Tx, since: AsOf, job: Job, as_of: AsOf) -> Later {
+  later_work.find(edit tx, access.edits(member), access.changes(member), since, job, as_of)
+}
+
+pub fn standing_writes(member: Member, edit tx: Tx, wanted: [Cell]) -> Later {
+  later_work.standing_writes(edit tx, access.edits(member), access.changes(member), wanted)
+}
+
+pub fn last_writes_to(
+  member: Member,
+  edit tx: Tx,
+  wanted: [Cell],
+  since: AsOf,
+  as_of: AsOf,
+) -> Map<Cell, Write> {
+  last_writes.find(edit tx, access.changes(member), wanted, since, as_of)
+}
+
+pub fn revived_among(
+  member: Member,
+  edit tx: Tx,
+  job_id: Int,
+  restored: [Cell],
+  as_of: AsOf,
+) -> Map<Cell, Revival> {
+  revivals.find(edit tx, access.edits(member), access.changes(member), job_id, restored, as_of)
 }

@@ -3,11 +3,12 @@ import sql { Row }
 import server/db { Tx }
 import ./access { Changes }
 import ./cells { Cell }
+import ./moments { AsOf }
 import ./reversal { Write }
 
 data WriteRow is Row { place: Int, edit_id: Int, after: Text? }
 
-// Returns the last write to each of those cells among the edits `from` to `as_of`, if it has one.
+// Returns the last write to each of those cells between the two moments, if it has one.
 // Every write in `changes` counts, even one that was undone.
 //
 // It spells a cell and an edit as the index `change_by_cell` does, and planning.stet says why.
@@ -15,8 +16,8 @@ pub fn find(
   edit tx: Tx,
   changes: sql.Rows<Changes>,
   wanted: [Cell],
-  from: Int,
-  as_of: Int,
+  since: AsOf,
+  as_of: AsOf,
 ) -> Map<Cell, Write> {
   paths = wanted.map(cell => cell.path())
   rows = tx.all<WriteRow>("""
@@ -25,7 +26,7 @@ pub fn find(
       lateral (
         select edit_id, after from {changes}
         where kind || '/' || key || '/' || field = wanted.path
-          and -edit_id between {-as_of} and {-from}
+          and -edit_id >= {-as_of} and -edit_id < {-since}
         order by -edit_id limit 1) written
     """)
 

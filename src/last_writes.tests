@@ -15,17 +15,17 @@ test "the statement finds each cell's last write between two edits" {
   var rng = random.new(u64(each(0..8))), past = Past {}
   for _ in 0..30 { past.add_random_edit(edit rng) }
 
-  spans = List.filled_by(30, at => (1 + rng.below(at + 1), at + 1))
+  spans = List.filled_by(30, at => (rng.below(at + 1), at + 1))
   answers = test_db.connect(connection => with db.Pool = db.new_pool(), db.Db = connection {
     db.transaction(tx => past.insert(edit tx))
-    db.snapshot(tx => spans.map(((from, as_of)) => {
-      find(edit tx, access.all_changes(), past.history.keys(), from, as_of)
+    db.snapshot(tx => spans.map(((since, as_of)) => {
+      find(edit tx, access.all_changes(), past.history.keys(), since, as_of)
     }))
   })
 
-  for at, (from, as_of) in spans {
+  for at, (since, as_of) in spans {
     due = past.history.filter_map((cell, entries) => {
-      last = try entries.last_where(entry => from <= entry.edit_id <= as_of)
+      last = try entries.last_where(entry => since < entry.edit_id <= as_of)
       (copy cell, Write { edit_id: last.edit_id, value: last.after })
     })
 
@@ -53,7 +53,7 @@ test "a last write takes a few rows, whatever the records' shape and past, and t
     }
 
     db.snapshot(tx => [2, 20, 45].map(as_of => effort.rows_read(edit tx, same => {
-      found = find(edit same, access.all_changes(), shape.cells(), 2, as_of)
+      found = find(edit same, access.all_changes(), shape.cells(), 1, as_of)
       expect found.count((_, write) => write.edit_id == as_of) == shape.cells().size
     })))
   })

@@ -1,5 +1,5 @@
-// Finds the work that has been done since a job. Settling asks the same of its `as_of`, so `job_id`
-// may be any edit's, and `job` any cells that are to go back.
+// Finds the work that has been done since a job. Settling asks the same of the moment of its list,
+// so the job's id may be any edit's, and `job` any cells that are to go back.
 //
 // `find` has Postgres do it, since the history can be far too large to load. A proof can't see into
 // a statement, so `all_in` says plainly what counts as later work, and `find` owes enough of that.
@@ -10,20 +10,21 @@ import server/db { Tx }
 import ./access { Changes, Edits }
 import ./cells { Cell, RecordId }
 import ./last_writes
+import ./moments { AsOf }
 import ./reversal { Catalog, Job, Later, Write }
 
-// Returns the later writes that a plan looks at, among the edits before `until`. The result has to
+// Returns the later writes that a plan looks at, between the two moments. The result has to
 // meet `reversal.is_enough`. Work on records that have nothing to do with the job isn't read, and
 // however much there is on the others, this has at most three writes for each of the job's cells.
 pub fn find(
   edit tx: Tx,
   edits: sql.Rows<Edits>,
   changes: sql.Rows<Changes>,
-  job_id: Int,
+  since: AsOf,
   job: Job,
-  until: Int,
+  as_of: AsOf,
 ) -> Later {
-  work = only_later_work(edits, changes, job_id, until)
+  work = only_later_work(edits, changes, since, as_of)
   var wanted = Set.of(latest_uses(edit tx, work, new_records(job)))
   for cell, change in job {
     wanted.add(cell)
@@ -31,7 +32,7 @@ pub fn find(
     if cell.target(change.before) is some(target) { wanted.add(target.cell(:exists)) }
   }
 
-  last_writes.find(edit tx, work, wanted.keys(), job_id + 1, until - 1)
+  last_writes.find(edit tx, work, wanted.keys(), since, as_of)
 }
 
 // Returns the latest write to each of those cells, passing over undos and the writes that they
@@ -42,8 +43,8 @@ pub fn standing_writes(
   changes: sql.Rows<Changes>,
   wanted: [Cell],
 ) -> Later {
-  work = only_later_work(edits, changes, 0, Int.max_value())
-  last_writes.find(edit tx, work, wanted, 1, Int.max_value())
+  work = only_later_work(edits, changes, moments.beginning, moments.now)
+  last_writes.find(edit tx, work, wanted, moments.beginning, moments.now)
 }
 
 fn new_records(job: Job) -> List<RecordId> {
@@ -58,19 +59,19 @@ fn new_records(job: Job) -> List<RecordId> {
 fn only_later_work(
   edits: sql.Rows<Edits>,
   changes: sql.Rows<Changes>,
-  job_id: Int,
-  until: Int,
+  since: AsOf,
+  as_of: AsOf,
 ) -> sql.Rows<Changes> {
   changes.where("""
-    edit_id > {job_id} and edit_id < {until} and (
+    edit_id > {since} and edit_id <= {as_of} and (
       select case when made.undoes is not null
-        then made.undoes <= {job_id} and change.before is distinct from change.after
+        then made.undoes <= {since} and change.before is distinct from change.after
         else not exists (
           select reversal.after from {changes} reversal
           where reversal.kind || '/' || reversal.key || '/' || reversal.field
               = change.kind || '/' || change.key || '/' || change.field
             and -reversal.edit_id = (
-              select -undo.id from {edits} undo where undo.undoes = made.id and -undo.id > {-until})
+              select -undo.id from {edits} undo where undo.undoes = made.id and -undo.id >= {-as_of})
           offset 0) end
       from {edits} made where made.id = change.edit_id)
     """)

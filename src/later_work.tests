@@ -12,22 +12,27 @@ with fake_net.Network = test_db.network(),
 
 // ## The statement against its definition
 
-// What the statement returned for a job, given the edits before `until`.
-data Answer { job_id: Int, until: Int, found: Later }
+// What the statement returned for a job, given the edits up to `as_of`.
+data Answer { job_id: Int, as_of: AsOf, found: Later }
 
-fn Past.found_for(self, edit tx: Tx, job_id: Int, until: Int) -> Later {
-  find(edit tx, access.all_edits(), access.all_changes(), job_id, @job(job_id), until)
+fn Past.found_for(self, edit tx: Tx, job_id: Int, as_of: AsOf) -> Later {
+  find(edit tx, access.all_edits(), access.all_changes(), job_id, @job(job_id), as_of)
 }
 
 // Asks about each job, as of the end of its life and of some earlier moments.
 fn Past.ask(self, edit tx: Tx) -> List<Answer> {
   var answers = List<Answer>()
   for job in @edits.filter(row => row.kind == "job") {
-    end = @edits.first_where(row => row.undoes == job.id)?.id else @edits.size + 1
-    for until in (job.id + 1)..=end {
-      if (end - until) % 4 != 0 { continue }
-      found = @found_for(edit tx, job.id, until)
-      answers.push(Answer { job_id: job.id, until, found })
+    end = if @edits.first_where(row => row.undoes == job.id) is some(undo) {
+      undo.id - 1
+    } else {
+      @edits.size
+    }
+
+    for as_of in job.id..=end {
+      if (end - as_of) % 4 != 0 { continue }
+      found = @found_for(edit tx, job.id, as_of)
+      answers.push(Answer { job_id: job.id, as_of, found })
     }
   }
 
@@ -44,8 +49,8 @@ test "the statement finds enough of the later work, and nothing that isn't later
     db.snapshot(tx => past.ask(edit tx))
   })
 
-  for Answer { job_id, until, found } in answers {
-    (job, all) = (past.job(job_id), all_in(past.until(until), job_id))
+  for Answer { job_id, as_of, found } in answers {
+    (job, all) = (past.job(job_id), all_in(past.as_of(as_of), job_id))
     claim reversal.is_enough(job, all, found)
   }
 }
@@ -59,13 +64,13 @@ test "the statement finds the work since any edit, even a job that has been undo
   questions = past.edits.map(row => (row.id, past.job(1 + rng.below(row.id))))
   answers = test_db.connect(connection => with db.Pool = db.new_pool(), db.Db = connection {
     db.transaction(tx => past.insert(edit tx))
-    db.snapshot(tx => questions.map(((as_of, job)) => {
-      find(edit tx, access.all_edits(), access.all_changes(), as_of, job, Int.max_value())
+    db.snapshot(tx => questions.map(((since, job)) => {
+      find(edit tx, access.all_edits(), access.all_changes(), since, job, moments.now)
     }))
   })
 
-  for at, (as_of, job) in questions {
-    (all, found) = (all_in(past.history, as_of), answers[at])
+  for at, (since, job) in questions {
+    (all, found) = (all_in(past.history, since), answers[at])
     claim reversal.is_enough(job, all, found)
   }
 }
@@ -109,8 +114,8 @@ test "however much is done later, a plan is given enough, and at most three writ
     db.snapshot(tx => past.ask(edit tx))
   })
 
-  for Answer { job_id, until, found } in answers {
-    (job, all) = (past.job(job_id), all_in(past.until(until), job_id))
+  for Answer { job_id, as_of, found } in answers {
+    (job, all) = (past.job(job_id), all_in(past.as_of(as_of), job_id))
     claim reversal.is_enough(job, all, found)
     expect found.size <= 3 * job.size
   }
@@ -145,7 +150,7 @@ test "finding a job's later work doesn't read the work on other records" {
     // Postgres soon does this by itself. Until then, it may scan the rows that it doesn't know of.
     _ = db.execute(db.unchecked("analyze"))
     db.snapshot(tx => jobs.map(job => effort.rows_read(edit tx, same => {
-      _ = past.found_for(edit same, job.id, Int.max_value())
+      _ = past.found_for(edit same, job.id, moments.now)
     })))
   })
 

@@ -10,6 +10,7 @@
 //   partial_undo   which of those an undo's `except` spares
 //   leftovers      what an undo had to leave, and what settling writes
 //   history        reads edits, jobs and what they wrote
+//   moments        names a point in the history
 //   later_work     finds the work that has been done since a job
 //   last_writes    finds each cell's last write
 //   revivals       finds the values that a report warns of

@@ -54,14 +54,14 @@ fn read_and_save(edit tx: Tx, purpose: Purpose, writes: Writes) {
   expect_cheap(
     edit tx,
     writes,
-    same => _ = last_writes.find(edit same, all_changes(), wanted, 1, 99),
+    same => _ = last_writes.find(edit same, all_changes(), wanted, 0, 99),
   )
   expect_cheap(edit tx, writes, same => {
-    _ = later_work.find(edit same, all_edits(), all_changes(), 1, job, 99)
+    _ = later_work.find(edit same, all_edits(), all_changes(), 1, job, 98)
   })
 
   expect_cheap(edit tx, writes, same => {
-    _ = revivals.find(edit same, all_edits(), all_changes(), 98, wanted, 99)
+    _ = revivals.find(edit same, all_edits(), all_changes(), 98, wanted, 98)
   })
 
   expect_cheap(edit tx, writes, pages_each: 80, same => {

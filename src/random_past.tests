@@ -74,9 +74,9 @@ pub fn Past.job(self, id: Int) -> Job {
   job
 }
 
-pub fn Past.until(self, until: Int) -> History {
+pub fn Past.as_of(self, as_of: Int) -> History {
   var history = copy @history
-  for _, edit entries in history { entries.retain(entry => entry.edit_id < until) }
+  for _, edit entries in history { entries.retain(entry => entry.edit_id <= as_of) }
   history
 }
 

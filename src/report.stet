@@ -6,8 +6,8 @@ import server/row_ids
 import ./access { Member }
 import ./cells { Cell, Field, Kind, shown }
 import ./history { Edit }
+import ./moments
 import ./reversal { Job, Later, Plan, Reason }
-import ./revivals
 
 // Which part of each list to show. A large job has too many cells for one reply.
 pub data Window { offset: Size = 0, limit: Limit = 1000 }
@@ -86,15 +86,8 @@ pub fn describe(
   window: Window,
 ) -> Report {
   // Once the job has been undone, later undos don't count.
-  undo_id = history.undo_of(member, edit tx, job_id)
-  warnings = revivals.find(
-    edit tx,
-    access.edits(member),
-    access.changes(member),
-    job_id,
-    plan.restores.keys(),
-    undo_id else Int.max_value(),
-  )
+  as_of = moments.before_undo(history.undo_of(member, edit tx, job_id))
+  warnings = history.revived_among(member, edit tx, job_id, plan.restores.keys(), as_of)
 
   (in_conflict, warned_of) = (window.cells_of(plan.conflicts), window.cells_of(warnings))
   ids = in_conflict.map(cell => plan.conflicts[cell].edit_id)

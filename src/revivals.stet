@@ -4,6 +4,7 @@ import server/db { Tx }
 import ./access { Changes, Edits }
 import ./cells { Cell }
 import ./later_work { Entry, is_sound, value_after }
+import ./moments { AsOf }
 
 // The undone job that wrote a value, and what the cell held just before that job.
 pub data Revival is Row { job_id: Int, before: Text? }
@@ -11,7 +12,7 @@ pub data Revival is Row { job_id: Int, before: Text? }
 data RevivalRow is Row { place: Int, revival: Revival }
 
 // Returns those of the job's `restored` cells whose old values are an undone job's, in the same
-// order. Only the undos before the edit `until` count.
+// order. Only the undos up to `as_of` count.
 //
 // This goes back through each cell's writes, and stops at the first that `is_passed_over` isn't
 // true of. It spells a cell and an edit as the index `change_by_cell` does, so that no other index
@@ -22,9 +23,9 @@ pub fn find(
   changes: sql.Rows<Changes>,
   job_id: Int,
   restored: [Cell],
-  until: Int,
+  as_of: AsOf,
 ) -> Map<Cell, Revival> {
-  undos = edits.where("undoes between 1 and {job_id} and id < {until}")
+  undos = edits.where("undoes between 1 and {job_id} and id <= {as_of}")
   paths = restored.map(cell => cell.path())
   rows = tx.all<RevivalRow>("""
     select place, job_id, before

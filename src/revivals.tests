@@ -12,8 +12,8 @@ with fake_net.Network = test_db.network(),
 
 // ## The statement against its definition
 
-fn due_for(past: Past, job_id: Int, until: Int) -> List<(Cell, Revival)> {
-  undone = Set.of(past.edits.filter(row => row.id < until).filter_map(row => row.undoes))
+fn due_for(past: Past, job_id: Int, as_of: AsOf) -> List<(Cell, Revival)> {
+  undone = Set.of(past.edits.filter(row => row.id <= as_of).filter_map(row => row.undoes))
   past.job(job_id).keys().filter_map(cell => {
     earlier = past.history[cell].filter(entry => entry.edit_id < job_id)
     (copy cell, try revival_in(earlier, undone))
@@ -29,20 +29,20 @@ test "the statement finds just the revivals of its definition, in order" {
   var questions = List<(Int, Int)>()
   for job in past.edits.filter(row => row.kind == "job") {
     undo = past.edits.first_where(row => row.undoes == job.id)
-    questions.push((job.id, undo?.id else Int.max_value()))
-    questions.push((job.id, job.id + 1 + rng.below(past.edits.size + 1 - job.id)))
+    questions.push((job.id, moments.before_undo(undo?.id)))
+    questions.push((job.id, job.id + rng.below(past.edits.size + 1 - job.id)))
   }
 
   answers = test_db.connect(connection => with db.Pool = db.new_pool(), db.Db = connection {
     db.transaction(tx => past.insert(edit tx))
-    db.snapshot(tx => questions.map(((id, until)) => {
-      find(edit tx, access.all_edits(), access.all_changes(), id, past.job(id).keys(), until)
+    db.snapshot(tx => questions.map(((id, as_of)) => {
+      find(edit tx, access.all_edits(), access.all_changes(), id, past.job(id).keys(), as_of)
     }))
   })
 
   for at, found in answers {
-    (id, until) = questions[at]
-    expect found.map((cell, revival) => (copy cell, copy revival)) == due_for(past, id, until)
+    (id, as_of) = questions[at]
+    expect found.map((cell, revival) => (copy cell, copy revival)) == due_for(past, id, as_of)
   }
 
   expect answers.any(found => not found.is_empty())
@@ -73,7 +73,7 @@ test "a warning takes a few rows, whatever the records' shape and past, and the 
     }
 
     db.snapshot(tx => [42, 45].map(job_id => effort.rows_read(edit tx, same => {
-      found = find(edit same, access.all_edits(), access.all_changes(), job_id, shape.cells(), 2001)
+      found = find(edit same, access.all_edits(), access.all_changes(), job_id, shape.cells(), 2000)
       expect found.size == if job_id == 45 { shape.cells().size } else { 0 }
     })))
   })

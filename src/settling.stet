@@ -6,20 +6,18 @@ import server/http { Created, Reply }
 import server/row_ids
 import server/verbs { Verbs }
 import ./access { Manager, Member }
-import ./cells { Cell, Field, Kind, RecordPath, shown }
+import ./cells { Field, Kind, RecordPath, shown }
 import ./editing { Note }
 import ./except_input
 import ./hand_edits
 import ./history { Edit, UndoneJob }
-import ./last_writes
-import ./later_work
 import ./leftovers { Filter, Leftovers, Settlement, State, Undo }
+import ./moments { AsOf }
 import ./partial_undo { Except }
 import ./planning
 import ./queries
 import ./report { Window }
-import ./reversal { Job, Later, Restores }
-import ./revivals { Revival }
+import ./reversal { Job, Restores }
 import ./spared_values
 import ./store { Purpose }
 
@@ -47,7 +45,7 @@ fn read_leftovers(
   edit tx: Tx,
   found: UndoneJob,
   job: Job,
-  as_of: Int,
+  as_of: AsOf,
 ) -> Leftovers {
   if not (found.undo_id <= as_of <= history.newest_edit(member, edit tx)) {
     fail error.with_field(
@@ -63,20 +61,9 @@ fn read_leftovers(
   }
 
   wanted = leftovers.cells_to_read(job, undo).keys()
-  written = last_writes.find(edit tx, access.changes(member), wanted, found.id, as_of)
+  written = history.last_writes_to(member, edit tx, wanted, moments.just_before(found.id), as_of)
   authors = history.authors_of(member, edit tx, Set.of(written.map((_, write) => write.edit_id)))
   leftovers.list(job, undo, written, authors)
-}
-
-// Returns those of the job's cells whose old values were an undone job's, just after `as_of`.
-fn revived_among(
-  member: Member,
-  edit tx: Tx,
-  job_id: Int,
-  wanted: [Cell],
-  as_of: Int,
-) -> Map<Cell, Revival> {
-  revivals.find(edit tx, access.edits(member), access.changes(member), job_id, wanted, as_of + 1)
 }
 
 // ## Listing
@@ -141,7 +128,7 @@ fn list_leftovers(
   }
 
   page = window.cells_of(listed)
-  revived = revived_among(member, edit tx, id, page, as_of)
+  revived = history.revived_among(member, edit tx, id, page, as_of)
   ids = page.map(cell => listed[cell].last_write.edit_id) + revived.map((_, each) => each.job_id)
   var edits = history.find_all(member, edit tx, ids)
   for _, edit named in edits {
@@ -202,7 +189,7 @@ fn settle(
   claim before find_undone_job(_, _, _) { access.take_turn returned _ }
   claim before history.changes_of(_, _, _) { access.take_turn returned _ }
   claim before read_leftovers(_, _, _, _, _) { access.take_turn returned _ }
-  claim before work_since(_, _, _, _) { access.take_turn returned _ }
+  claim before history.work_since(_, _, _, _, _) { access.take_turn returned _ }
   claim before spared_values.among(_, _, _, _) { access.take_turn returned _ }
 
   // It saves once, as a job, and only a plan that has been checked for edits by hand.
@@ -233,7 +220,7 @@ fn settle(
   except_input.check_written(job, choice.excepted())
   listed = read_leftovers(member, edit tx, found, job, choice.as_of)
   chosen = leftovers.choose(listed, choice.filter(), choice.excepted())
-  later = work_since(member, edit tx, choice.as_of, chosen)
+  later = history.work_since(member, edit tx, choice.as_of, chosen, moments.now)
   spared_by = spared_values.among(member, edit tx, id, chosen)
   plan = leftovers.plan(chosen, later, spared_by)
   if plan.restores.is_empty() { return describe(member, edit tx, id, none, plan) }
@@ -257,8 +244,9 @@ spec fn is_planned_for(id: Int, chosen: Job, writes: Restores) -> Bool {
         and as_of == choice.as_of
         and identical(chosen, leftovers.choose(listed, choice.filter(), choice.excepted()))
     })
-      and any work_since(_, _, as_of, asked) returned later {
-        as_of == choice.as_of
+      and any history.work_since(_, _, since, asked, as_of) returned later {
+        since == choice.as_of
+          and as_of == moments.now
           and identical(asked, chosen)
           and any spared_values.among(_, _, job_id, wanted) returned spared_by {
             job_id == id
@@ -267,11 +255,6 @@ spec fn is_planned_for(id: Int, chosen: Job, writes: Restores) -> Bool {
           }
       }
   }
-}
-
-fn work_since(member: Member, edit tx: Tx, as_of: Int, chosen: Job) -> Later {
-  (edits, changes) = (access.edits(member), access.changes(member))
-  later_work.find(edit tx, edits, changes, as_of, chosen, Int.max_value())
 }
 
 data Receipt is Json {
@@ -298,8 +281,7 @@ Settled is row_ids.Searchable { skip receipt }
 const max_skips_shown = 1000
 
 fn describe(member: Member, edit tx: Tx, job_id: Int, edit_id: Int?, plan: Settlement) -> Settled {
-  now = history.newest_edit(member, edit tx)
-  revived = revived_among(member, edit tx, job_id, plan.restores.keys(), now)
+  revived = history.revived_among(member, edit tx, job_id, plan.restores.keys(), moments.now)
   page = Window { limit: max_skips_shown }.cells_of(plan.skipped)
   edits = history.find_all(member, edit tx, page.map(cell => plan.skipped[cell].edit_id()))
   skipped = page.map(cell => Skip {

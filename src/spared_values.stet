@@ -4,17 +4,16 @@ import server/db { Tx }
 import ./access { Member }
 import ./cells { Cell }
 import ./history { UndoneJob }
-import ./later_work
 import ./leftovers { SparedBy }
 import ./reversal { Change, Job }
+import ./moments
 import ./partial_undo { Except }
 
 // Returns those of the job's changes that its undo spared.
 pub fn by_undo(member: Member, edit tx: Tx, undone: UndoneJob, job: Job, except: Except) -> Job {
   if except.is_empty() { return Job() }
 
-  (edits, changes) = (access.edits(member), access.changes(member))
-  later = later_work.find(edit tx, edits, changes, undone.id, job, undone.undo_id)
+  later = history.work_since(member, edit tx, undone.id, job, moments.before_undo(undone.undo_id))
   partial_undo.plan(job, later, except).spared
 }
 
@@ -22,12 +21,11 @@ pub fn by_undo(member: Member, edit tx: Tx, undone: UndoneJob, job: Job, except:
 // what they reversed. That write is a later job's, since the job's own undo didn't reverse or spare
 // them.
 pub fn among(member: Member, edit tx: Tx, job_id: Int, chosen: Job) -> SparedBy {
-  (edits, changes) = (access.edits(member), access.changes(member))
   candidates = history.undone_with_except(member, edit tx, after: job_id)
   if candidates.is_empty() { return SparedBy() }
 
   var written_by = Map<Int, List<Cell>>()
-  for cell, write in later_work.standing_writes(edit tx, edits, changes, chosen.keys()) {
+  for cell, write in history.standing_writes(member, edit tx, chosen.keys()) {
     written_by.get_or_insert(write.edit_id, []).push(cell)
   }
 

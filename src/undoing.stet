@@ -6,7 +6,7 @@ import ./access { Manager, Member }
 import ./except_input { Asked }
 import ./hand_edits { held_job_values }
 import ./history { Edit }
-import ./later_work
+import ./moments
 import ./planning
 import ./queries
 import ./report { Report, Window }
@@ -42,7 +42,7 @@ fn preview(
   found = history.find_job(member, edit tx, id)
   job = history.changes_of(member, edit tx, id)
   except = except_for(member, edit tx, found, job, named)
-  later = work_since(member, edit tx, found, job)
+  later = history.work_since(member, edit tx, id, job, moments.before_undo(found.undone_by))
   status: report.Status = if found.undone_by is none { :preview } else { :already_undone }
   plan = partial_undo.plan(job, later, except)
   if status == :preview { hand_edits.check(member, edit tx, job, plan.restores) }
@@ -62,7 +62,7 @@ fn undo(
   // It reads nothing until it has the turn, so no edit can come between its plan and its save.
   claim before history.find_job(_, _, _) { access.take_turn returned _ }
   claim before history.changes_of(_, _, _) { access.take_turn returned _ }
-  claim before work_since(_, _, _, _) { access.take_turn returned _ }
+  claim before history.work_since(_, _, _, _, _) { access.take_turn returned _ }
 
   // It writes nothing to a record that the request names, and the history has just those records.
   claim before store.save(_, _, purpose, writes) {
@@ -105,7 +105,7 @@ fn undo(
 
   job = history.changes_of(member, edit tx, id)
   except = except_for(member, edit tx, found, job, named)
-  later = work_since(member, edit tx, found, job)
+  later = history.work_since(member, edit tx, id, job, moments.before_undo(found.undone_by))
   plan = partial_undo.plan(job, later, except)
   hand_edits.check(member, edit tx, job, plan.restores)
   saved = store.save(edit tx, turn, Purpose { kind: :undo, undoes: id, except }, plan.restores)
@@ -127,10 +127,13 @@ spec fn is_plan_for(id: Int, query: Asked, job: Job, later: Later, plan: reversa
     and (any history.changes_of(_, _, asked) returned changes {
       asked == id and identical(changes, job)
     })
-    and any work_since(_, _, since, written) returned work {
+    and any history.work_since(_, _, since, written, as_of) returned work {
       identical(work, later)
+        and since == id
         and identical(written, job)
-        and any history.find_job(_, _, asked) returned found { asked == id and found == since }
+        and any history.find_job(_, _, asked) returned found {
+          asked == id and as_of == moments.before_undo(found.undone_by)
+        }
     }
 }
 
@@ -149,10 +152,4 @@ fn except_for(member: Member, edit tx: Tx, found: Edit, job: Job, named: Except)
   if found.undone_by is some(undo_id) { return history.except_of(member, edit tx, undo_id) }
   except_input.check_written(job, named)
   named
-}
-
-// For a job that has been undone, this stops at that undo.
-fn work_since(member: Member, edit tx: Tx, found: Edit, job: Job) -> Later {
-  until = found.undone_by else Int.max_value()
-  later_work.find(edit tx, access.edits(member), access.changes(member), found.id, job, until)
 }
