@@ -10,6 +10,7 @@ import ./last_writes
 import ./later_work
 import ./moments { AsOf }
 import ./partial_undo { Except }
+import ./planning { age_of, by_cell }
 import ./reversal { Change, Job, Later, Write }
 import ./revivals { Revival }
 import ./store { EditKind }
@@ -108,8 +109,8 @@ pub fn changes_of(member: Member, edit tx: Tx, edit_id: Int) -> Job {
 pub fn changes_among(member: Member, edit tx: Tx, edit_id: Int, wanted: Set<Cell>) -> Job {
   job_of(tx.all<ChangeRow>("""
     select found.* from unnest({wanted.map(cell => cell.path())}::text[]) wanted (path), lateral (
-      select * from {access.changes(member)}
-      where kind || '/' || key || '/' || field = wanted.path and -edit_id = {-edit_id} offset 0) found
+      select kind, key, field, before, after from {by_cell(access.changes(member))} change
+      where path = wanted.path and age = {age_of(edit_id)} offset 0) found
     """))
 }
 
@@ -138,7 +139,7 @@ pub fn last_writes_to(
   since: AsOf,
   as_of: AsOf,
 ) -> Map<Cell, Write> {
-  last_writes.find(edit tx, access.changes(member), wanted, since, as_of)
+  last_writes.find(edit tx, by_cell(access.changes(member)), wanted, since, as_of)
 }
 
 pub fn revived_among(

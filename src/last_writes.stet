@@ -1,9 +1,9 @@
 // Reads cells from the history, as they stood just after some edit.
 import sql { Row }
 import server/db { Tx }
-import ./access { Changes }
 import ./cells { Cell }
 import ./moments { AsOf }
+import ./planning { IndexedChange, age_of }
 import ./reversal { Write }
 
 data WriteRow is Row { place: Int, edit_id: Int, after: Text? }
@@ -14,7 +14,7 @@ data WriteRow is Row { place: Int, edit_id: Int, after: Text? }
 // It spells a cell and an edit as the index `change_by_cell` does, and planning.stet says why.
 pub fn find(
   edit tx: Tx,
-  changes: sql.Rows<Changes>,
+  changes: sql.Rows<IndexedChange>,
   wanted: [Cell],
   since: AsOf,
   as_of: AsOf,
@@ -24,10 +24,9 @@ pub fn find(
     select place, edit_id, after
     from unnest({paths}::text[]) with ordinality as wanted (path, place),
       lateral (
-        select edit_id, after from {changes}
-        where kind || '/' || key || '/' || field = wanted.path
-          and -edit_id >= {-as_of} and -edit_id < {-since}
-        order by -edit_id limit 1) written
+        select edit_id, after from {changes} change
+        where path = wanted.path and age >= {age_of(as_of)} and age < {age_of(since)}
+        order by age limit 1) written
     """)
 
   var found = Map<Cell, Write>()

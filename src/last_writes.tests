@@ -4,7 +4,9 @@ import server/db { Schema }
 import server/test_db
 import ./database
 import ./effort { Shape }
+import ./planning
 import ./random_past { Past }
+import ./access
 
 with fake_net.Network = test_db.network(),
   Net = fake_net.FakeNet {},
@@ -19,7 +21,7 @@ test "the statement finds each cell's last write between two edits" {
   answers = test_db.connect(connection => with db.Pool = db.new_pool(), db.Db = connection {
     db.transaction(tx => past.insert(edit tx))
     db.snapshot(tx => spans.map(((since, as_of)) => {
-      find(edit tx, access.all_changes(), past.history.keys(), since, as_of)
+      find(edit tx, planning.by_cell(access.all_changes()), past.history.keys(), since, as_of)
     }))
   })
 
@@ -53,7 +55,7 @@ test "a last write takes a few rows, whatever the records' shape and past, and t
     }
 
     db.snapshot(tx => [2, 20, 45].map(as_of => effort.rows_read(edit tx, same => {
-      found = find(edit same, access.all_changes(), shape.cells(), 1, as_of)
+      found = find(edit same, planning.by_cell(access.all_changes()), shape.cells(), 1, as_of)
       expect found.count((_, write) => write.edit_id == as_of) == shape.cells().size
     })))
   })

@@ -11,6 +11,7 @@ import ./access { Changes, Edits }
 import ./cells { Cell, RecordId }
 import ./last_writes
 import ./moments { AsOf }
+import ./planning { IndexedChange, age_of, by_cell }
 import ./reversal { Catalog, Job, Later, Write }
 
 // Returns the later writes that a plan looks at, between the two moments. The result has to
@@ -61,38 +62,37 @@ fn only_later_work(
   changes: sql.Rows<Changes>,
   since: AsOf,
   as_of: AsOf,
-) -> sql.Rows<Changes> {
-  changes.where("""
-    edit_id > {since} and edit_id <= {as_of} and (
+) -> sql.Rows<IndexedChange> {
+  """
+    select * from {by_cell(changes)} change
+    where edit_id > {since} and edit_id <= {as_of} and (
       select case when made.undoes is not null
         then made.undoes <= {since} and change.before is distinct from change.after
         else not exists (
-          select reversal.after from {changes} reversal
-          where reversal.kind || '/' || reversal.key || '/' || reversal.field
-              = change.kind || '/' || change.key || '/' || change.field
-            and -reversal.edit_id = (
-              select -undo.id from {edits} undo where undo.undoes = made.id and -undo.id >= {-as_of})
+          select reversal.after from {by_cell(changes)} reversal
+          where reversal.path = change.path and reversal.age = (
+            select -undo.id from {edits} undo
+            where undo.undoes = made.id and -undo.id >= {age_of(as_of)})
           offset 0) end
       from {edits} made where made.id = change.edit_id)
-    """)
+    """
 }
 
 // Returns, for each record, the last of its own cells to be written, and the last to be linked to
 // it of those that still are. With `=` for `between`, the primary key would have the same order.
-fn latest_uses(edit tx: Tx, work: sql.Rows<Changes>, records: [RecordId]) -> List<Cell> {
+fn latest_uses(edit tx: Tx, work: sql.Rows<IndexedChange>, records: [RecordId]) -> List<Cell> {
   kinds = records.map(record => record.kind)
   keys = records.map(record => copy record.key)
   tx.all<Cell>("""
     select found.* from unnest({kinds}::text[], {keys}::text[]) wanted (kind, key), lateral (
-      (select kind, key, field from {work}
+      (select kind, key, field from {work} own
         where kind = wanted.kind and key between wanted.key and wanted.key
         order by key desc, edit_id desc limit 1)
       union all (select kind, key, field from {work} link
         where target_kind = wanted.kind and target_key between wanted.key and wanted.key
           and (select edit_id from {work} newer
-            where kind || '/' || key || '/' || field = link.kind || '/' || link.key || '/' || link.field
-              and -edit_id < -link.edit_id
-            order by -edit_id desc limit 1) is null
+            where newer.path = link.path and newer.age < link.age
+            order by newer.age desc limit 1) is null
         order by target_key desc, edit_id desc limit 1)) found
     """)
 }

@@ -1,11 +1,8 @@
 // Keeps Postgres's statistics out of the plans for edits, undos and leftovers.
-//
-// One job can make a table a thousand times larger, and even fresh statistics mislead if every link
-// is to one brand. A plan that then scans a table, or the wrong index, for each cell takes minutes.
-// So these statements look each item up in a `lateral` subquery that only one index can answer,
-// either because no other has its columns, or because no other has its order. An `offset 0` or a
-// `limit` there keeps it from becoming a join.
+import sql { Row }
 import server/db { Tx }
+import ./access { Changes }
+import ./cells { Cell, Kind }
 
 // Leaves Postgres no choice but that index until the transaction ends, even for a foreign key. A
 // plan is then the same for any values and any size of table, so it's made once and kept. One that
@@ -18,3 +15,24 @@ pub fn use_indexes(edit tx: Tx) {
       ('plan_cache_mode', 'force_generic_plan'), ('jit', 'off')) setting (name, value)
     """)
 }
+
+// A cell as the indexes `cell_by_path` and `change_by_cell` spell it, and as `Cell.path` does.
+pub const path: Sql = "kind || '/' || key || '/' || field"
+
+pub data IndexedChange is Row {
+  edit_id: Int,
+  cell: Cell,
+  before: Text?,
+  after: Text?,
+  target_kind: Kind?,
+  target_key: Text?,
+  path: Text,
+  age: Int,
+}
+
+// The changes, with the two keys of `change_by_cell` as columns.
+pub fn by_cell(changes: sql.Rows<Changes>) -> sql.Rows<IndexedChange> {
+  "select change.*, {path} as path, -edit_id as age from {changes}"
+}
+
+pub fn age_of(edit_id: Int) -> Int { -edit_id }

@@ -54,7 +54,7 @@ fn read_and_save(edit tx: Tx, purpose: Purpose, writes: Writes) {
   expect_cheap(
     edit tx,
     writes,
-    same => _ = last_writes.find(edit same, all_changes(), wanted, 0, 99),
+    same => _ = last_writes.find(edit same, by_cell(all_changes()), wanted, 0, 99),
   )
   expect_cheap(edit tx, writes, same => {
     _ = later_work.find(edit same, all_edits(), all_changes(), 1, job, 98)

@@ -5,6 +5,7 @@ import ./access { Changes, Edits }
 import ./cells { Cell }
 import ./later_work { Entry, is_sound, value_after }
 import ./moments { AsOf }
+import ./planning { age_of, by_cell }
 
 // The undone job that wrote a value, and what the cell held just before that job.
 pub data Revival is Row { job_id: Int, before: Text? }
@@ -32,17 +33,16 @@ pub fn find(
     from unnest({paths}::text[]) with ordinality as wanted (path, place),
       lateral (
         select edit_id as job_id, before, edit_id in (select undoes from {undos}) as is_undone
-        from {changes} own
-        where kind || '/' || key || '/' || field = wanted.path and -edit_id > {-job_id}
+        from {by_cell(changes)} own
+        where own.path = wanted.path and own.age > {age_of(job_id)}
           and edit_id not in (select id from {undos})
           and (edit_id not in (select undoes from {undos})
             or (before is distinct from after and not exists (
-              select after from {changes} reversal
-              where kind || '/' || key || '/' || field = wanted.path
-                and -edit_id = (
-                  select -id from {edits} where undoes = own.edit_id and -id > {-job_id})
+              select reversal.after from {by_cell(changes)} reversal
+              where reversal.path = wanted.path and reversal.age = (
+                select -id from {edits} where undoes = own.edit_id and -id > {age_of(job_id)})
               offset 0)))
-        order by -edit_id limit 1) written
+        order by own.age limit 1) written
     where is_undone order by place
     """)
   Map.of(rows, row => (copy restored[row.place - 1], copy row.revival))

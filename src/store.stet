@@ -5,6 +5,7 @@ import server/db { Tx }
 import ./access { Cells, Turn }
 import ./cells { Cell, Kind, RecordId, RecordPath }
 import ./draft { Needs }
+import ./planning
 
 data StoredCell is Row { cell: Cell, value: Text }
 
@@ -104,5 +105,5 @@ pub fn current_values(edit tx: Tx, catalog: sql.Rows<Cells>, wanted: [Cell]) -> 
 
 // This is spelled as the index `cell_by_path` is. As a join, it could read the list for each row.
 fn is_among(wanted: [Cell]) -> sql.Fragment<Cell> {
-  "kind || '/' || key || '/' || field = any({wanted.map(cell => cell.path())}::text[])"
+  "{planning.path} = any({wanted.map(cell => cell.path())}::text[])"
 }
