@@ -63,7 +63,7 @@ pub Field is Shown, FromText {
 
 pub data Cell is Row { record: RecordId, field: Field }
 
-// The indexes `cell_by_path` and `change_by_cell` spell a cell this way.
+// This has to match `planning.path`, which is how a statement finds a cell.
 pub fn Cell.path(self) -> Text { "{@record.kind}/{@record.key}/{@field}" }
 
 // The value of a cell that's only there or not, which is `exists` or a link to a category.

@@ -122,7 +122,7 @@ pub Migrations is db.Schema {
           where not is_namesake
         """,
     ).ignorable(),
-    // Each cell's writes, newest first. planning.stet says why it's on expressions.
+    // Each cell's writes, newest first. Rules 3 and 4 in planning.stet say why it's on expressions.
     db.step(
       "index_change_by_cell",
       """

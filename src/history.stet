@@ -41,7 +41,7 @@ pub fn edits(member: Member) -> sql.Rows<Edit> {
     """
 }
 
-// planning.stet says why this is written as it is.
+// Each edit is looked up by itself (rule 2 in planning.stet).
 fn edits_among(member: Member, ids: Set<Int>) -> sql.Rows<Edit> {
   """
     select found.* from unnest({ids}::bigint[]) wanted (id),
@@ -105,7 +105,8 @@ pub fn changes_of(member: Member, edit tx: Tx, edit_id: Int) -> Job {
   )
 }
 
-// This spells a cell and an edit as the index `change_by_cell` does, and planning.stet says why.
+// Returns the edit's changes to just those cells, without reading the rest (rules 2 to 4 in
+// planning.stet).
 pub fn changes_among(member: Member, edit tx: Tx, edit_id: Int, wanted: Set<Cell>) -> Job {
   job_of(tx.all<ChangeRow>("""
     select found.* from unnest({wanted.map(cell => cell.path())}::text[]) wanted (path), lateral (

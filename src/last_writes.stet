@@ -11,7 +11,8 @@ data WriteRow is Row { place: Int, edit_id: Int, after: Text? }
 // Returns the last write to each of those cells between the two moments, if it has one.
 // Every write in `changes` counts, even one that was undone.
 //
-// It spells a cell and an edit as the index `change_by_cell` does, and planning.stet says why.
+// It starts at the cell's newest write up to `as_of`, and stops at the first that's in `changes`
+// (rules 2 to 4 in planning.stet).
 pub fn find(
   edit tx: Tx,
   changes: sql.Rows<IndexedChange>,

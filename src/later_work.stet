@@ -54,9 +54,11 @@ fn new_records(job: Job) -> List<RecordId> {
   })
 }
 
-// In these statements only one index fits each lookup (see planning.stet).
-
-// This is `is_later_work`. Without `after`, the primary key alone could answer for a reversal.
+// This is `is_later_work`, as SQL. `made` is the edit that made the change. Unless that's an undo,
+// the change counts if it has no `reversal`, which is a write to its cell by that edit's `undo`.
+//
+// Rule 5 in planning.stet says why it selects `reversal.after`, and rule 4 why `undo.id` is
+// negated.
 fn only_later_work(
   edits: sql.Rows<Edits>,
   changes: sql.Rows<Changes>,
@@ -78,8 +80,17 @@ fn only_later_work(
     """
 }
 
-// Returns, for each record, the last of its own cells to be written, and the last to be linked to
-// it of those that still are. With `=` for `between`, the primary key would have the same order.
+// Returns up to two cells for each record: the last of its own to be written, and the last link to
+// it that still stands, which is one with no `newer` write.
+//
+// Each of the three orders picks an index (rule 6 in planning.stet).
+// - `between wanted.key and wanted.key` means `= wanted.key`. But with `=`, Postgres would see that
+//   the key never varies, and leave it out of the order. That would leave `edit_id`, and the
+//   primary key has that order too, so it might go back through the whole history for each record.
+//   With the key in the order, only `change_by_record` fits, and for the links only
+//   `change_by_target`.
+// - Any `newer` write would do, but with a plain `not exists`, any index would do as well. Only
+//   `change_by_cell` is in order of `age`.
 fn latest_uses(edit tx: Tx, work: sql.Rows<IndexedChange>, records: [RecordId]) -> List<Cell> {
   kinds = records.map(record => record.kind)
   keys = records.map(record => copy record.key)

@@ -15,9 +15,9 @@ data RevivalRow is Row { place: Int, revival: Revival }
 // Returns those of the job's `restored` cells whose old values are an undone job's, in the same
 // order. Only the undos up to `as_of` count.
 //
-// This goes back through each cell's writes, and stops at the first that `is_passed_over` isn't
-// true of. It spells a cell and an edit as the index `change_by_cell` does, so that no other index
-// fits (see planning.stet). Without `after`, the primary key alone could answer for a reversal.
+// This goes back through each cell's `own` writes, and stops at the first that `is_passed_over`
+// isn't true of. A `reversal` is the write that undid one before the job. Rules 2 to 5 in
+// planning.stet say why the lookups are written as they are.
 pub fn find(
   edit tx: Tx,
   edits: sql.Rows<Edits>,
@@ -26,6 +26,8 @@ pub fn find(
   restored: [Cell],
   as_of: AsOf,
 ) -> Map<Cell, Revival> {
+  // Every id is at least 1, but with both bounds Postgres expects few undos. It then reads them
+  // once into a hash table, and not once for each write.
   undos = edits.where("undoes between 1 and {job_id} and id <= {as_of}")
   paths = restored.map(cell => cell.path())
   rows = tx.all<RevivalRow>("""

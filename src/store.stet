@@ -14,7 +14,7 @@ pub fn load(edit tx: Tx, turn: Turn, needs: Needs) -> Map<Cell, Text> {
   load_from(edit tx, turn.cells().read_only(), needs)
 }
 
-// planning.stet says why this is written as it is.
+// Each record is looked up by itself (rule 2 in planning.stet).
 pub fn load_from(edit tx: Tx, catalog: sql.Rows<Cells>, needs: Needs) -> Map<Cell, Text> {
   rows = tx.all<StoredCell>("""
     select found.* from ({listed(needs.existence_of)}) wanted, lateral (
@@ -103,7 +103,8 @@ pub fn current_values(edit tx: Tx, catalog: sql.Rows<Cells>, wanted: [Cell]) -> 
   Map.of(rows, stored => (copy stored.cell, copy stored.value))
 }
 
-// This is spelled as the index `cell_by_path` is. As a join, it could read the list for each row.
+// One search of `cell_by_path` finds them all (rule 3 in planning.stet). As a join, it could read
+// the whole list for each row.
 fn is_among(wanted: [Cell]) -> sql.Fragment<Cell> {
   "{planning.path} = any({wanted.map(cell => cell.path())}::text[])"
 }
