@@ -1,7 +1,7 @@
 // These tests run the real server beside an empty database, on a simulated network and clock.
 import gzip
 import random
-import sql
+import sql { Sql }
 import tasks
 import server/access_test { Customer }
 import server/db { Schema }
@@ -9,7 +9,14 @@ import server/scenarios { Reply, TestClient, anonymous, day, kill, start, wait }
 import server/test_db
 import ./later_work
 import ./model { Timeline }
-import ./team { admin, hire }
+import ./scenes/support/replies {
+  conflicts_in, items_in, lists_in, restores_in, revived_in, skipped_in, spared_in,
+}
+import ./scenes/support/requests {
+  choice, leftovers_of, preview_except, preview_job, settle_now, undo_except, undo_job,
+}
+import ./scenes/support/tables { all_cells, by_hand, saved_history }
+import ./scenes/support/team { admin, hire }
 
 with scenarios
 with Keys, KeyChecks = team.secrets()
@@ -292,15 +299,6 @@ test "the history says who ran each job, and what it changed" {
 
 // ## Undoing
 
-fn all_cells() -> List<List<Text?>> { test_db.rows("select * from cell order by kind, key, field") }
-
-fn conflicts_in(report: Reply) -> List<Text> {
-  List.filled_by(report.int_at("conflicts.size"), at => {
-    parts: List<Str> = ["key", "field", "reason", "later_edit.id", "later_edit.author"]
-    parts.map(part => report.text_at("conflicts.{at}.{part}")).join(" ")
-  })
-}
-
 test "with no later edits, an undo restores everything, and a second one does nothing" {
   with_server(() => {
     (ann, meg) = (hire("ann"), hire("meg", :manager))
@@ -482,9 +480,7 @@ test "a record that the job deleted and made again gets its old fields back, bes
     _ = bo.patch("/catalog/product/boot", `{"name":"Mule"}`)
 
     undone = undo_job(2)
-    expect undone.int_at("restore_count") == 3
-    expect List.filled_by(3, at => undone.text_at("restores.{at}.field"))
-      == ["attributes.color", "exists", "price_cents"]
+    expect restores_in(undone) == ["boot attributes.color", "boot exists", "boot price_cents"]
     expect conflicts_in(undone) == ["boot name edited 3 bo"]
     expect ann.get("/catalog/product/boot").body
       == `{"key":"boot","name":"Mule","price_cents":100,"categories":[],"attributes":{}}`
@@ -602,17 +598,6 @@ test "each report warns when an undo brings back the value of a job that has bee
   })
 }
 
-fn revived_in(report: Reply) -> List<Text> {
-  expect report.int_at("revived_count") == report.int_at("revived.size")
-  List.filled_by(report.int_at("revived.size"), at => {
-    parts: List<Str> = ["key", "field", "to", "undone_job.id", "before_undone_job"]
-    parts.map(part => report.text_at("revived.{at}.{part}")).join(" ")
-  })
-}
-
-fn undo_job(id: Int) -> Reply { admin().post("/jobs/{id}/undo", "") }
-fn preview_job(id: Int) -> Reply { admin().get("/jobs/{id}/undo") }
-
 test "undoing newest first revives nothing, and a later undo doesn't change a report" {
   with_server(() => {
     ann = hire("ann")
@@ -727,14 +712,6 @@ fn paint_all(author: TestClient, keys: [Text], color: Str) -> Int {
     `
   job = job_of([step.replace("KEYS", json.encode(keys)).replace("HUE", color)])
   author.post("/jobs", job).int_at("edit_id")
-}
-
-fn leftovers_of(job: Int, query: Str = "") -> Reply { admin().get("/jobs/{job}/leftovers?{query}") }
-
-fn items_in(list: Reply, parts: [Str] = ["key", "state"]) -> List<Text> {
-  List.filled_by(list.int_at("items.size"), at => {
-    parts.map(part => list.text_at("items.{at}.{part}")).join(" ")
-  })
 }
 
 test "the leftovers are the fields that a job changed and its undo left, as they stand now" {
@@ -864,30 +841,12 @@ test "only a manager lists leftovers, of an undone job, as of an edit from its u
 
 // ## Settling
 
-// `more` has the body's other members, as JSON.
-fn choice(as_of: Int, state: Str, more: Str = "") -> Text {
-  "\{\"as_of\":{as_of},\"state\":\"{state}\"{if more.is_empty() { "" } else { "," }}{more}}"
-}
-
 fn Shop.settle(self, state: Str, more: Str = "") -> Reply {
   @meg.post("/jobs/2/leftovers", choice(8, state, more))
 }
 
-// Lists a job's leftovers, and settles those in that state.
-fn settle_now(job: Int, state: Str = "still_wrong") -> Reply {
-  admin().post("/jobs/{job}/leftovers", choice(leftovers_of(job).int_at("as_of"), state))
-}
-
 fn colors() -> Text {
   items_in(admin().get("/catalog/product"), ["attributes.color"]).join(" ")
-}
-
-fn skipped_in(reply: Reply) -> List<Text> {
-  expect reply.int_at("skipped_count") == reply.int_at("skipped.size")
-  List.filled_by(reply.int_at("skipped.size"), at => {
-    parts: List<Str> = ["key", "field", "reason", "later_edit.id", "later_edit.author"]
-    parts.map(part => reply.text_at("skipped.{at}.{part}")).join(" ")
-  })
 }
 
 test "settling puts the chosen fields back as one job, and a repeat writes nothing" {
@@ -1161,15 +1120,6 @@ fn Shop.after_sale() -> Shop {
   Shop { ann, bo, cy, meg }
 }
 
-fn preview_except(id: Int, except: Str) -> Reply { admin().get("/jobs/{id}/undo?except={except}") }
-
-fn spared_in(report: Reply) -> List<Text> {
-  expect report.int_at("spared_count") == report.int_at("spared.size")
-  List.filled_by(report.int_at("spared.size"), at => {
-    "{report.text_at("spared.{at}.key")} {report.text_at("spared.{at}.field")}"
-  })
-}
-
 test "a preview shows the fields that its except would spare, and remembers nothing" {
   with_server(() => {
     _ = Shop.after_sale()
@@ -1265,15 +1215,6 @@ test "an except names up to 100 records, even with the longest keys" {
       expect report.int_at("restore_count") == 2 and report.int_at("spared_count") == 200
     }
   })
-}
-
-fn undo_except(id: Int, except: Str) -> Reply {
-  admin().post("/jobs/{id}/undo?except={except}", "")
-}
-
-fn lists_in(report: Reply) -> List<Text> {
-  lists: List<Str> = ["restores", "conflicts", "revived", "spared"]
-  lists.map(list => report.json_at(list))
 }
 
 fn wares() -> List<Text> {
@@ -1884,7 +1825,7 @@ test "when two managers undo while colleagues edit, it's undone once and no edit
     // The hat either came first and keeps the category, or came too late and was refused.
     hat = replies[(6 - first) % 4].status()
     expect (hat, ann.get("/catalog/category/sale").status()) is (201, 200) | (422, 404)
-    expect_sound_history()
+    expect_sound(saved_history())
   })
 }
 
@@ -1915,7 +1856,7 @@ test "when managers undo with different excepts at once, each is shown the one u
       "brown 100"
     })
 
-    expect_sound_history()
+    expect_sound(saved_history())
   })
 }
 
@@ -1991,7 +1932,7 @@ test "when two managers settle while a colleague edits, it's done once and no ed
 
     expect replies.map(reply => reply.status()).sorted() == [200, 200, 201]
     expect colors() == "tan brown brown tan brown tan"
-    expect_sound_history()
+    expect_sound(saved_history())
   })
 }
 
@@ -2042,13 +1983,6 @@ test "the database itself refuses a dangling link, a field with no record and a 
       ) fails error.Error { cause: :duplicate("edit_undoes_key"), .. }
     }
   })
-}
-
-// Sends a statement as another program would.
-fn by_hand(statement: Sql) {
-  with db.Pool = db.new_pool(), db.Db = test_db.of_scene() {
-    _ = db.execute(db.unchecked(statement))
-  }
 }
 
 test "the database itself refuses a link that doesn't name its target" {
@@ -2278,26 +2212,10 @@ fn expect_listing(reply: Reply, due: model.Listing) {
   expect (shown.as_of, shown.counts, shown.by_author) == (due.as_of, due.counts, due.by_author)
 }
 
-// The proofs in later_work.stet take this for granted of the history that the server saves.
-fn expect_sound_history() {
-  var history = Map<List<Text?>, List<later_work.Entry>>()
-  for row in test_db.rows("""
-    select change.kind, key, field, edit_id, undoes, before, after
-    from change join edit on edit.id = edit_id order by edit_id
-    """) {
-    history.get_or_insert(copy row[..3], []).push(later_work.Entry {
-      edit_id: row[3]?.to_int() else panic("an edit has an id"),
-      undoes: row[4]?.to_int(),
-      before: row[5],
-      after: row[6],
-    })
-  }
-
-  expect_sound(history.values())
-}
-
-fn expect_sound(cells_entries: [List<later_work.Entry>]) {
-  claim every entries in cells_entries { later_work.is_sound(entries) }
+// The proofs in later_work.stet take this for granted of the history that the server saves. A claim
+// is only tried by its own file's tests, so this can't move to support/.
+fn expect_sound(history: [List<later_work.Entry>]) {
+  claim every entries in history { later_work.is_sound(entries) }
 }
 
 fn undo_path(job: Int, except: [Text]) -> Text {
@@ -2354,6 +2272,6 @@ test "random edits, undos and settlings give the same catalog and replies as a p
     }
 
     expect catalog_rows() == expected.now.rows()
-    expect_sound_history()
+    expect_sound(saved_history())
   })
 }

@@ -2,7 +2,7 @@
 import json
 import keys { FakeKeys }
 import server/scenarios { TestClient, as_user }
-import ./access { Role }
+import /src/access { Role }
 
 const admin_token: Str = "the admin's token for tests"
 
