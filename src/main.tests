@@ -9,6 +9,9 @@ import server/scenarios { Reply, TestClient, anonymous, day, kill, start, wait }
 import server/test_db
 import ./later_work
 import ./model { Timeline }
+import ./scenes/support/jobs {
+  colored, create, delete, job_of, priced, run_job, update, update_products,
+}
 import ./scenes/support/replies {
   conflicts_in, items_in, lists_in, restores_in, revived_in, skipped_in, spared_in,
 }
@@ -193,12 +196,13 @@ test "a text may have 1,000 bytes, and a single edit's request 64 KiB" {
     stock_shop(ann)
     (extra, is_allowed) = each((0, true), (1, false))
     text = "é".repeat(500) + "x".repeat(extra)
-    for body in [`{"name":"TEXT"}`, `{"attributes":{"color":"TEXT"}}`] {
-      reply = ann.patch("/catalog/product/boot", body.replace("TEXT", text))
+    for body in [json.object().text("name", text).finish(), colored(text)] {
+      reply = ann.patch("/catalog/product/boot", body)
       expect reply.status() == if is_allowed { 200 } else { 400 }
     }
 
-    job = ann.post("/jobs", mistake.replace("Spring cleanup", text))
+    noted = json.object().text("note", text).raw_list("operations", [new_brand])
+    job = ann.post("/jobs", noted.finish())
     expect job.status() == if is_allowed { 201 } else { 400 }
     padded = ann.patch("/catalog/product/boot", `{"name":"Boot"}`.pad_end(65_536 + extra))
     expect padded.status() == if is_allowed { 200 } else { 413 }
@@ -216,8 +220,6 @@ const mistake: Str = `
       "attributes":{"color":"red","size":null}}},
     {"op":"delete","kind":"brand","key":"acme"}]}
   `
-
-fn job_of(steps: [Str]) -> Text { `{"operations":[` + steps.join(",") + "]}" }
 
 test "a job edits every product that it selects, and no other" {
   with_server(() => {
@@ -237,8 +239,7 @@ test "a job with one bad operation saves nothing, and says which it was" {
   with_server(() => {
     ann = hire("ann")
     stock_shop(ann)
-    delete: Str = `{"op":"delete","kind":"brand","key":"acme"}`
-    refused = ann.post("/jobs", job_of([delete, delete]))
+    refused = ann.post("/jobs", job_of([delete("brand/acme"), delete("brand/acme")]))
     expect refused.status() == 404 and refused.text_at("field") == "operations[1]"
     expect ann.post("/jobs", job_of([])).status() == 400
     expect ann.get("/catalog/product/boot").body == boot
@@ -366,21 +367,18 @@ test "an edit after the preview is kept, even one that only confirms the job's v
   })
 }
 
-const new_brand: Str = `{"op":"create","kind":"brand","key":"zed","fields":{"name":"Zed"}}`
-const to_zed: Str = `{"op":"update","kind":"product","key":"boot","fields":{"brand":"zed"}}`
-const to_acme: Str = `{"op":"update","kind":"product","key":"boot","fields":{"brand":"acme"}}`
-const unlink_boot: Str = `
-  {"op":"update","kind":"product","key":"boot",
-    "fields":{"brand":null,"remove_categories":["shoes"]}}
-  `
+const new_brand = create("brand/zed", `{"name":"Zed"}`)
+const to_zed = update("product/boot", `{"brand":"zed"}`)
+const to_acme = update("product/boot", `{"brand":"acme"}`)
+const unlink_boot = update("product/boot", `{"brand":null,"remove_categories":["shoes"]}`)
 
 test "two jobs on one field are both reversed, newest first" {
   with_server(() => {
     meg = hire("meg", :manager)
     stock_shop(meg)
     original = all_cells()
-    _ = meg.post("/jobs", job_of([new_brand, to_zed]))
-    _ = meg.post("/jobs", job_of([to_zed]))
+    _ = run_job(meg, [new_brand, to_zed])
+    _ = run_job(meg, [to_zed])
     expect meg.get("/jobs/4/undo").int_at("conflict_count") == 3
     for id in [5, 4] {
       expect meg.post("/jobs/{id}/undo", "").int_at("conflict_count") == 0
@@ -394,8 +392,8 @@ test "undoing an earlier job counts as later work" {
   with_server(() => {
     (ann, meg) = (hire("ann"), hire("meg", :manager))
     stock_shop(ann)
-    _ = ann.post("/jobs", job_of([new_brand, to_zed]))
-    _ = ann.post("/jobs", job_of([to_acme]))
+    _ = run_job(ann, [new_brand, to_zed])
+    _ = run_job(ann, [to_acme])
     expect conflicts_in(meg.post("/jobs/4/undo", "")) == ["boot brand edited 5 ann"]
     expect conflicts_in(meg.post("/jobs/5/undo", "")) == ["boot brand target_deleted 6 meg"]
     expect ann.get("/catalog/product/boot").body == boot
@@ -406,7 +404,7 @@ test "creating a deleted brand or category again clears a target_deleted conflic
   with_server(() => {
     (ann, bo, cy, meg) = (hire("ann"), hire("bo"), hire("cy"), hire("meg", :manager))
     stock_shop(ann)
-    _ = ann.post("/jobs", job_of([unlink_boot]))
+    _ = run_job(ann, [unlink_boot])
     _ = bo.delete("/catalog/brand/acme")
     _ = cy.delete("/catalog/category/shoes")
 
@@ -430,7 +428,7 @@ test "a deleted record comes back without its links to targets that were deleted
   with_server(() => {
     (ann, bo, meg) = (hire("ann"), hire("bo"), hire("meg", :manager))
     stock_shop(ann)
-    _ = ann.post("/jobs", job_of([`{"op":"delete","kind":"product","key":"boot"}`]))
+    _ = run_job(ann, [delete("product/boot")])
     (path, field, link) = each(
       ("/catalog/brand/acme", "brand", `"brand":"acme",`),
       ("/catalog/category/shoes", "categories.shoes", `"shoes"`),
@@ -447,7 +445,7 @@ test "a second undo doesn't pick up a conflict that has since gone away" {
   with_server(() => {
     meg = hire("meg", :manager)
     stock_shop(meg)
-    _ = meg.post("/jobs", job_of([unlink_boot]))
+    _ = run_job(meg, [unlink_boot])
     _ = meg.delete("/catalog/brand/acme")
     _ = meg.post("/jobs/4/undo", "")
     _ = meg.post("/catalog/brand/acme", `{"name":"Acme"}`)
@@ -461,8 +459,8 @@ test "deleting a brand counts as an edit of a new product that linked to it" {
   with_server(() => {
     (ann, bo, meg) = (hire("ann"), hire("bo"), hire("meg", :manager))
     stock_shop(ann)
-    hat: Str = `{"op":"create","kind":"product","key":"hat","fields":{"name":"Hat","brand":"acme"}}`
-    _ = ann.post("/jobs", job_of([hat]))
+    hat = create("product/hat", `{"name":"Hat","brand":"acme"}`)
+    _ = run_job(ann, [hat])
     _ = bo.delete("/catalog/brand/acme")
     expect conflicts_in(meg.post("/jobs/4/undo", ""))
       == ["hat brand edited 5 bo", "hat exists record_in_use 5 bo", "hat name record_in_use 5 bo"]
@@ -473,10 +471,10 @@ test "a record that the job deleted and made again gets its old fields back, bes
   with_server(() => {
     (ann, bo) = (hire("ann"), hire("bo"))
     stock_boot(ann)
-    _ = ann.post("/jobs", job_of([
-      `{"op":"delete","kind":"product","key":"boot"}`,
-      `{"op":"create","kind":"product","key":"boot","fields":{"name":"Clog","attributes":{"color":"red"}}}`,
-    ]))
+    _ = run_job(ann, [
+      delete("product/boot"),
+      create("product/boot", `{"name":"Clog","attributes":{"color":"red"}}`),
+    ])
     _ = bo.patch("/catalog/product/boot", `{"name":"Mule"}`)
 
     undone = undo_job(2)
@@ -492,7 +490,7 @@ test "a new brand is kept by the latest link to it that's still there" {
     (ann, bo, cy) = (hire("ann"), hire("bo"), hire("cy"))
     stock_boot(ann)
     _ = ann.post("/catalog/product/shoe", `{"name":"Shoe"}`)
-    _ = ann.post("/jobs", job_of([new_brand]))
+    _ = run_job(ann, [new_brand])
     _ = bo.patch("/catalog/product/boot", `{"brand":"zed"}`)
     _ = cy.patch("/catalog/product/shoe", `{"brand":"zed"}`)
     expect conflicts_in(preview_job(3))
@@ -567,8 +565,7 @@ fn stock_boot(editor: TestClient) {
 
 // Runs a job, and returns its id.
 fn set_price(author: TestClient, cents: Int) -> Int {
-  step: Str = `{"op":"update","kind":"product","key":"boot","fields":{"price_cents":CENTS}}`
-  author.post("/jobs", job_of([step.replace("CENTS", "{cents}")])).int_at("edit_id")
+  run_job(author, [update("product/boot", priced(cents))])
 }
 
 fn price() -> Int { admin().get("/catalog/product/boot").int_at("price_cents") }
@@ -650,8 +647,8 @@ test "a link is revived, but not the brand that comes back with it" {
     ann = hire("ann")
     stock_shop(ann)
     _ = ann.post("/catalog/brand/zed", `{"name":"Zed"}`)
-    a = ann.post("/jobs", job_of([to_zed])).int_at("edit_id")
-    b = ann.post("/jobs", job_of([`{"op":"delete","kind":"brand","key":"zed"}`])).int_at("edit_id")
+    a = run_job(ann, [to_zed])
+    b = run_job(ann, [delete("brand/zed")])
     _ = undo_job(a)
     report = preview_job(b)
     expect report.int_at("restore_count") == 3 and report.int_at("conflict_count") == 0
@@ -663,9 +660,10 @@ test "warnings are paged by their own positions, and not by those of their resto
   with_server(() => {
     ann = hire("ann")
     stock_boot(ann)
-    step: Str = `{"op":"update","kind":"product","key":"boot","fields":{"attributes":{LIST}}}`
-    _ = ann.post("/jobs", job_of([step.replace("LIST", `"d":"1","b":"1","e":"1"`)]))
-    _ = ann.post("/jobs", job_of([step.replace("LIST", `"e":"2","d":"2","c":"2","b":"2","a":"2"`)]))
+    _ = run_job(ann, [update("product/boot", `{"attributes":{"d":"1","b":"1","e":"1"}}`)])
+    _ = run_job(ann, [
+      update("product/boot", `{"attributes":{"e":"2","d":"2","c":"2","b":"2","a":"2"}}`),
+    ])
     _ = undo_job(2)
 
     page = admin().get("/jobs/3/undo?offset=1&limit=1")
@@ -682,15 +680,12 @@ data Shop { ann: TestClient, bo: TestClient, cy: TestClient, meg: TestClient }
 
 fn Shop.after_undo() -> Shop {
   (ann, bo, cy, meg) = (hire("ann"), hire("bo"), hire("cy"), hire("meg", :manager))
-  create: Str = `
-    {"op":"create","kind":"product","key":"KEY","fields":{"name":"P","attributes":{"color":"HUE"}}}
-    `
   keys = List.filled_by(6, at => "p{at + 1}")
-  products = keys.map(key => {
-    create.replace("KEY", key).replace("HUE", if key == "p6" { "red" } else { "brown" })
-  })
+  _ = run_job(ann, keys.map(key => {
+    colors = json.object().text("color", if key == "p6" { "red" } else { "brown" })
+    create("product/{key}", json.object().text("name", "P").object("attributes", colors).finish())
+  }))
 
-  _ = ann.post("/jobs", job_of([products.join(",")]))
   _ = paint_all(ann, keys, "red")
   for key in ["p1", "p2"] { _ = paint(bo, key, "red") }
   _ = paint(cy, "p3", "brown")
@@ -701,17 +696,12 @@ fn Shop.after_undo() -> Shop {
 
 // Makes a single edit, and returns its id.
 fn paint(author: TestClient, key: Str, color: Str) -> Int {
-  fields = `{"attributes":{"color":"HUE"}}`.replace("HUE", color)
-  author.patch("/catalog/product/{key}", fields).int_at("edit_id")
+  author.patch("/catalog/product/{key}", colored(color)).int_at("edit_id")
 }
 
 // Runs a job, and returns its id.
 fn paint_all(author: TestClient, keys: [Text], color: Str) -> Int {
-  step: Str = `
-    {"op":"update_products","select":{"keys":KEYS},"fields":{"attributes":{"color":"HUE"}}}
-    `
-  job = job_of([step.replace("KEYS", json.encode(keys)).replace("HUE", color)])
-  author.post("/jobs", job).int_at("edit_id")
+  run_job(author, [update_products(keys, colored(color))])
 }
 
 test "the leftovers are the fields that a job changed and its undo left, as they stand now" {
@@ -995,7 +985,7 @@ test "a link is blocked while its old target is missing, and skipped if that goe
     (ann, bo, cy) = (hire("ann"), hire("bo"), hire("cy"))
     stock_shop(ann)
     _ = ann.post("/catalog/brand/zed", `{"name":"Zed"}`)
-    job = ann.post("/jobs", job_of([to_zed])).int_at("edit_id")
+    job = run_job(ann, [to_zed])
     _ = bo.delete("/catalog/brand/acme")
     _ = undo_job(job)
     parts: List<Str> = ["key", "field", "state", "last_edit.id"]
@@ -1021,8 +1011,7 @@ test "a new record's fields are blocked, and those of a record that was made aga
   with_server(() => {
     (ann, bo) = (hire("ann"), hire("bo"))
     stock_boot(ann)
-    delete: Str = `{"op":"delete","kind":"product","key":"boot"}`
-    job = ann.post("/jobs", job_of([new_brand.replace("zed", "nova"), delete])).int_at("edit_id")
+    job = run_job(ann, [create("brand/nova", `{"name":"Nova"}`), delete("product/boot")])
     _ = bo.post("/catalog/product/boot", `{"name":"Clog","brand":"nova"}`)
     _ = undo_job(job)
     expect items_in(leftovers_of(job), ["key", "field", "state"]) == [
@@ -1047,11 +1036,9 @@ test "settling lists its first 1,000 skips, and takes an except of any length th
     stock_boot(ann)
     attributes = json.encode(Map.of_pairs(List.filled_by(1001, at => ("a{at.zero_pad(4)}", "x"))))
     fields = `{"attributes":` + attributes + "}"
-    step = `{"op":"update","kind":"product","key":"boot","fields":` + fields + "}"
     keys = List.filled_by(1200, at => at.zero_pad(64))
-    create: Str = `{"op":"create","kind":"brand","key":"KEY","fields":{"name":"B"}}`
-    brands = keys.map(key => create.replace("KEY", key)).join(",")
-    job = ann.post("/jobs", job_of([step, brands])).int_at("edit_id")
+    brands = keys.map(key => create("brand/{key}", `{"name":"B"}`))
+    job = run_job(ann, [update("product/boot", fields)] + brands)
     _ = ann.patch("/catalog/product/boot", fields)
     as_of = undo_job(job).int_at("job.undone_by")
     _ = ann.patch("/catalog/product/boot", fields)
@@ -1106,17 +1093,10 @@ test "settling is only for a manager, an undone job, and fields that are wrong o
 // Edit 1 makes four brown products at 100, and 2 is ann's job, which makes three of them red at 50.
 fn Shop.after_sale() -> Shop {
   (ann, bo, cy, meg) = (hire("ann"), hire("bo"), hire("cy"), hire("meg", :manager))
-  create: Str = `
-    {"op":"create","kind":"product","key":"KEY",
-      "fields":{"name":"P","price_cents":100,"attributes":{"color":"brown"}}}
-    `
-  sale: Str = `
-    {"op":"update_products","select":{"keys":["p1","p2","p3"]},
-      "fields":{"price_cents":50,"attributes":{"color":"red"}}}
-    `
-  products = List.filled_by(4, at => create.replace("KEY", "p{at + 1}"))
-  _ = ann.post("/jobs", job_of([products.join(",")]))
-  expect ann.post("/jobs", job_of([sale])).int_at("edit_id") == 2
+  fields: Str = `{"name":"P","price_cents":100,"attributes":{"color":"brown"}}`
+  _ = run_job(ann, List.filled_by(4, at => create("product/p{at + 1}", fields)))
+  sale = update_products(["p1", "p2", "p3"], `{"price_cents":50,"attributes":{"color":"red"}}`)
+  expect run_job(ann, [sale]) == 2
   Shop { ann, bo, cy, meg }
 }
 
@@ -1206,9 +1186,8 @@ test "an except is refused if a record is malformed, or is one that the job wrot
 test "an except names up to 100 records, even with the longest keys" {
   with_server(() => {
     keys = List.filled_by(101, at => at.zero_pad(64))
-    create: Str = `{"op":"create","kind":"category","key":"KEY","fields":{"name":"C"}}`
-    _ = admin().post("/jobs", job_of([keys.map(key => create.replace("KEY", key)).join(",")]))
     paths = keys.map(key => "category/{key}")
+    _ = run_job(admin(), paths.map(path => create(path, `{"name":"C"}`)))
     for method in ["GET", "POST"] {
       expect admin().call(method, "/jobs/1/undo?except={paths.join(",")}", "").status() == 400
       report = admin().call(method, "/jobs/1/undo?except={paths[1..].join(",")}", "")
@@ -1290,12 +1269,12 @@ test "an excepted record stays if the job created it, and stays deleted if the j
   with_server(() => {
     ann = hire("ann")
     for key in ["boot", "shoe"] { _ = ann.post("/catalog/product/{key}", `{"name":"P"}`) }
-    _ = ann.post("/jobs", job_of([
-      `{"op":"create","kind":"category","key":"sale","fields":{"name":"Sale"}}`,
-      `{"op":"create","kind":"category","key":"oops","fields":{"name":"Oops"}}`,
-      `{"op":"delete","kind":"product","key":"boot"}`,
-      `{"op":"delete","kind":"product","key":"shoe"}`,
-    ]))
+    _ = run_job(ann, [
+      create("category/sale", `{"name":"Sale"}`),
+      create("category/oops", `{"name":"Oops"}`),
+      delete("product/boot"),
+      delete("product/shoe"),
+    ])
 
     expect spared_in(undo_except(3, "category/sale,product/boot"))
       == ["sale exists", "sale name", "boot exists", "boot name"]
@@ -1338,11 +1317,8 @@ test "a brand that's excepted stays deleted, so the links to it are spared" {
 fn reprice_twice(author: TestClient, second: Int = 2) {
   stock_boot(author)
   _ = author.post("/catalog/product/shoe", `{"name":"Shoe","price_cents":100}`)
-  step: Str = `
-    {"op":"update_products","select":{"keys":["boot","shoe"]},"fields":{"price_cents":CENTS}}
-    `
   for cents in [1, second] {
-    _ = author.post("/jobs", job_of([step.replace("CENTS", "{cents}")]))
+    _ = run_job(author, [update_products(["boot", "shoe"], priced(cents))])
   }
 }
 
@@ -1404,9 +1380,7 @@ test "a settling can be undone except for a record, which then stays settled" {
     (ann, bo) = (hire("ann"), hire("bo"))
     stock_boot(ann)
     _ = ann.post("/catalog/product/shoe", `{"name":"Shoe","price_cents":100}`)
-    _ = ann.post("/jobs", job_of([
-      `{"op":"update_products","select":{"keys":["boot","shoe"]},"fields":{"price_cents":1}}`,
-    ]))
+    _ = run_job(ann, [update_products(["boot", "shoe"], `{"price_cents":1}`)])
     for key in ["boot", "shoe"] { _ = bo.patch("/catalog/product/{key}", `{"price_cents":70}`) }
     _ = undo_job(3)
     settling = settle_now(3, "changed").int_at("edit_id")
@@ -1460,11 +1434,8 @@ test "settling lists its skips in order, and leaves its own except out of them" 
       _ = ann.post("/catalog/product/{key}", `{"name":"P","price_cents":100}`)
     }
 
-    step: Str = `
-      {"op":"update_products","select":{"keys":["boot","clog","hat"]},"fields":{"price_cents":CENTS}}
-      `
-    for cents in ["1", "2"] {
-      _ = ann.post("/jobs", job_of([step.replace("CENTS", cents)]))
+    for cents in [1, 2] {
+      _ = run_job(ann, [update_products(["boot", "clog", "hat"], priced(cents))])
     }
 
     _ = undo_job(4)
@@ -1508,10 +1479,10 @@ test "settling skips a brand's field that was spared for the sake of a link to i
   with_server(() => {
     ann = hire("ann")
     stock_shop(ann)
-    rename: Str = `{"op":"update","kind":"brand","key":"acme","fields":{"name":"Oops"}}`
-    a = ann.post("/jobs", job_of([rename])).int_at("edit_id")
+    rename = update("brand/acme", `{"name":"Oops"}`)
+    a = run_job(ann, [rename])
     _ = ann.delete("/catalog/brand/acme")
-    b = ann.post("/jobs", job_of([new_brand.replace("zed", "acme"), to_acme])).int_at("edit_id")
+    b = run_job(ann, [create("brand/acme", `{"name":"Zed"}`), to_acme])
     _ = undo_except(b, "product/boot")
     _ = undo_job(a)
     expect skipped_in(settle_now(a, "changed")) == ["acme name spared {b} ann"]
@@ -1523,8 +1494,8 @@ test "settling skips a link that was spared for its target's sake, even once tha
     ann = hire("ann")
     stock_shop(ann)
     _ = ann.post("/catalog/brand/zed", `{"name":"Zed"}`)
-    a = ann.post("/jobs", job_of([to_zed])).int_at("edit_id")
-    b = ann.post("/jobs", job_of([`{"op":"delete","kind":"brand","key":"zed"}`])).int_at("edit_id")
+    a = run_job(ann, [to_zed])
+    b = run_job(ann, [delete("brand/zed")])
     _ = undo_except(b, "brand/zed")
     _ = undo_job(a)
     _ = ann.post("/catalog/brand/zed", `{"name":"Zed"}`)
@@ -1553,13 +1524,9 @@ test "an undo from before there was except has spared nothing" {
 // Edit 1 makes three products at 100, and 2 is ann's job, which makes them all 50.
 fn Shop.at_half_price() -> Shop {
   (ann, bo, cy, meg) = (hire("ann"), hire("bo"), hire("cy"), hire("meg", :manager))
-  create: Str =
-    `{"op":"create","kind":"product","key":"KEY","fields":{"name":"P","price_cents":100}}`
-  sale: Str =
-    `{"op":"update_products","select":{"keys":["p1","p2","p3"]},"fields":{"price_cents":50}}`
-  products = List.filled_by(3, at => create.replace("KEY", "p{at + 1}"))
-  _ = ann.post("/jobs", job_of([products.join(",")]))
-  expect ann.post("/jobs", job_of([sale])).int_at("edit_id") == 2
+  fields: Str = `{"name":"P","price_cents":100}`
+  _ = run_job(ann, List.filled_by(3, at => create("product/p{at + 1}", fields)))
+  expect run_job(ann, [update_products(["p1", "p2", "p3"], priced(50))]) == 2
   Shop { ann, bo, cy, meg }
 }
 
@@ -1874,7 +1841,7 @@ test "a list of a brand's products never shows one that a job has just moved to 
   with_server(() => {
     (ann, bo) = (hire("ann"), hire("bo"))
     stock_shop(ann)
-    _ = ann.post("/jobs", job_of([new_brand]))
+    _ = run_job(ann, [new_brand])
     list = read_during_job(bo, "/catalog/product?brand=acme", ann, job_of([to_zed]))
     expect list.json_at("items") == "[]" or list.json_at("items") == "[{boot}]"
   })
@@ -1894,10 +1861,10 @@ test "a read during a job shows what it would just before the job, or just after
   with_server(() => {
     (ann, bo) = (hire("ann"), hire("bo"))
     stock_shop(ann)
-    hat: Str = `{"op":"create","kind":"product","key":"hat","fields":{"name":"Hat"}}`
-    delete: Str = `{"op":"delete","kind":"brand","key":"acme"}`
+    hat = create("product/hat", `{"name":"Hat"}`)
     before = bo.get(path).body
-    during = read_during_job(bo, path, ann, job_of([new_brand, to_zed, hat, delete])).body
+    during =
+      read_during_job(bo, path, ann, job_of([new_brand, to_zed, hat, delete("brand/acme")])).body
     expect during == before or during == bo.get(path).body
   })
 }
@@ -2005,7 +1972,7 @@ test "the database itself refuses to change or delete any of the history" {
     stock_shop(ann)
 
     // This job writes nothing, so no foreign key holds on to it.
-    _ = ann.post("/jobs", job_of([`{"op":"update_products","select":{"keys":[]},"fields":{}}`]))
+    _ = run_job(ann, [update_products([], `{}`)])
     expect by_hand("delete from edit where id = 4") fails error.Error {
       reason: "it broke the rule edit_is_never_deleted",
       ..,
@@ -2145,7 +2112,7 @@ test "settling doesn't link to a record that was deleted by hand" {
   with_server(() => {
     ann = hire("ann")
     stock_shop(ann)
-    job = ann.post("/jobs", job_of([unlink_boot])).int_at("edit_id")
+    job = run_job(ann, [unlink_boot])
     _ = ann.patch("/catalog/product/boot", `{"brand":null}`)
     _ = undo_job(job)
     by_hand("delete from cell where key = 'acme'")
@@ -2162,20 +2129,21 @@ fn set_up_colleagues(name: Str) -> Customer {
   fields = json.object().text("name", name).finish()
   _ = editor.post("/catalog/brand/{name}", fields)
   _ = editor.patch("/catalog/brand/{name}", fields)
-  job = editor.post("/jobs", job_of([new_brand.replace("zed", "{name}-zed")])).int_at("edit_id")
+  job = run_job(editor, [create("brand/{name}-zed", `{"name":"Zed"}`)])
   _ = manager.get("/jobs/{job}/undo?except=brand/{name}-zed")
-  undone = editor.post("/jobs", job_of([new_brand.replace("zed", "{name}-nova")])).int_at("edit_id")
+  undone = run_job(editor, [create("brand/{name}-nova", `{"name":"Zed"}`)])
   _ = manager.post("/jobs/{undone}/undo", "")
   _ = manager.get("/jobs/{undone}/leftovers?record=brand/{name}-nova")
   as_of = manager.get("/jobs/{undone}/leftovers").int_at("as_of")
-  filters: Str = `
-    "author":"NAME","field":"name","record":"brand/NAME-nova","note":"NAME",
-    "except":["brand/NAME-nova"]
-    `
-  _ = manager.post(
-    "/jobs/{undone}/leftovers",
-    choice(as_of, "changed", filters.replace("NAME", name)),
-  )
+  settling = json.object()
+    .int("as_of", as_of)
+    .text("state", "changed")
+    .text("note", name)
+    .text("author", name)
+    .text("field", "name")
+    .text("record", "brand/{name}-nova")
+    .texts("except", ["brand/{name}-nova"])
+  _ = manager.post("/jobs/{undone}/leftovers", settling.finish())
   Customer {
     people: [manager, editor],
     refused: [(editor, "/jobs/:id/undo"), (editor, "/jobs/:id/leftovers")],
