@@ -675,9 +675,9 @@ test "warnings are paged by their own positions, and not by those of their resto
 
 // ## Leftovers
 
-// Edit 1 makes six products, 2 is ann's job, 3 to 7 are bo's and cy's edits, and 8 undoes the job.
 data Shop { ann: TestClient, bo: TestClient, cy: TestClient, meg: TestClient }
 
+// Edit 1 makes six products, 2 is ann's job, 3 to 7 are bo's and cy's edits, and 8 undoes the job.
 fn Shop.after_undo() -> Shop {
   (ann, bo, cy, meg) = (hire("ann"), hire("bo"), hire("cy"), hire("meg", :manager))
   keys = List.filled_by(6, at => "p{at + 1}")
@@ -1223,37 +1223,6 @@ test "an undo leaves the records in its except, and from then on its report says
   })
 }
 
-test "an undo is refused if its body has except, in any form, or has anything else" {
-  with_server(() => {
-    shop = Shop.after_sale()
-    before = all_cells()
-    slips: List<Text> = [
-      `{"except": ["product/p2"]}`,
-      `{"note":"Oops","except":"product/p2"}`,
-      `{"except":null}`,
-      `{"\u0065xcept":[]}`,
-      `{"params":[{"except":"product/p2"}]}`,
-      `{"except":["product/p2"],"except":[]}`,
-      `{except: ["product/p2"]`,
-      `"except=product/p2"`,
-      "except=product/p2",
-      `{"a":`.repeat(5000) + `{"except":1}` + "}".repeat(5000),
-      `{"note":"except"}`,
-      "yes",
-    ]
-
-    for body in slips {
-      expect shop.meg.post("/jobs/2/undo", body).status() == 400
-      expect shop.meg.post("/jobs/2/undo", body, :form).status() == 400
-      expect shop.meg.post("/jobs/2/undo?except=product/p2", body, :text).status() == 400
-    }
-
-    expect all_cells() == before and preview_job(2).text_at("status") == "preview"
-    expect shop.meg.post("/jobs/2/undo", `{}`).int_at("restore_count") == 6
-    expect shop.meg.post("/jobs/2/undo", slips[0]).status() == 400
-  })
-}
-
 test "a job counts as undone, even if everything was spared" {
   with_server(() => {
     _ = Shop.after_sale()
@@ -1521,18 +1490,9 @@ test "an undo from before there was except has spared nothing" {
 
 // ## Slips
 
-// Edit 1 makes three products at 100, and 2 is ann's job, which makes them all 50.
-fn Shop.at_half_price() -> Shop {
-  (ann, bo, cy, meg) = (hire("ann"), hire("bo"), hire("cy"), hire("meg", :manager))
-  fields: Str = `{"name":"P","price_cents":100}`
-  _ = run_job(ann, List.filled_by(3, at => create("product/p{at + 1}", fields)))
-  expect run_job(ann, [update_products(["p1", "p2", "p3"], priced(50))]) == 2
-  Shop { ann, bo, cy, meg }
-}
-
 test "a preview and an undo refuse a name in the query that they don't take, and say which" {
   with_server(() => {
-    shop = Shop.at_half_price()
+    shop = Shop.after_sale()
     slips: List<(Text, Text)> = [
       ("exept=product/p2", "exept"),
       ("Except=product/p2", "Except"),
@@ -1550,27 +1510,42 @@ test "a preview and an undo refuse a name in the query that they don't take, and
       }
     }
 
-    expect prices() == ["p1 50", "p2 50", "p3 50"]
+    expect prices() == ["p1 50", "p2 50", "p3 50", "p4 100"]
     undone = shop.meg.post("/jobs/2/undo?except=product/p2&limit=1&offset=1", "")
-    expect undone.int_at("restore_count") == 2 and undone.int_at("spared_count") == 1
+    expect undone.int_at("restore_count") == 4 and undone.int_at("spared_count") == 2
     for method in ["GET", "POST"] {
       expect shop.meg.call(method, "/jobs/2/undo?exept=product/p2", "").status() == 400
     }
   })
 }
 
+const stray_bodies: List<Text> = [
+  `{"except": ["product/p2"]}`,
+  `{"note":"Oops","except":"product/p2"}`,
+  `{"except":null}`,
+  `{"\u0065xcept":[]}`,
+  `{"params":[{"except":"product/p2"}]}`,
+  `{"except":["product/p2"],"except":[]}`,
+  `{except: ["product/p2"]`,
+  `"except=product/p2"`,
+  "except=product/p2",
+  `{"a":`.repeat(5000) + `{"except":1}` + "}".repeat(5000),
+  `{"note":"except"}`,
+  `{"exclude": ["product/p2"]}`,
+  `{"Except": ["product/p2"]}`,
+  `["product/p2"]`,
+  "null",
+  "yes",
+]
+
 test "an undo refuses a body with anything in it, however it's encoded" {
   with_server(() => {
-    shop = Shop.at_half_price()
-    slips: List<Text> = [
-      `{"exclude": ["product/p2"]}`,
-      `{"Except": ["product/p2"]}`,
-      `["product/p2"]`,
-      "null",
-    ]
-
-    for body in slips {
+    shop = Shop.after_sale()
+    before = all_cells()
+    for body in stray_bodies {
       expect shop.meg.post("/jobs/2/undo", body).status() == 400
+      expect shop.meg.post("/jobs/2/undo", body, :form).status() == 400
+      expect shop.meg.post("/jobs/2/undo?except=product/p2", body, :text).status() == 400
       expect shop.bo.post("/jobs/2/undo", body).status() == 403
       expect shop.meg.post("/jobs/9/undo", body).status() == 400
     }
@@ -1582,8 +1557,38 @@ test "an undo refuses a body with anything in it, however it's encoded" {
     utf16 = concat([[0xFF, 0xFE], except.bytes.flat_map(byte => [byte, 0])])
     expect wide.call_with_bytes("POST", "/jobs/2/undo", utf16).status() == 400
 
-    expect preview_job(2).text_at("status") == "preview"
-    expect shop.meg.post("/jobs/2/undo", "\{ }\n").int_at("restore_count") == 3
+    expect all_cells() == before and preview_job(2).text_at("status") == "preview"
+    expect shop.meg.post("/jobs/2/undo", each("\{}", "\{ }\n")).int_at("restore_count") == 6
+    expect shop.meg.post("/jobs/2/undo", except).status() == 400
+  })
+}
+
+test "an undo goes ahead just if its body is empty, or is the JSON for an empty object" {
+  set_time_limit(2m)
+  var rng = random.new(u64(each(0..3)))
+  spaces: List<Text> = ["", "", " ", "\t", "\r\n"]
+  others: List<Text> = ["", "\{", "}", "\{}", "[]", "x", `"a":1`, ",", "\u{0}", "\u{FEFF}"]
+  with_server(() => {
+    ann = hire("ann")
+    stock_boot(ann)
+    for _ in 0..60 {
+      parts: List<Str> = if rng.below(5) == 0 { [""] } else { ["", "\{", "", "}", ""] }
+      body = parts
+        .map(part => {
+          if rng.below(6) == 0 { return copy others[rng.below(others.size)] }
+          if part.is_empty() { copy spaces[rng.below(spaces.size)] } else { copy part }
+        })
+        .join("")
+
+      is_bare = body.is_empty()
+        or (not body.contains("\u{FEFF}")
+          and json.try_decode<Map<Text, Int>>(body) is some(members)
+          and members.is_empty())
+      job = set_price(ann, 1)
+      reply = admin().post("/jobs/{job}/undo", body)
+      expect reply.status() == if is_bare { 200 } else { 400 }
+      expect (preview_job(job).text_at("status") == "already_undone") == is_bare
+    }
   })
 }
 
@@ -1603,7 +1608,7 @@ test "a preview doesn't look at its body, and an undo refuses one that's only wh
 
 // Bo then makes two of them 70, and edit 5 undoes the job.
 fn Shop.with_two_leftovers() -> Shop {
-  shop = Shop.at_half_price()
+  shop = Shop.after_sale()
   for key in ["p1", "p2"] {
     _ = shop.bo.patch("/catalog/product/{key}", `{"price_cents":70}`)
   }
@@ -1634,13 +1639,13 @@ test "settling and its list refuse a slip in the query or in except, and say wha
       expect shop.meg.call(method, "/jobs/1/leftovers?autor=bo", body).status() == 409
     }
 
-    expect prices() == ["p1 70", "p2 70", "p3 100"]
+    expect prices() == ["p1 70", "p2 70", "p3 100", "p4 100"]
     expect shop.meg.get("/edits?autor=bo").status() == 200
 
     except: Str = `"except":["product/p1","product/p3"]`
     settled = shop.meg.post("/jobs/2/leftovers", choice(5, "changed", except))
     expect settled.status() == 201 and settled.int_at("writes") == 1
-    expect prices() == ["p1 70", "p2 100", "p3 100"]
+    expect prices() == ["p1 70", "p2 100", "p3 100", "p4 100"]
   })
 }
 
@@ -1696,7 +1701,7 @@ fn DrawnQuery.draw(edit rng: random.Rng, taken: [Str]) -> DrawnQuery {
 test "a preview and an undo heed every name in the query, or refuse one and change nothing" {
   var rng = random.new(u64(each(0..3)))
   with_server(() => {
-    meg = Shop.at_half_price().meg
+    meg = Shop.after_sale().meg
     for _ in 0..80 {
       query = DrawnQuery.draw(edit rng, ["except", "limit", "offset"])
       path = "/jobs/2/undo?{query.sent}"
@@ -1736,35 +1741,6 @@ test "a list of leftovers heeds every name in its query or refuses one, and sett
     }
 
     expect meg.get("/edits/6").status() == 404
-  })
-}
-
-test "an undo goes ahead just if its body is empty, or is the JSON for an empty object" {
-  set_time_limit(2m)
-  var rng = random.new(u64(each(0..3)))
-  spaces: List<Text> = ["", "", " ", "\t", "\r\n"]
-  others: List<Text> = ["", "\{", "}", "\{}", "[]", "x", `"a":1`, ",", "\u{0}", "\u{FEFF}"]
-  with_server(() => {
-    ann = hire("ann")
-    stock_boot(ann)
-    for _ in 0..60 {
-      parts: List<Str> = if rng.below(5) == 0 { [""] } else { ["", "\{", "", "}", ""] }
-      body = parts
-        .map(part => {
-          if rng.below(6) == 0 { return copy others[rng.below(others.size)] }
-          if part.is_empty() { copy spaces[rng.below(spaces.size)] } else { copy part }
-        })
-        .join("")
-
-      is_bare = body.is_empty()
-        or (not body.contains("\u{FEFF}")
-          and json.try_decode<Map<Text, Int>>(body) is some(members)
-          and members.is_empty())
-      job = set_price(ann, 1)
-      reply = admin().post("/jobs/{job}/undo", body)
-      expect reply.status() == if is_bare { 200 } else { 400 }
-      expect (preview_job(job).text_at("status") == "already_undone") == is_bare
-    }
   })
 }
 
