@@ -18,13 +18,22 @@ import ./scenes/support/replies {
 import ./scenes/support/requests {
   choice, leftovers_of, preview_except, preview_job, settle_now, undo_except, undo_job,
 }
+import ./scenes/support/shops {
+  Shop, boot, colors, mistake, new_brand, paint, paint_all, price, prices, set_price, stock_boot,
+  stock_shop, to_acme, to_zed, unlink_boot, wares,
+}
 import ./scenes/support/tables { all_cells, by_hand, saved_history }
 import ./scenes/support/team { admin, hire }
 
 with scenarios
 with Keys, KeyChecks = team.secrets()
 
-fn with_server(scene: fn()) { test_db.run(main, database.Migrations.steps, scene) }
+pub fn with_server(scene: fn()) { test_db.run(main, database.Migrations.steps, scene) }
+
+// Starts on a database that an older build left, which has had that many migrations.
+pub fn with_older_database(migrations: Size, rows: Sql, scene: fn()) {
+  test_db.run(main, database.Migrations.steps[..migrations], inserts: [rows], scene)
+}
 
 // ## Accounts
 
@@ -116,7 +125,7 @@ test "accounts from before the rules on names keep their names and tokens, even 
     from unnest(array['bo', 'Bo', 'BO', 'bo ', ' ', 'Cy']) with ordinality old (name, number)
     """
 
-  test_db.run(main, database.Migrations.steps[..13], inserts: [old_accounts], () => {
+  with_older_database(13, old_accounts, () => {
     for at, name in names {
       person = team.with_token("old{at}", "{at + 1}".repeat(64))
       id = person.post("/catalog/brand/b{at}", `{"name":"Brand"}`).int_at("edit_id")
@@ -129,24 +138,6 @@ test "accounts from before the rules on names keep their names and tokens, even 
 }
 
 // ## Editing
-
-// Makes a boot, its brand and its category, as edits 1 to 3.
-fn stock_shop(editor: TestClient) {
-  expect editor.post("/catalog/brand/acme", `{"name":"Acme","attributes":{"country":"US"}}`)
-      .status()
-    == 201
-  expect editor.post("/catalog/category/shoes", `{"name":"Shoes"}`).status() == 201
-  expect editor.post(
-    "/catalog/product/boot",
-    `
-      {"name":"Boot","price_cents":9000,"brand":"acme","add_categories":["shoes"],
-        "attributes":{"color":"brown","size":"42"}}
-      `,
-  ).status() == 201
-}
-
-const boot: Text = `{"key":"boot","name":"Boot","price_cents":9000,"brand":"acme",`
-  + `"categories":["shoes"],"attributes":{"color":"brown","size":"42"}}`
 
 test "a record is created, edited and deleted" {
   with_server(() => {
@@ -210,16 +201,6 @@ test "a text may have 1,000 bytes, and a single edit's request 64 KiB" {
 }
 
 // ## Jobs
-
-// It moves the shoes to a new category, rewrites their attributes and deletes their brand.
-const mistake: Str = `
-  {"note":"Spring cleanup","operations":[
-    {"op":"create","kind":"category","key":"sale","fields":{"name":"Sale"}},
-    {"op":"update_products","select":{"category":"shoes"},"fields":{
-      "remove_categories":["shoes"],"add_categories":["sale"],
-      "attributes":{"color":"red","size":null}}},
-    {"op":"delete","kind":"brand","key":"acme"}]}
-  `
 
 test "a job edits every product that it selects, and no other" {
   with_server(() => {
@@ -366,11 +347,6 @@ test "an edit after the preview is kept, even one that only confirms the job's v
     expect ann.get("/catalog/product/boot").body == boot.replace("brown", "red")
   })
 }
-
-const new_brand = create("brand/zed", `{"name":"Zed"}`)
-const to_zed = update("product/boot", `{"brand":"zed"}`)
-const to_acme = update("product/boot", `{"brand":"acme"}`)
-const unlink_boot = update("product/boot", `{"brand":null,"remove_categories":["shoes"]}`)
 
 test "two jobs on one field are both reversed, newest first" {
   with_server(() => {
@@ -558,18 +534,6 @@ test "only a manager can undo, and only a job" {
 
 // ## Warnings
 
-// The boot costs 100, as edit 1.
-fn stock_boot(editor: TestClient) {
-  expect editor.post("/catalog/product/boot", `{"name":"Boot","price_cents":100}`).status() == 201
-}
-
-// Runs a job, and returns its id.
-fn set_price(author: TestClient, cents: Int) -> Int {
-  run_job(author, [update("product/boot", priced(cents))])
-}
-
-fn price() -> Int { admin().get("/catalog/product/boot").int_at("price_cents") }
-
 test "each report warns when an undo brings back the value of a job that has been undone" {
   with_server(() => {
     (ann, bo, meg) = (hire("ann"), hire("bo"), hire("meg", :manager))
@@ -674,35 +638,6 @@ test "warnings are paged by their own positions, and not by those of their resto
 }
 
 // ## Leftovers
-
-data Shop { ann: TestClient, bo: TestClient, cy: TestClient, meg: TestClient }
-
-// Edit 1 makes six products, 2 is ann's job, 3 to 7 are bo's and cy's edits, and 8 undoes the job.
-fn Shop.after_undo() -> Shop {
-  (ann, bo, cy, meg) = (hire("ann"), hire("bo"), hire("cy"), hire("meg", :manager))
-  keys = List.filled_by(6, at => "p{at + 1}")
-  _ = run_job(ann, keys.map(key => {
-    colors = json.object().text("color", if key == "p6" { "red" } else { "brown" })
-    create("product/{key}", json.object().text("name", "P").object("attributes", colors).finish())
-  }))
-
-  _ = paint_all(ann, keys, "red")
-  for key in ["p1", "p2"] { _ = paint(bo, key, "red") }
-  _ = paint(cy, "p3", "brown")
-  for key in ["p4", "p6"] { _ = paint(cy, key, "tan") }
-  expect meg.post("/jobs/2/undo", "").int_at("job.undone_by") == 8
-  Shop { ann, bo, cy, meg }
-}
-
-// Makes a single edit, and returns its id.
-fn paint(author: TestClient, key: Str, color: Str) -> Int {
-  author.patch("/catalog/product/{key}", colored(color)).int_at("edit_id")
-}
-
-// Runs a job, and returns its id.
-fn paint_all(author: TestClient, keys: [Text], color: Str) -> Int {
-  run_job(author, [update_products(keys, colored(color))])
-}
 
 test "the leftovers are the fields that a job changed and its undo left, as they stand now" {
   with_server(() => {
@@ -830,14 +765,6 @@ test "only a manager lists leftovers, of an undone job, as of an edit from its u
 }
 
 // ## Settling
-
-fn Shop.settle(self, state: Str, more: Str = "") -> Reply {
-  @meg.post("/jobs/2/leftovers", choice(8, state, more))
-}
-
-fn colors() -> Text {
-  items_in(admin().get("/catalog/product"), ["attributes.color"]).join(" ")
-}
 
 test "settling puts the chosen fields back as one job, and a repeat writes nothing" {
   with_server(() => {
@@ -1090,16 +1017,6 @@ test "settling is only for a manager, an undone job, and fields that are wrong o
 
 // ## Sparing
 
-// Edit 1 makes four brown products at 100, and 2 is ann's job, which makes three of them red at 50.
-fn Shop.after_sale() -> Shop {
-  (ann, bo, cy, meg) = (hire("ann"), hire("bo"), hire("cy"), hire("meg", :manager))
-  fields: Str = `{"name":"P","price_cents":100,"attributes":{"color":"brown"}}`
-  _ = run_job(ann, List.filled_by(4, at => create("product/p{at + 1}", fields)))
-  sale = update_products(["p1", "p2", "p3"], `{"price_cents":50,"attributes":{"color":"red"}}`)
-  expect run_job(ann, [sale]) == 2
-  Shop { ann, bo, cy, meg }
-}
-
 test "a preview shows the fields that its except would spare, and remembers nothing" {
   with_server(() => {
     _ = Shop.after_sale()
@@ -1196,10 +1113,6 @@ test "an except names up to 100 records, even with the longest keys" {
   })
 }
 
-fn wares() -> List<Text> {
-  items_in(admin().get("/catalog/product"), ["attributes.color", "price_cents"])
-}
-
 test "an undo leaves the records in its except, and from then on its report says so" {
   with_server(() => {
     shop = Shop.after_sale()
@@ -1289,10 +1202,6 @@ fn reprice_twice(author: TestClient, second: Int = 2) {
   for cents in [1, second] {
     _ = run_job(author, [update_products(["boot", "shoe"], priced(cents))])
   }
-}
-
-fn prices() -> List<Text> {
-  items_in(admin().get("/catalog/product"), ["key", "price_cents"])
 }
 
 test "a spared field is still its job's, so an older job's undo leaves it" {
@@ -1481,7 +1390,7 @@ test "an undo from before there was except has spared nothing" {
       (2, 'product', 'boot', 'name', 'X', 'Y'), (3, 'product', 'hat', 'name', 'X', 'Hat')
     """
 
-  test_db.run(main, database.Migrations.steps[..16], inserts: [old_history], () => {
+  with_older_database(16, old_history, () => {
     report = preview_except(1, "product/hat")
     expect report.int_at("restore_count") == 1 and spared_in(report) == []
     expect items_in(leftovers_of(1)) == ["boot changed"]
@@ -1604,17 +1513,6 @@ test "a preview doesn't look at its body, and an undo refuses one that's only wh
     refused = admin().post("/jobs/{job}/undo", " ")
     expect refused.status() == 400 and refused.text_at("code") == "bad_except" and price() == 1
   })
-}
-
-// Bo then makes two of them 70, and edit 5 undoes the job.
-fn Shop.with_two_leftovers() -> Shop {
-  shop = Shop.after_sale()
-  for key in ["p1", "p2"] {
-    _ = shop.bo.patch("/catalog/product/{key}", `{"price_cents":70}`)
-  }
-
-  expect shop.meg.post("/jobs/2/undo", "").int_at("job.undone_by") == 5
-  shop
 }
 
 test "settling and its list refuse a slip in the query or in except, and say what it was" {
