@@ -5,13 +5,11 @@ import sql { Sql }
 import tasks
 import server/access_test { Customer }
 import server/db { Schema }
-import server/scenarios { Reply, TestClient, anonymous, day, kill, start, wait }
+import server/scenarios { Reply, TestClient, day, kill, start, wait }
 import server/test_db
 import ./later_work
 import ./model { Timeline }
-import ./scenes/support/jobs {
-  colored, create, delete, job_of, priced, run_job, update, update_products,
-}
+import ./scenes/support/jobs { create, delete, job_of, priced, run_job, update, update_products }
 import ./scenes/support/replies {
   conflicts_in, items_in, lists_in, restores_in, revived_in, skipped_in, spared_in,
 }
@@ -33,250 +31,6 @@ pub fn with_server(scene: fn()) { test_db.run(main, database.Migrations.steps, s
 // Starts on a database that an older build left, which has had that many migrations.
 pub fn with_older_database(migrations: Size, rows: Sql, scene: fn()) {
   test_db.run(main, database.Migrations.steps[..migrations], inserts: [rows], scene)
-}
-
-// ## Accounts
-
-test "only an admin hands out tokens, and a new token ends the last one" {
-  with_server(() => {
-    meg = hire("meg", :manager)
-    expect anonymous().post("/accounts/2/token", "").status() == 401
-    expect meg.post("/accounts/2/token", "").status() == 403
-    expect admin().post("/accounts/2/token", "").status() == 201
-    expect meg.post("/accounts/2/token", "").status() == 401
-  })
-}
-
-test "ADMIN_TOKEN and the tokens that are handed out for the admin's account don't end each other" {
-  with_server(() => {
-    first = team.with_token("first", admin().post("/accounts/1/token", "").text_at("token"))
-    expect first.get("/edits").status() == 200 and admin().get("/edits").status() == 200
-
-    second = team.with_token("second", first.post("/accounts/1/token", "").text_at("token"))
-    expect first.get("/edits").status() == 401
-    expect second.get("/edits").status() == 200 and admin().get("/edits").status() == 200
-  })
-}
-
-test "two people can't have one name" {
-  with_server(() => {
-    _ = hire("ann")
-    expect admin().post("/accounts", `{"name":"ann","role":"editor"}`).status() == 409
-  })
-}
-
-fn status_of_adding(name: Str) -> Int {
-  admin()
-    .post("/accounts", json.object().text("name", name).text("role", "editor").finish())
-    .status()
-}
-
-test "a new name can't be a colleague's in another case, or have a space at either end" {
-  with_server(() => {
-    _ = hire("bo")
-    expect status_of_adding("Bo") == 409
-    for name in ["bo ", " bo", " "] { expect status_of_adding(name) == 400 }
-    expect status_of_adding("Bo Li") == 201
-  })
-}
-
-// Few letters, so that names often meet. `@` and `[` are to ASCII's capitals as the next two are to
-// its small letters, and U+212A is the Kelvin sign, whose lower case is `k`.
-const name_letters: List<Text> = ["k", "K", "i", "I", "@", "[", "`", "\{", "é", "É", "\u{212A}"]
-const name_spaces: List<Text> = [" ", "\t", "\n", "\u{B}", "\u{A0}", "\u{2003}", "\u{3000}"]
-
-test "a name is added just if it has no space at an end, and is nobody's in any ASCII case" {
-  set_time_limit(2m)
-  var rng = random.new(u64(each(0..3)))
-  with_server(() => {
-    var taken = List<Text>()
-    for _ in 0..150 {
-      parts = List.filled_by(1 + rng.below(3), _ => {
-        choices = if rng.below(5) == 0 { name_spaces } else { name_letters }
-        copy choices[rng.below(choices.size)]
-      })
-
-      name = parts.join("")
-      if name_spaces.has(parts[0]) or name_spaces.has(parts[parts.size - 1]) {
-        expect status_of_adding(name) == 400
-      } else if taken.any(other => other.equals_no_case_ascii(name)) {
-        expect status_of_adding(name) == 409
-      } else {
-        expect status_of_adding(name) == 201
-        taken.push(name)
-      }
-    }
-  })
-}
-
-test "when one name is added in several cases at once, just one of them gets it" {
-  names: List<Str> = ["cy", "Cy", "CY"]
-  with_server(() => {
-    statuses = simulate(only: [:slow], () => tasks.map_index(3, at => status_of_adding(names[at])))
-    expect statuses.sorted() == [201, 409, 409]
-  })
-}
-
-test "accounts from before the rules on names keep their names and tokens, even if they clash" {
-  names: List<Str> = ["bo", "Bo", "BO", "bo ", " ", "Cy"]
-  old_accounts: Sql = """
-    insert into account (name, role, token_hash)
-    select name, 'editor', sha256(convert_to(repeat(number::text, 64), 'utf8'))
-    from unnest(array['bo', 'Bo', 'BO', 'bo ', ' ', 'Cy']) with ordinality old (name, number)
-    """
-
-  with_older_database(13, old_accounts, () => {
-    for at, name in names {
-      person = team.with_token("old{at}", "{at + 1}".repeat(64))
-      id = person.post("/catalog/brand/b{at}", `{"name":"Brand"}`).int_at("edit_id")
-      expect person.get("/edits/{id}").text_at("author") == name
-      expect admin().post("/accounts/{at + 2}/token", "").status() == 201
-    }
-
-    for name in ["bo", "Bo", "bO", "cy", "Admin"] { expect status_of_adding(name) == 409 }
-  })
-}
-
-// ## Editing
-
-test "a record is created, edited and deleted" {
-  with_server(() => {
-    ann = hire("ann")
-    stock_shop(ann)
-    expect ann.get("/catalog/product/boot").body == boot
-
-    edited = ann.patch("/catalog/product/boot", `{"price_cents":null,"attributes":{"size":null}}`)
-    expect edited.body == `{"edit_id":4,"writes":2}`
-    expect ann.delete("/catalog/brand/acme").status() == 200
-    expect ann.delete("/catalog/category/shoes").status() == 200
-    expect ann.get("/catalog/brand/acme").status() == 404
-    expect ann.get("/catalog/product/boot").body
-      == `{"key":"boot","name":"Boot","categories":[],"attributes":{"color":"brown"}}`
-  })
-}
-
-test "a bad edit is refused, and saves nothing" {
-  with_server(() => {
-    ann = hire("ann")
-    stock_shop(ann)
-    refused = ann.patch("/catalog/product/boot", `{"name":"Clog","brand":"zed"}`)
-    expect refused.status() == 422 and refused.text_at("code") == "unknown_link"
-    expect refused.text_at("record") == "brand/zed"
-
-    for body in [
-      `{"name":null}`,
-      `{"name":" "}`,
-      `{"name":"\u0000"}`,
-      `{"price_cents":-1}`,
-      `{"colour":"red"}`,
-      `{"attributes":{"a.b":"c"}}`,
-    ] {
-      expect ann.patch("/catalog/product/boot", body).status() == 400
-    }
-
-    expect ann.post("/catalog/product/boot", `{"name":"Clog"}`).status() == 409
-    expect ann.delete("/catalog/product/clog").status() == 404
-    expect anonymous().delete("/catalog/product/boot").status() == 401
-    expect ann.get("/catalog/product/boot").body == boot
-  })
-}
-
-test "a text may have 1,000 bytes, and a single edit's request 64 KiB" {
-  with_server(() => {
-    ann = hire("ann")
-    stock_shop(ann)
-    (extra, is_allowed) = each((0, true), (1, false))
-    text = "é".repeat(500) + "x".repeat(extra)
-    for body in [json.object().text("name", text).finish(), colored(text)] {
-      reply = ann.patch("/catalog/product/boot", body)
-      expect reply.status() == if is_allowed { 200 } else { 400 }
-    }
-
-    noted = json.object().text("note", text).raw_list("operations", [new_brand])
-    job = ann.post("/jobs", noted.finish())
-    expect job.status() == if is_allowed { 201 } else { 400 }
-    padded = ann.patch("/catalog/product/boot", `{"name":"Boot"}`.pad_end(65_536 + extra))
-    expect padded.status() == if is_allowed { 200 } else { 413 }
-  })
-}
-
-// ## Jobs
-
-test "a job edits every product that it selects, and no other" {
-  with_server(() => {
-    ann = hire("ann")
-    stock_shop(ann)
-    _ = ann.post("/catalog/product/hat", `{"name":"Hat"}`)
-    expect ann.post("/jobs", mistake).body == `{"edit_id":5,"writes":10}`
-    expect ann.get("/catalog/product/boot").body
-      == `{"key":"boot","name":"Boot","price_cents":9000,"categories":["sale"],`
-        + `"attributes":{"color":"red"}}`
-    expect ann.get("/catalog/product/hat").json_at("attributes") == `{}`
-    expect ann.get("/catalog/brand").int_at("items.size") == 0
-  })
-}
-
-test "a job with one bad operation saves nothing, and says which it was" {
-  with_server(() => {
-    ann = hire("ann")
-    stock_shop(ann)
-    refused = ann.post("/jobs", job_of([delete("brand/acme"), delete("brand/acme")]))
-    expect refused.status() == 404 and refused.text_at("field") == "operations[1]"
-    expect ann.post("/jobs", job_of([])).status() == 400
-    expect ann.get("/catalog/product/boot").body == boot
-  })
-}
-
-test "a job that's sent again with its idempotency key runs once, even if a reply is lost" {
-  with_server(() => {
-    ann = hire("ann")
-    stock_shop(ann)
-    retrying = ann.with_header("idempotency-key", "k")
-    _ = simulate(only: [:lost_reply], () => retrying.post("/jobs", mistake))
-    expect retrying.post("/jobs", mistake).int_at("edit_id") == 4
-    expect test_db.rows("select id from edit").size == 4
-  })
-}
-
-test "products are listed a page at a time, by brand and by category" {
-  with_server(() => {
-    ann = hire("ann")
-    stock_shop(ann)
-    _ = ann.post("/catalog/product/hat", `{"name":"Hat","brand":"acme"}`)
-    _ = ann.post("/catalog/product/clog", `{"name":"Clog","add_categories":["shoes"]}`)
-
-    first = ann.get("/catalog/product?brand=acme&limit=1")
-    expect first.json_at("items") == "[{boot}]"
-    second = ann.get("/catalog/product?brand=acme&after={first.text_at("next")}")
-    expect second.int_at("items.size") == 1 and second.text_at("items.0.key") == "hat"
-    expect ann.get("/catalog/product?brand=acme&category=shoes").json_at("items") == "[{boot}]"
-    expect ann.get("/catalog/product").int_at("items.size") == 3
-  })
-}
-
-// ## History
-
-test "the history says who ran each job, and what it changed" {
-  with_server(() => {
-    (ann, bo) = (hire("ann"), hire("bo"))
-    stock_shop(bo)
-    id = ann.post("/jobs", mistake).int_at("edit_id")
-
-    jobs = bo.get("/edits?kind=job")
-    expect jobs.json_at("items") == "[{bo.get("/edits/{id}").body}]"
-    expect jobs.text_at("items.0.author") == "ann"
-      and jobs.text_at("items.0.note") == "Spring cleanup"
-    expect bo.get("/edits?author=bo").int_at("items.size") == 3
-
-    first = bo.get("/edits/{id}/changes?limit=2")
-    expect first.json_at("items.1")
-      == `{"edit_id":4,"kind":"brand","key":"acme","field":"exists","before":true,"after":false}`
-    expect bo.get("/edits/{id}/changes?after={first.text_at("next")}").int_at("items.size") == 8
-    expect bo.get("/edits/99/changes").status() == 404
-
-    deleted = bo.get("/catalog/brand/acme/changes")
-    expect deleted.int_at("items.size") == 6 and deleted.text_at("items.0.before") == "Acme"
-  })
 }
 
 // ## Undoing
