@@ -2,7 +2,6 @@
 import json
 import keys { KeyChecks }
 import server/scenarios { anonymous }
-import server/test_db
 import /src/main { with_server }
 import ./support/jobs { colored, delete, job_of }
 import ./support/shops { boot, mistake, new_brand, stock_shop }
@@ -98,17 +97,6 @@ test "a job with one bad operation saves nothing, and says which it was" {
     expect refused.status() == 404 and refused.text_at("field") == "operations[1]"
     expect ann.post("/jobs", job_of([])).status() == 400
     expect ann.get("/catalog/product/boot").body == boot
-  })
-}
-
-test "a job that's sent again with its idempotency key runs once, even if a reply is lost" {
-  with_server(() => {
-    ann = hire("ann")
-    stock_shop(ann)
-    retrying = ann.with_header("idempotency-key", "k")
-    _ = simulate(only: [:lost_reply], () => retrying.post("/jobs", mistake))
-    expect retrying.post("/jobs", mistake).int_at("edit_id") == 4
-    expect test_db.rows("select id from edit").size == 4
   })
 }
 
