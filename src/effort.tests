@@ -34,17 +34,36 @@ fn pages_so_far(edit tx: Tx) -> Int {
     """)))
 }
 
-// How a history's cells are spread over records.
-pub data Shape { products: Int, attributes: Int }
+// ## A long history
 
-pub fn Shape.cells(self) -> List<Cell> {
+// Some products, which all have the same attributes.
+pub data Grid { products: Int, attributes: Int }
+
+// One wide record, and many narrow ones.
+pub const grids = [Grid { products: 1, attributes: 1000 }, Grid { products: 200, attributes: 5 }]
+
+pub fn Grid.cells(self) -> List<Cell> {
   List.filled_by(@products * @attributes, at => {
     RecordId { kind: :product, key: "p{at / @attributes}" }.cell(:attribute("a{at % @attributes}"))
   })
 }
 
-// Each of these edits writes every cell.
-pub fn Shape.write(self, edit tx: Tx, first_id: Int, last_id: Int) {
+// When Postgres takes its statistics of that history.
+pub type Analyzed = while_empty | after_import | at_the_end
+
+// Edit 1 imports many products, and each of the edits 2 to 45 then writes every cell of the grid.
+// Their rows in `edit` have to be there already.
+pub fn Grid.write_history(self, analyzed: Analyzed) {
+  if analyzed == :while_empty { analyze() }
+  db.transaction(tx => Grid { products: 5000, attributes: 1 }.write(edit tx, 1, 1))
+  if analyzed == :after_import { analyze() }
+  db.transaction(tx => @write(edit tx, 2, 45))
+  if analyzed == :at_the_end { analyze() }
+}
+
+pub fn analyze() { _ = db.execute(db.unchecked("analyze")) }
+
+fn Grid.write(self, edit tx: Tx, first_id: Int, last_id: Int) {
   tx.execute("""
     insert into change (edit_id, kind, key, field, before, after)
     select id, 'product', 'p' || product, 'attributes.a' || attribute, 'old', 'new'

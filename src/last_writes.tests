@@ -3,7 +3,7 @@ import random
 import server/db { Schema }
 import server/test_db
 import ./database
-import ./effort { Shape }
+import ./effort { Analyzed }
 import ./planning
 import ./random_past { Past }
 import ./access
@@ -37,28 +37,20 @@ test "the statement finds each cell's last write between two edits" {
 
 test "a last write takes a few rows, whatever the records' shape and past, and the statistics" {
   set_time_limit(2m)
-  shape = each(Shape { products: 1, attributes: 1000 }, Shape { products: 200, attributes: 5 })
-  analyzed_after = each(0..3)
+  (grid, analyzed) = (each(effort.grids), each(Analyzed.all))
 
   counts = test_db.connect(connection => with db.Pool = db.new_pool(), db.Db = connection {
     _ = db.execute("""
       insert into edit (id, kind, author_id, made_at, note)
       select id, 'job', 1, now(), '' from generate_series(1, 45) id
       """)
-    for stage in 0..3 {
-      if stage == 1 {
-        db.transaction(tx => Shape { products: 5000, attributes: 1 }.write(edit tx, 1, 1))
-      }
-
-      if stage == 2 { db.transaction(tx => shape.write(edit tx, 2, 45)) }
-      if stage == analyzed_after { _ = db.execute(db.unchecked("analyze")) }
-    }
+    grid.write_history(analyzed)
 
     db.snapshot(tx => [2, 20, 45].map(as_of => effort.rows_read(edit tx, same => {
-      found = find(edit same, planning.by_cell(access.all_changes()), shape.cells(), 1, as_of)
-      expect found.count((_, write) => write.edit_id == as_of) == shape.cells().size
+      found = find(edit same, planning.by_cell(access.all_changes()), grid.cells(), 1, as_of)
+      expect found.count((_, write) => write.edit_id == as_of) == grid.cells().size
     })))
   })
 
-  for count in counts { expect count <= 5 * shape.cells().size }
+  for count in counts { expect count <= 5 * grid.cells().size }
 }

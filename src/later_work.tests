@@ -148,7 +148,7 @@ test "finding a job's later work doesn't read the work on other records" {
     db.transaction(tx => add_unrelated_work(edit tx))
 
     // Postgres soon does this by itself. Until then, it may scan the rows that it doesn't know of.
-    _ = db.execute(db.unchecked("analyze"))
+    effort.analyze()
     db.snapshot(tx => jobs.map(job => effort.rows_read(edit tx, same => {
       _ = past.found_for(edit same, job.id, moments.now)
     })))

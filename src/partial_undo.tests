@@ -1,25 +1,10 @@
 import ./cells { present }
-import ./reversal { Write }
-
-const boot = RecordId { kind: :product, key: "boot" }
-const hat = RecordId { kind: :product, key: "hat" }
-const acme = RecordId { kind: :brand, key: "acme" }
-const zed = RecordId { kind: :brand, key: "zed" }
-
-fn changed(cell: Cell, before: Text?, after: Text?) -> (Cell, Change) {
-  (cell, Change { before, after })
-}
-
-fn created(record: RecordId) -> (Cell, Change) { changed(record.cell(:exists), none, present) }
-fn deleted(record: RecordId) -> (Cell, Change) { changed(record.cell(:exists), present, none) }
+import ./samples { acme, boot, changed, created, deleted, hat, later_of, zed }
 
 // Says which of the plan's lists each of the job's changes is in.
 fn outcomes(changes: [(Cell, Change)], except: [RecordId], writes: [(Cell, Text?)] = []) -> Text {
-  var later = Later()
-  for at, (cell, value) in writes { later[cell] = Write { edit_id: at + 1, value } }
-
   job = Map.of_pairs(changes)
-  planned = plan(job, later, Set.of(except))
+  planned = plan(job, later_of(writes), Set.of(except))
   var lists = List<Text>()
   for cell, _ in job {
     if planned.restores.has(cell) { lists.push("back") }

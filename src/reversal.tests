@@ -1,23 +1,9 @@
 import ./cells { present }
+import ./samples { acme, boot, changed, created, deleted, hat, later_of, zed }
 
-const boot = RecordId { kind: :product, key: "boot" }
-const hat = RecordId { kind: :product, key: "hat" }
-const acme = RecordId { kind: :brand, key: "acme" }
-const zed = RecordId { kind: :brand, key: "zed" }
-
-fn changed(cell: Cell, before: Text?, after: Text?) -> (Cell, Change) {
-  (cell, Change { before, after })
-}
-
-fn created(record: RecordId) -> (Cell, Change) { changed(record.cell(:exists), none, present) }
-fn deleted(record: RecordId) -> (Cell, Change) { changed(record.cell(:exists), present, none) }
-
-// Says what becomes of each of the job's changes. The later writes are edits 1, 2 and so on.
+// Says what becomes of each of the job's changes.
 fn outcomes(job: [(Cell, Change)], writes: [(Cell, Text?)]) -> Text {
-  var later = Later()
-  for at, (cell, value) in writes { later[cell] = Write { edit_id: at + 1, value } }
-
-  planned = plan(Map.of_pairs(job), later)
+  planned = plan(Map.of_pairs(job), later_of(writes))
   job
     .map(((cell, _)) => match planned.conflicts.get(cell) {
       some(conflict) => "{conflict.reason} by {conflict.edit_id}"

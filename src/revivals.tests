@@ -3,7 +3,7 @@ import random
 import server/db { Schema }
 import server/test_db
 import ./database
-import ./effort { Shape }
+import ./effort { Analyzed }
 import ./random_past { Past }
 
 with fake_net.Network = test_db.network(),
@@ -52,8 +52,7 @@ test "the statement finds just the revivals of its definition, in order" {
 
 test "a warning takes a few rows, whatever the records' shape and past, and the statistics" {
   set_time_limit(2m)
-  shape = each(Shape { products: 1, attributes: 1000 }, Shape { products: 200, attributes: 5 })
-  analyzed_after = each(0..3)
+  (grid, analyzed) = (each(effort.grids), each(Analyzed.all))
 
   counts = test_db.connect(connection => with db.Pool = db.new_pool(), db.Db = connection {
     // Job 43 is reversed by 44, and job 42 is undone by 46, but job 45 is in its way.
@@ -63,20 +62,13 @@ test "a warning takes a few rows, whatever the records' shape and past, and the 
       from generate_series(1, 2000) id
       left join (values (44, 43), (46, 42)) undo (id, undoes) using (id)
       """)
-    for stage in 0..3 {
-      if stage == 1 {
-        db.transaction(tx => Shape { products: 5000, attributes: 1 }.write(edit tx, 1, 1))
-      }
-
-      if stage == 2 { db.transaction(tx => shape.write(edit tx, 2, 45)) }
-      if stage == analyzed_after { _ = db.execute(db.unchecked("analyze")) }
-    }
+    grid.write_history(analyzed)
 
     db.snapshot(tx => [42, 45].map(job_id => effort.rows_read(edit tx, same => {
-      found = find(edit same, access.all_edits(), access.all_changes(), job_id, shape.cells(), 2000)
-      expect found.size == if job_id == 45 { shape.cells().size } else { 0 }
+      found = find(edit same, access.all_edits(), access.all_changes(), job_id, grid.cells(), 2000)
+      expect found.size == if job_id == 45 { grid.cells().size } else { 0 }
     })))
   })
 
-  for count in counts { expect count <= 20 * shape.cells().size }
+  for count in counts { expect count <= 20 * grid.cells().size }
 }

@@ -10,9 +10,9 @@ with fake_net.Network = test_db.network(),
   test_db.TestDb = test_db.new(database.Migrations.steps)
 
 // The products are all of one brand and in one category.
-data Shape { products: Int, product_attributes: Int, group_attributes: Int }
+data Stock { products: Int, product_attributes: Int, group_attributes: Int }
 
-fn Shape.cells(self) -> Map<Cell, Text?> {
+fn Stock.cells(self) -> Map<Cell, Text?> {
   var all = Map<Cell, Text?>()
   for kind in [Kind.brand, Kind.category] {
     add_record(edit all, RecordId { kind, key: "all" }, @group_attributes)
@@ -35,16 +35,16 @@ fn add_record(edit all: Map<Cell, Text?>, record: RecordId, attributes: Int) {
 
 test "saving reads a few rows for each cell, however the cells are spread over records" {
   set_time_limit(2m)
-  shape = each(
-    Shape { products: 300, product_attributes: 1, group_attributes: 1 },
-    Shape { products: 1, product_attributes: 1000, group_attributes: 1 },
-    Shape { products: 1, product_attributes: 1, group_attributes: 500 },
-    Shape { products: 10, product_attributes: 100, group_attributes: 1 },
-    Shape { products: 200, product_attributes: 0, group_attributes: 200 },
+  stock = each(
+    Stock { products: 300, product_attributes: 1, group_attributes: 1 },
+    Stock { products: 1, product_attributes: 1000, group_attributes: 1 },
+    Stock { products: 1, product_attributes: 1, group_attributes: 500 },
+    Stock { products: 10, product_attributes: 100, group_attributes: 1 },
+    Stock { products: 200, product_attributes: 0, group_attributes: 200 },
   )
 
   // The edits create the cells, write them again, clear the attributes and delete the rest.
-  filled = shape.cells()
+  filled = stock.cells()
   var cleared = Map<Cell, Text?>(), deleted = Map<Cell, Text?>()
   for cell, _ in filled {
     deleted[cell] = none
