@@ -10,24 +10,29 @@ from pathlib import Path
 
 sys.path.append(str(Path(__file__).parent.parent / "test"))
 
-import one_brand
-from largest_job import call, create, hire, serve, timed
-from new_shops import empty_database
+import one_brand  # This plays its whole scene again, in a larger shop.
+from harness import (
+    call,
+    create,
+    delete,
+    empty_database,
+    hire,
+    run_job,
+    serve,
+    timed,
+    update_products,
+)
 
 
 def grown(products, later_jobs, width, value):
     ann, meg = hire("ann", "editor"), hire("meg", "manager")
-
-    def run(*steps):
-        return call(ann, "POST", "/jobs", {"operations": steps}, 201)["edit_id"]
-
-    run(create("brand", "acme"), create("product", "boot", brand="acme"))
+    run_job(ann, [create("brand", "acme"), create("product", "boot", brand="acme")])
     keys = [f"p{n}" for n in range(products)]
     new = [create("product", key, price_cents=100) for key in keys]
-    job = run(*new, {"op": "delete", "kind": "brand", "key": "acme"})
+    _, job = run_job(ann, new + [delete("brand", "acme")])
     for batch in range(later_jobs):
-        fields = {"attributes": {f"a{batch}-{n}": value for n in range(width)}}
-        last = run({"op": "update_products", "select": {"keys": keys}, "fields": fields})
+        added = {f"a{batch}-{n}": value for n in range(width)}
+        _, last = run_job(ann, [update_products({"keys": keys}, attributes=added)])
 
     for name, method in [("preview", "GET"), ("undo", "POST")]:
         report = timed(name, meg, method, f"/jobs/{job}/undo?limit=10000")

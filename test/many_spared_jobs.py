@@ -2,8 +2,7 @@
 """Settles a job whose leftovers were each spared by the undo of a different large job. That has to
 take less time than one of those undos did."""
 
-from largest_job import call, create, hire, serve
-from widest_record import seconds_for
+from harness import call, create, hire, run_job, seconds_for, serve, timed, update_products
 
 KEYS = [f"p{n}" for n in range(20_000)]
 SPARED = sorted(KEYS[:15])
@@ -11,11 +10,10 @@ SPARED = sorted(KEYS[:15])
 
 def scene():
     meg = hire("meg", "manager")
-    call(meg, "POST", "/jobs", {"operations": [create("product", key) for key in KEYS]}, 201)
+    run_job(meg, [create("product", key) for key in KEYS])
 
     def reprice(keys, cents):
-        step = {"op": "update_products", "select": {"keys": keys}, "fields": {"price_cents": cents}}
-        return call(meg, "POST", "/jobs", {"operations": [step]}, 201)["edit_id"]
+        return run_job(meg, [update_products({"keys": keys}, price_cents=cents)])[1]
 
     oldest, due, undos = reprice(SPARED, 1), [], []
     for key in SPARED:
@@ -25,9 +23,7 @@ def scene():
 
     as_of = call(meg, "POST", f"/jobs/{oldest}/undo")["job"]["undone_by"]
     choice = {"as_of": as_of, "state": "changed"}
-    seconds, settled = seconds_for(meg, "POST", f"/jobs/{oldest}/leftovers", choice)
-    print(f"settle: {seconds:.1f} s", flush=True)
-    assert seconds < max(undos), f"that was slow. An undo took up to {max(undos):.1f} s"
+    settled = timed("settle", meg, "POST", f"/jobs/{oldest}/leftovers", choice, within=max(undos))
     assert [(s["key"], s["reason"], s["later_edit"]["id"]) for s in settled["skipped"]] == due
 
 

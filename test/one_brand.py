@@ -2,18 +2,16 @@
 """Undoes four imports in a shop with one brand. The last comes after fresh statistics, which say
 that every link is to that brand, and it has to take about as long as the others."""
 
-from largest_job import call, create, hire, serve
-from stale_statistics import psql
-from widest_record import seconds_for
+from harness import create, hire, psql, run_job, seconds_for, serve
 
 
 def scene(products=30_000):
     meg = hire("meg", "manager")
-    call(meg, "POST", "/jobs", {"operations": [create("brand", "acme"), create("product", "p")]}, 201)
+    run_job(meg, [create("brand", "acme"), create("product", "p")])
     jobs = []
     for batch in range(4):
         steps = [create("product", f"p{batch}-{n}", brand="acme") for n in range(products)]
-        jobs.append(call(meg, "POST", "/jobs", {"operations": steps}, 201)["edit_id"])
+        jobs.append(run_job(meg, steps)[1])
 
     def seconds_to(name, method, job):
         seconds, report = seconds_for(meg, method, f"/jobs/{job}/undo")
