@@ -49,8 +49,9 @@ pub fn standing_writes(
 }
 
 fn new_records(job: Job) -> List<RecordId> {
-  job.filter_map((cell, change) => {
-    if cell.field == :exists and change.before is none { some(copy cell.record) } else { none }
+  job.filter_map((cell, _) => {
+    is_new = cell.field == :exists and reversal.creates(job, cell.record)
+    if is_new { some(copy cell.record) } else { none }
   })
 }
 

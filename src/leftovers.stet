@@ -88,7 +88,7 @@ fn state_of(job: Job, written: Written, cell: Cell, change: Change) -> State {
   if value == change.before { return :right }
 
   is_blocked = is_missing(written, cell.record)
-    or job.get(cell.record.cell(:exists)) is some(Change { before: none, after: some(_) })
+    or reversal.creates(job, cell.record)
     or (cell.target(change.before) is some(target) and is_missing(written, target))
   if is_blocked { :blocked } else if value == change.after { :still_wrong } else { :changed }
 }

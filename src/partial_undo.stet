@@ -110,7 +110,7 @@ fn needed_records(job: Job, whole: Plan, except: Except) -> Set<RecordId> {
     target = cell.target(change.after) else continue
     if is_held(job, whole, except, cell, change)
         and whole.restores.has(cell)
-        and job.get(target.cell(:exists)) is some(Change { before: none, after: some(_) }) {
+        and reversal.creates(job, target) {
       needed.add(target)
     }
   }

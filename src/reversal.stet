@@ -10,6 +10,15 @@ import ./cells { Cell, RecordId }
 pub data Change { before: Text?, after: Text? }
 pub type Job = Map<Cell, Change>
 
+// Whether the record was missing before the job, and there after it. That's not so if the job
+// deleted a record and created it again, or created one and deleted it again.
+pub fn creates(job: Job, record: RecordId) -> Bool {
+  claim result == is_created(job, record)
+
+  existence = job.get(record.cell(:exists)) else return false
+  existence.before is none and existence.after is not none
+}
+
 // The latest write to each cell that has been written since the job.
 pub data Write { edit_id: Int, value: Text? }
 pub type Later = Map<Cell, Write>
@@ -192,8 +201,7 @@ fn conflict_for(job: Job, later: Later, in_use: InUse, cell: Cell, before: Text?
     return write.causes(:target_deleted)
   }
 
-  creation = try job.get(cell.record.cell(:exists))
-  if creation.before is not none or creation.after is none { return none }
+  if not creates(job, cell.record) { return none }
   Conflict { reason: :record_in_use, edit_id: try in_use.get(cell.record) }
 }
 

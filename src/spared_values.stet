@@ -5,7 +5,7 @@ import ./access { Member }
 import ./cells { Cell }
 import ./history { UndoneJob }
 import ./leftovers { SparedBy }
-import ./reversal { Change, Job }
+import ./reversal { Job }
 import ./moments
 import ./partial_undo { Except }
 
@@ -52,10 +52,7 @@ fn part_deciding(member: Member, edit tx: Tx, job_id: Int, asked: [Cell], except
   part = history.changes_among(member, edit tx, job_id, wanted)
 
   // A new brand or category may have been spared for any of the job's links.
-  has_new_target = asked.any(cell => {
-    cell.record.kind != :product
-      and part.get(cell.record.cell(:exists)) is some(Change { before: none, .. })
-  })
-
+  has_new_target =
+    asked.any(cell => cell.record.kind != :product and reversal.creates(part, cell.record))
   if has_new_target { history.changes_of(member, edit tx, job_id) } else { part }
 }

@@ -213,6 +213,19 @@ test "creating a deleted brand or category again clears a target_deleted conflic
   })
 }
 
+test "a record that the job made and deleted again stays with whoever has made it since" {
+  with_server(() => {
+    (ann, bo) = (hire("ann"), hire("bo"))
+    job = run_job(ann, [new_brand, delete("brand/zed")])
+    expect restores_in(preview_job(job)) == ["zed exists", "zed name"]
+
+    _ = bo.post("/catalog/brand/zed", `{"name":"Bo's"}`)
+    _ = bo.post("/catalog/product/boot", `{"name":"Boot","brand":"zed"}`)
+    expect conflicts_in(undo_job(job)) == ["zed exists edited 2 bo", "zed name edited 2 bo"]
+    expect ann.get("/catalog/brand/zed").text_at("name") == "Bo's"
+  })
+}
+
 test "a record that the job deleted and made again gets its old fields back, beside a later edit" {
   with_server(() => {
     (ann, bo) = (hire("ann"), hire("bo"))
