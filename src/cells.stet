@@ -33,6 +33,8 @@ pub RecordPath is Shown, FromText {
   }
 }
 
+pub fn RecordId.path(self) -> Text { "{RecordPath { record: self }}" }
+
 pub type Field = exists | name | price_cents | brand | attribute(Text) | category(Text)
 
 // The API and the database both spell a field this way.

@@ -8,6 +8,7 @@ import ./access { Member }
 import ./cells { Kind, RecordId, Slug }
 import ./draft { Fault, Refusal }
 import ./operations { Fields, Operation, RecordFields }
+import ./refusals
 import ./store { Purpose }
 
 pub const job_limits = http.Options { max_body: 32 << 20 }
@@ -69,9 +70,8 @@ table explain(fault: Fault) -> (u16, Literal) {
 
 fn error_for(refusal: Refusal) -> error.Error {
   (status, sentence) = explain(refusal.fault)
-  error.with_sentence(error.new(status, code: "{refusal.fault}"), sentence, [
-    ("code", "{refusal.fault}"),
+  refusals.new(status, "{refusal.fault}", sentence, [
     ("field", "operations[{refusal.operation}]"),
-    ("record", "{refusal.record.kind}/{refusal.record.key}"),
+    ("record", refusal.record.path()),
   ])
 }

@@ -2,6 +2,7 @@
 import error
 import server/http
 import ./cells { RecordId, RecordPath }
+import ./refusals
 import ./reversal { Job }
 import ./partial_undo { Except }
 
@@ -51,8 +52,7 @@ pub fn check_written(job: Job, except: Except) {
 
   for record in except {
     if not written.has(record) {
-      path = RecordPath { record }
-      fail refusal("The job wrote nothing to that record.", [("record", "{path}")])
+      fail refusal("The job wrote nothing to that record.", [("record", record.path())])
     }
   }
 }
@@ -62,9 +62,5 @@ pub spec fn wrote_to(job: Job, record: RecordId) -> Bool {
 }
 
 fn refusal(sentence: Literal, details: [(Text, Text)] = []) -> error.Error {
-  error.with_sentence(
-    error.new(400, code: "bad_except"),
-    sentence,
-    [("code", "bad_except"), ("field", "except")] + details,
-  )
+  refusals.new(400, "bad_except", sentence, [("field", "except")] + details)
 }

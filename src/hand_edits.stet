@@ -6,6 +6,7 @@ import server/db { Tx }
 import ./access { Member }
 import ./cells { Cell, RecordId }
 import ./draft { Needs }
+import ./refusals
 import ./reversal { Job, Restores }
 import ./store
 
@@ -63,13 +64,10 @@ pub spec fn held_job_values(job: Job, restores: Restores, stored: Map<Cell, Text
 }
 
 fn refusal(cell: Cell) -> error.Error {
-  error.with_sentence(
-    error.conflict(code: "unrecorded_edit"),
+  refusals.new(
+    409,
+    "unrecorded_edit",
     "This field was changed outside the service. Save it again to keep it, and then undo.",
-    [
-      ("code", "unrecorded_edit"),
-      ("field", "{cell.field}"),
-      ("record", "{cell.record.kind}/{cell.record.key}"),
-    ],
+    [("field", "{cell.field}"), ("record", cell.record.path())],
   )
 }

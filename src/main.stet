@@ -19,6 +19,7 @@
 //   hand_edits     checks a plan against the catalog itself
 //   except_input   reads a request's `except`, and refuses a slip in it
 //   queries        refuses a name in a query that the route doesn't take
+//   refusals       gives a refusal its code and its details
 //   report         what a manager is shown of an undo
 //   access         who may do what
 //   database       the tables
@@ -65,7 +66,7 @@ fn add_routes(edit router: http.Router<Text>) {
   router.health("/healthz", () => true)
 }
 
-// The library's format, with the record that a refused operation was about.
+// The library's format, with the details that `refusals.new` was given.
 fn error_reply(request: http.Request, failure: error.Error) -> http.Response {
   (sentence, details) = failure.sentence() else return http.json_errors(request, failure)
   http.json(failure.status, json.encode(Map.of_pairs([("error", sentence)] + details)))

@@ -16,6 +16,7 @@ import ./moments { AsOf }
 import ./partial_undo { Except }
 import ./planning
 import ./queries
+import ./refusals
 import ./report { Window }
 import ./reversal { Job, Restores }
 import ./spared_values
@@ -32,11 +33,7 @@ fn find_undone_job(member: Member, edit tx: Tx, id: Int) -> UndoneJob {
   claim if succeeds { result.id == id }
 
   undo_id = history.find_job(member, edit tx, id).undone_by
-    else fail error.with_sentence(
-      error.conflict(code: "not_undone"),
-      "That job hasn't been undone.",
-      [("code", "not_undone")],
-    )
+    else fail refusals.new(409, "not_undone", "That job hasn't been undone.")
   UndoneJob { id, undo_id }
 }
 

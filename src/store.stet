@@ -3,7 +3,7 @@ import json { Json }
 import sql { Row }
 import server/db { Tx }
 import ./access { Cells, Turn }
-import ./cells { Cell, Kind, RecordId, RecordPath }
+import ./cells { Cell, Kind, RecordId }
 import ./draft { Needs }
 import ./planning
 
@@ -65,7 +65,7 @@ pub data Saved { edit_id: Int, replaced: Map<Cell, Text> }
 // catalog come through here.
 pub fn save(edit tx: Tx, turn: Turn, purpose: Purpose, writes: Map<Cell, Text?>) -> Saved {
   edit_id = turn.next_edit_id(edit tx)
-  excepted = purpose.except.map(record => "{RecordPath { record }}")
+  excepted = purpose.except.map(record => record.path())
   tx.execute("""
     insert into {turn.edits()} (id, kind, author_id, made_at, note, undoes, settles, excepted)
     values ({edit_id}, {purpose.kind}, {turn.author_id}, {Clock.now()}, {purpose.note},
