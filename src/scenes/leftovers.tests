@@ -2,6 +2,7 @@
 import keys { KeyChecks }
 import server/scenarios
 import /src/main { with_server }
+import ./support/jobs { create, delete, run_job }
 import ./support/replies { items_in }
 import ./support/requests { leftovers_of, preview_job, undo_job }
 import ./support/shops { Shop, paint, paint_all, set_price, stock_boot }
@@ -85,6 +86,31 @@ test "a list's pages agree while people work, down to the edits that they name" 
     expect not second.contains("next_offset") and leftovers_of(2, "as_of={job}").body == whole.body
     expect items_in(leftovers_of(2), ["key", "state", "last_edit.id"])
       == ["p1 blocked 11", "p2 still_wrong 10", "p3 right 5", "p4 changed 10"]
+  })
+}
+
+test "a colleague's value that an undo put back is listed under the manager who made that undo" {
+  with_server(() => {
+    (ann, bo) = (hire("ann"), hire("bo"))
+    stock_boot(ann)
+    a = set_price(ann, 1)
+    _ = bo.patch("/catalog/product/boot", `{"price_cents":70}`)
+    for id in [set_price(ann, 2), a] { _ = undo_job(id) }
+    expect items_in(leftovers_of(a, "author=admin"), ["value", "last_edit.kind"]) == ["70 undo"]
+    expect items_in(leftovers_of(a, "author=bo")) == []
+  })
+}
+
+test "a product that one job deleted and another made stays deleted if they're undone oldest first" {
+  with_server(() => {
+    ann = hire("ann")
+    stock_boot(ann)
+    a = run_job(ann, [delete("product/boot")])
+    b = run_job(ann, [create("product/boot", `{"name":"Clog"}`)])
+    for id in [a, b] { _ = undo_job(id) }
+    expect ann.get("/catalog/product/boot").status() == 404
+    expect items_in(leftovers_of(a), ["field", "state"])
+      == ["exists blocked", "name blocked", "price_cents blocked"]
   })
 }
 
