@@ -5,9 +5,9 @@ import ./access { Member }
 import ./cells { Cell }
 import ./history { UndoneJob }
 import ./leftovers { SparedBy }
-import ./reversal { Job }
 import ./moments
 import ./partial_undo { Except }
+import ./reversal { Job }
 
 // Returns those of the job's changes that its undo spared.
 pub fn by_undo(member: Member, edit tx: Tx, undone: UndoneJob, job: Job, except: Except) -> Job {
@@ -43,7 +43,7 @@ pub fn among(member: Member, edit tx: Tx, job_id: Int, chosen: Job) -> SparedBy 
   found
 }
 
-// Reads as much of a job as `sparing.needs_only_part` asks for. A settling may meet many large
+// Reads as much of a job as `partial_undo.needs_only_part` asks for. A settling may meet many large
 // jobs, and only a few cells of each.
 fn part_deciding(member: Member, edit tx: Tx, job_id: Int, asked: [Cell], except: Except) -> Job {
   var wanted = Set.of(asked)

@@ -7,11 +7,11 @@ import ./except_input { Asked }
 import ./hand_edits { held_job_values }
 import ./history { Edit }
 import ./moments
+import ./partial_undo { Except }
 import ./planning
 import ./queries
 import ./report { Report, Window }
 import ./reversal { Job, Later }
-import ./partial_undo { Except }
 import ./store { Purpose }
 
 pub fn add_routes(edit router: http.Router<Text>) {
