@@ -49,8 +49,7 @@ None.
 ### What counts as later work
 - Each attribute and each link to a category is a field of its own. Adding a product to a third
   category doesn't keep it out of the one that the job took it from.
-- Saving a field with the value that it already has is an edit. So an undo leaves that field alone if
-  it was saved later, and its report lists the field if the job saved it.
+- Saving a field with the value that it already has is an edit, so an undo leaves that field alone.
 - Deleting a brand or a category counts as an edit of each product that linked to it.
 - A later job that has been undone no longer protects the fields that its undo put back. So two
   mistaken jobs can both be reversed, newest first.
@@ -60,6 +59,7 @@ None.
   an undo can't be undone.
 - An undo puts back all that it safely can, and conflicts don't stop it. It's worked out afresh, so
   it can differ from an earlier preview.
+- A report lists every field that the job wrote, even one that already had that value.
 - A new record that's kept is kept whole, with its links and any new records that those need. The
   job's links to it from older products still go back.
 - A later link that has since been removed doesn't keep a new record. If several edits keep one, its
